@@ -1,0 +1,56 @@
+// Places on the earth, and the distances between them.
+
+pub type Meters = Decimal(3)
+pub type Degrees = Decimal(7)  // The last place is about a centimeter.
+pub type Latitude = Degrees where -90 <= it <= 90
+pub type Longitude = Degrees where -180 <= it <= 180
+
+// The WGS 84 ellipsoid, which GPS uses.
+const equator_radius_mm = 6_378_137_000.0
+const eccentricity_squared = 0.00669437999014
+
+type Coordinate = Int where -6_400_000_000 <= it <= 6_400_000_000
+
+// Millimeters from the earth's center. Unlike degrees, these can be subtracted and averaged
+// anywhere, even at a pole or across the 180th meridian.
+data Position { x: Coordinate, y: Coordinate, z: Coordinate }
+
+pub type Place {
+  pub readonly latitude: Latitude,
+  pub readonly longitude: Longitude,
+  position: Position,
+}
+
+pub Place is Equal
+
+pub fn Place.new(latitude: Latitude, longitude: Longitude) -> Place {
+  north = radians(latitude)
+  east = radians(longitude)
+  normal = equator_radius_mm / (1.0 - eccentricity_squared * north.sin().powi(2)).sqrt()
+  position = Position {
+    x: coordinate(normal * north.cos() * east.cos()),
+    y: coordinate(normal * north.cos() * east.sin()),
+    z: coordinate(normal * (1.0 - eccentricity_squared) * north.sin()),
+  }
+
+  Place { latitude, longitude, position }
+}
+
+fn radians(angle: Degrees) -> F64 { (F64(angle.units) / 1e7).to_radians() }
+
+fn coordinate(millimeters: F64) -> Coordinate {
+  rounded = millimeters.round().to_int() else panic("a coordinate is finite")
+  Coordinate.of(rounded) else panic("a place is on the earth")
+}
+
+// The straight line between two places. At 100 km, that's a meter less than the way over the
+// ground.
+pub fn distance(from: Place, to: Place) -> Meters { from.position.distance_to(to.position) }
+
+fn Position.distance_to(self, other: Position) -> Meters {
+  claim result >= 0
+
+  squared = F64(@x - other.x).powi(2) + F64(@y - other.y).powi(2) + F64(@z - other.z).powi(2)
+  millimeters = squared.sqrt().round().to_int(0, 1 << 40) else panic("both are on the earth")
+  Meters.units(millimeters)
+}
