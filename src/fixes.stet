@@ -1,0 +1,87 @@
+// The tracker's readings, and the CSV that they come in.
+import csv
+import time
+import ./geo { Degrees, Latitude, Longitude, Place }
+
+pub data Fix { line: Int, time: Moment, place: Place }
+
+// What's wrong with a row that holds no fix.
+pub type Damage = csv(csv.ErrorKind) | time | latitude | longitude
+
+pub fn Damage.message(self) -> Text {
+  match self {
+    :csv(kind) => "{kind.message()}"
+    :time => "the time isn't like 2027-01-07T09:30:00Z"
+    :latitude => "the latitude isn't a number from -90 to 90"
+    :longitude => "the longitude isn't a number from -180 to 180"
+  }
+}
+
+pub type Row = fix(Fix) | unreadable(line: Int, damage: Damage)
+
+// The first line doesn't say which columns to read.
+pub data BadHeader { message: Text }
+
+data Columns { time: Size, latitude: Size, longitude: Size, count: Size }
+
+pub unique type Parser {
+  cells: csv.LineReader = csv.line_reader(','),
+  columns: Columns? = none,
+  line: Int = 0,
+}
+
+pub fn Parser.new() -> Parser { Parser {} }
+
+// Takes the input's next line. Returns none for the header and for a blank line.
+pub fn Parser.parse(edit self, line: [u8]) -> Row? {
+  @line += 1
+  if line.trim().is_empty() { return none }
+
+  // A row ends with its line, so that a quote that's never closed can't swallow later fixes.
+  var outcome = @cells.add_line(line)
+  if outcome is :need_input { outcome = @cells.end() }
+
+  columns = @columns else {
+    if outcome is :invalid(kind) { fail BadHeader { message: "{kind.message()}" } }
+    @columns = find_columns(@cells.row)
+    return none
+  }
+
+  if outcome is :invalid(kind) { return :unreadable(@line, :csv(kind)) }
+  :fix(columns.read(@cells.row, @line) catch damage { return :unreadable(@line, damage) })
+}
+
+fn find_columns(header: [Text]) -> Columns {
+  Columns {
+    time: find_column(header, ["time", "timestamp"]),
+    latitude: find_column(header, ["lat", "latitude"]),
+    longitude: find_column(header, ["lon", "lng", "longitude"]),
+    count: header.size,
+  }
+}
+
+fn find_column(header: [Text], names: [Str]) -> Size {
+  matches = header.map(cell => names.has(cell.trim().lower_ascii()))
+  choices = names.join(" or ")
+  if matches.count(is_match => is_match) > 1 {
+    fail BadHeader { message: "more than one column is named {choices}" }
+  }
+
+  matches.find(true) else fail BadHeader { message: "no column is named {choices}" }
+}
+
+fn Columns.read(self, cells: [Text], line: Int) -> Fix {
+  if cells.size != @count { fail Damage.csv(:wrong_cell_count) }
+  moment = time.parse(cells[@time].trim()) else fail Damage.time
+  latitude =
+    Latitude.of(degrees(cells[@latitude]) else fail Damage.latitude) else fail Damage.latitude
+  longitude =
+    Longitude.of(degrees(cells[@longitude]) else fail Damage.longitude) else fail Damage.longitude
+
+  Fix { line, time: moment, place: Place(latitude, longitude) }
+}
+
+// Trackers often print more places than they can measure, so the extra ones are rounded away.
+fn degrees(cell: Str) -> Degrees? {
+  Degrees.read(cell.trim()) else Degrees.from_float(try cell.trim().to_float(), :half_even)
+}
