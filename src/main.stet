@@ -5,10 +5,12 @@ import cli
 import io
 import time
 import ./fixes
+import ./jumps
 
 // Cleans a mail carrier's track. Reads CSV with the columns time, lat and lon.
 data Options {
-  file: cli.FileOrDash?,  // the fixes, or standard input if left out
+  file: cli.FileOrDash?,         // the fixes, or standard input if left out
+  max_speed: jumps.Speed = 120,  // a step that's faster than this many km/h is a jump
 }
 
 Options is cli.Cli { file as "FILE" }
@@ -16,12 +18,15 @@ Options is cli.Cli { file as "FILE" }
 // Returns how many rows were unreadable.
 fn tidy(options: Options) -> Int {
   input = io.reader_or_stdin(options.file?.path())
-  var parser = fixes.Parser.new(), unreadable = 0
+  var parser = fixes.Parser.new(), screen = jumps.Screen.new(options.max_speed), unreadable = 0
   Console.print("time,lat,lon")
   input.each_line(line => {
     match parser.parse(line) else return {
-      :fix(fix) =>
-        Console.print("{time.Timestamp.of(fix.time)},{fix.place.latitude},{fix.place.longitude}")
+      :fix(fix) => match screen.judge(fix) {
+        :accepted(_) =>
+          Console.print("{time.Timestamp.of(fix.time)},{fix.place.latitude},{fix.place.longitude}")
+        :rejected(_, reason) => io.print_error("line {fix.line} rejected: {reason.message}")
+      }
       :unreadable(number, damage) => {
         unreadable += 1
         io.print_error("line {number} rejected: {damage.message()}")

@@ -51,3 +51,12 @@ test "a reader that goes away ends the tool with 141" with scenarios {
     expect process.wait_for_exit(1m) == 141
   })
 }
+
+test "--max-speed says what's a jump" with scenarios {
+  with_tool(() => {
+    expect run_command("in --max-speed 41") == run_command("in")
+    expect run_command("in --max-speed 40").stderr
+      .starts_with("line 3 rejected: an impossible jump\n")
+    expect run_command("in --max-speed 0").exit_code == 2
+  })
+}
