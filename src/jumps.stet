@@ -1,8 +1,12 @@
 // Tells good readings from bad ones.
+//
+// An impossible step shows that one of its ends is wrong, but not which. Always blaming the later
+// end would let one bad fix condemn the good ones after it, so each fix waits for a few more.
 import ./fixes { Fix }
-import ./geo
+import ./geo { Meters }
 
-pub type Speed = Int where it >= 1  // In kilometers an hour.
+pub type Speed = Int where it >= 1      // In kilometers an hour.
+pub type Lookahead = Int where it >= 2  // In fixes.
 
 pub table Reason | message: Str {
   out_of_order   | "its time is out of order"
@@ -17,32 +21,162 @@ pub fn Verdict.fix(self) -> Fix {
   }
 }
 
+fn can_cover(length: Meters, time: Duration, max_speed: Speed) -> Bool {
+  // At 1 km/h, a millimeter takes 3,600 microseconds.
+  i128(length.units) * 3600 <= i128(max_speed) * i128(time.micros())
+}
+
 // Whether a vehicle could get from one fix to the other.
 pub fn is_believable(from: Fix, to: Fix, max_speed: Speed) -> Bool {
-  // At 1 km/h, a millimeter takes 3,600 microseconds.
   from.time < to.time
-    and i128(geo.distance(from.place, to.place).units) * 3600
-      <= i128(max_speed) * i128((to.time - from.time).micros())
+    and can_cover(geo.distance(from.place, to.place), to.time - from.time, max_speed)
+}
+
+// Whether every step is believable, from the last accepted fix to the end of the lookahead.
+spec fn is_smooth(last: Fix?, ahead: [Fix], max_speed: Speed) -> Bool {
+  every i in 0..ahead.size {
+    if i > 0 {
+      is_believable(ahead[i - 1], ahead[i], max_speed)
+    } else {
+      if last is some(fix) { is_believable(fix, ahead[0], max_speed) } else { true }
+    }
+  }
 }
 
 pub type Screen {
   pub readonly max_speed: Speed,
-  pub readonly last: Fix? = none,  // The latest fix that was accepted.
+  pub readonly lookahead: Lookahead,
+  pub readonly last: Fix? = none,      // The latest fix that was accepted.
+  pub readonly ahead: List<Fix> = [],  // The fixes that have no verdict yet.
+  leap: Fix? = none,                   // The latest jump since `last`.
 }
 
-pub fn Screen.new(max_speed: Speed) -> Screen { Screen { max_speed } }
+pub fn Screen.new(max_speed: Speed, lookahead: Lookahead) -> Screen {
+  Screen { max_speed, lookahead }
+}
 
-pub fn Screen.judge(edit self, fix: Fix) -> Verdict {
-  claim result.fix() == fix
-  claim if old @last is some(last) {
-    (result is :accepted(_)) == is_believable(last, fix, @max_speed)
+pub fn Screen.push(edit self, fix: Fix) { @ahead.push(fix) }
+
+// Judges the oldest fix, once its lookahead is full or the input has ended.
+pub fn Screen.next(edit self, has_ended: Bool) -> Verdict? {
+  // Each fix gets one verdict, in order.
+  claim (result is none) == (old @ahead.size <= if has_ended { 0 } else { @lookahead })
+  claim if result is some(verdict) {
+    old @ahead == [verdict.fix()] + @ahead
+  } else {
+    @ahead == old @ahead
   }
 
-  if @last is some(last) {
-    if fix.time <= last.time { return :rejected(fix, :out_of_order) }
-    if not is_believable(last, fix, @max_speed) { return :rejected(fix, :jump) }
+  // What's accepted can be reached from what was accepted before it.
+  claim if result is some(:accepted(fix)) { @last == fix } else { @last == old @last }
+  claim if result is some(:accepted(fix)) and old @last is some(last) {
+    is_believable(last, fix, @max_speed)
+  }
+
+  // A drive at a believable speed loses no fix.
+  claim if result is some(verdict) and is_smooth(old @last, old @ahead, @max_speed) {
+    verdict is :accepted(_)
+  }
+
+  if @ahead.size <= if has_ended { 0 } else { @lookahead } { return none }
+  objection = @objection()
+  fix = @ahead.remove(0)
+  if objection is some(reason) {
+    if reason is :jump { @leap = fix }
+    return :rejected(fix, reason)
   }
 
   @last = fix
+  @leap = none
   :accepted(fix)
+}
+
+// The reason to reject the oldest fix, if there is one.
+fn Screen.objection(self) -> Reason? {
+  require @ahead.size > 0
+
+  fix = @ahead[0]
+  if @last is some(last) {
+    if fix.time <= last.time { return :out_of_order }
+    if not is_believable(last, fix, @max_speed) { return :jump }
+  }
+
+  if run_size(@ahead, @max_speed) == @ahead.size { return none }
+  if has_fast_clock(@last, @ahead) { return :out_of_order }
+  if @is_stray(without_late_fixes(@ahead)) { :jump } else { none }
+}
+
+// A run is a series of fixes with only believable steps. Returns the size of the first one.
+fn run_size(fixes: [Fix], max_speed: Speed) -> Size {
+  claim min(1, fixes.size) <= result <= fixes.size
+  claim if result < fixes.size {
+    not is_believable(fixes[result - 1], fixes[result], max_speed)
+  }
+
+  for i in 1..fixes.size {
+    if not is_believable(fixes[i - 1], fixes[i], max_speed) { return i }
+  }
+
+  fixes.size
+}
+
+// Whether the first fix is dated in the future: believing it would put more fixes out of order than
+// there are in its own series of rising times.
+fn has_fast_clock(last: Fix?, ahead: [Fix]) -> Bool {
+  var rising = 1
+  while rising < ahead.size and ahead[rising - 1].time < ahead[rising].time { rising += 1 }
+  overtaken = ahead.count(fix => {
+    fix.time < ahead[0].time and (last is not some(accepted) or accepted.time < fix.time)
+  })
+
+  overtaken > rising
+}
+
+// Repeated rows mustn't cut a run short, since they say nothing about where the vehicle was.
+fn without_late_fixes(fixes: [Fix]) -> List<Fix> {
+  var kept = List<Fix>()
+  for fix in fixes {
+    if kept.last() is not some(last) or last.time < fix.time { kept.push(fix) }
+  }
+
+  kept
+}
+
+// Whether the first fix is off the track, although it can be reached. That happens at a cold start,
+// and when a gap in the accepted fixes gives a leap time to look believable. It takes a longer run
+// that contradicts the fix's own to show it.
+fn Screen.is_stray(self, ahead: [Fix]) -> Bool {
+  own_size = run_size(ahead, @max_speed)
+  if own_size == ahead.size { return false }
+  own_end = ahead[own_size - 1]
+  if not @is_in_doubt(ahead[0], ahead[own_size].time - own_end.time) { return false }
+
+  var start = own_size
+  while start < ahead.size {
+    run = ahead[start..start + run_size(ahead[start..], @max_speed)]
+    if run.size > own_size and contradicts(@last, own_end, run, @max_speed) { return true }
+    start += run.size
+  }
+
+  false
+}
+
+// A fix that follows closely on the track is trusted, whatever comes after it. It's in doubt if it
+// starts the track, continues a leap, or is farther off than the usual time between fixes allows.
+fn Screen.is_in_doubt(self, fix: Fix, interval: Duration) -> Bool {
+  last = @last else return true
+  (@leap is some(leap) and is_believable(leap, fix, @max_speed))
+    or not can_cover(geo.distance(last.place, fix.place), interval, @max_speed)
+}
+
+// Whether a run of two or more fixes can follow the last accepted one, but not the suspect.
+fn contradicts(last: Fix?, suspect: Fix, run: [Fix], max_speed: Speed) -> Bool {
+  if is_believable(suspect, run[0], max_speed) { return false }
+
+  // If the second fix can be reached, the first may just be a small glitch on the way ahead.
+  is_far = not is_believable(suspect, run[1], max_speed)
+  accepted = last else return is_far
+  comes_back =
+    geo.distance(accepted.place, run[0].place) < geo.distance(accepted.place, suspect.place)
+  is_believable(accepted, run[0], max_speed) and (is_far or comes_back)
 }

@@ -1,13 +1,22 @@
 import ./drives { along, timed }
 
-// The index of each fix that's rejected, and why, at up to 120 km/h, or 33.3 m/s.
-fn rejections(track: [Fix]) -> List<(Int, Reason)> {
-  var screen = Screen.new(120), found = List<(Int, Reason)>()
+// Screens a whole track at up to 120 km/h, or 33.3 m/s.
+fn verdicts(track: [Fix], lookahead: Lookahead = 30) -> List<Verdict> {
+  var screen = Screen.new(120, lookahead), found = List<Verdict>()
   for fix in track {
-    if screen.judge(fix) is :rejected(_, reason) { found.push((fix.line, reason)) }
+    screen.push(fix)
+    if screen.next(has_ended: false) is some(verdict) { found.push(verdict) }
   }
 
+  while screen.next(has_ended: true) is some(verdict) { found.push(verdict) }
   found
+}
+
+// The index of each fix that's rejected, and why.
+fn rejections(track: [Fix]) -> List<(Int, Reason)> {
+  verdicts(track).filter_map(verdict => {
+    if verdict is :rejected(fix, reason) { (fix.line, reason) } else { none }
+  })
 }
 
 test "the limit is on speed, and not on distance" {
@@ -23,4 +32,41 @@ test "a leap across a field is rejected, and the fix after it isn't" {
 test "a repeated or earlier time is rejected" {
   expect rejections(timed([(0, 0), (1, 5), (1, 5), (3, 15), (2, 10), (4, 20)]))
     == [(2, :out_of_order), (4, :out_of_order)]
+}
+
+test "bad fixes at a cold start don't condemn the good ones" {
+  expect rejections(along([5000, 0, 10, 20])) == [(0, :jump)]
+  expect rejections(along([5000, 5001, -900, 0, 10, 20])) == [(0, :jump), (1, :jump), (2, :jump)]
+}
+
+test "a fix that's dated in the future doesn't condemn the good ones" {
+  expect rejections(timed([(0, 0), (9999, 5), (2, 10), (3, 15)])) == [(1, :out_of_order)]
+  expect rejections(timed([(9999, 0), (1, 5), (2, 10)])) == [(0, :out_of_order)]
+}
+
+test "a leap can't hide in a gap" {
+  expect rejections(timed([(0, 0), (1, 0), (31, 500), (32, 0), (33, 0)])) == [(2, :jump)]
+}
+
+test "a leap that lasts is rejected whole, and nothing else is" {
+  speed = each(0, 5, 15)
+  offset = each(-2000, -100, 60, 300)
+  seconds = each(1, 2, 5, 12)
+  start = each(20, 40)
+  is_out = List.filled_by(80, second => start <= second < start + seconds)
+  track =
+    along(List.filled_by(80, second => speed * second + if is_out[second] { offset } else { 0 }))
+  expect rejections(track) == List.filled_by(seconds, second => (start + second, Reason.jump))
+}
+
+test "a small glitch on the road doesn't condemn the fixes after a gap" {
+  track = timed([(0, 0), (20, 500), (21, 525), (22, 565), (23, 575), (24, 600), (25, 625)])
+  expect rejections(track) == [(3, :jump)]
+}
+
+test "fixes that are sent again cost only the copies" {
+  track = timed([(0, 0), (1, 5), (2, 10), (0, 0), (1, 5), (2, 10), (3, 15)])
+  expect rejections(track) == [(3, :out_of_order), (4, :out_of_order), (5, :out_of_order)]
+  expect rejections(timed([(0, 900), (0, 900), (1, 0), (1, 0), (2, 5), (2, 5)]))
+    == [(0, :jump), (1, :jump), (3, :out_of_order), (5, :out_of_order)]
 }

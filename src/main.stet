@@ -9,23 +9,35 @@ import ./jumps
 
 // Cleans a mail carrier's track. Reads CSV with the columns time, lat and lon.
 data Options {
-  file: cli.FileOrDash?,         // the fixes, or standard input if left out
-  max_speed: jumps.Speed = 120,  // a step that's faster than this many km/h is a jump
+  file: cli.FileOrDash?,            // the fixes, or standard input if left out
+  max_speed: jumps.Speed = 120,     // a step that's faster than this many km/h is a jump
+  lookahead: jumps.Lookahead = 30,  // how many later fixes help to judge each one
 }
 
 Options is cli.Cli { file as "FILE" }
 
+fn print_ready(edit screen: jumps.Screen, has_ended: Bool) {
+  while screen.next(has_ended) is some(verdict) {
+    match verdict {
+      :accepted(fix) =>
+        Console.print("{time.Timestamp.of(fix.time)},{fix.place.latitude},{fix.place.longitude}")
+      :rejected(fix, reason) => io.print_error("line {fix.line} rejected: {reason.message}")
+    }
+  }
+}
+
 // Returns how many rows were unreadable.
 fn tidy(options: Options) -> Int {
   input = io.reader_or_stdin(options.file?.path())
-  var parser = fixes.Parser.new(), screen = jumps.Screen.new(options.max_speed), unreadable = 0
+  var parser = fixes.Parser.new()
+  var screen = jumps.Screen.new(options.max_speed, options.lookahead)
+  var unreadable = 0
   Console.print("time,lat,lon")
   input.each_line(line => {
     match parser.parse(line) else return {
-      :fix(fix) => match screen.judge(fix) {
-        :accepted(_) =>
-          Console.print("{time.Timestamp.of(fix.time)},{fix.place.latitude},{fix.place.longitude}")
-        :rejected(_, reason) => io.print_error("line {fix.line} rejected: {reason.message}")
+      :fix(fix) => {
+        screen.push(fix)
+        print_ready(edit screen, has_ended: false)
       }
       :unreadable(number, damage) => {
         unreadable += 1
@@ -34,6 +46,7 @@ fn tidy(options: Options) -> Int {
     }
   })
 
+  print_ready(edit screen, has_ended: true)
   unreadable
 }
 
