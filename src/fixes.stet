@@ -3,7 +3,12 @@ import csv
 import time
 import ./geo { Degrees, Latitude, Longitude, Place }
 
-pub data Fix { line: Int, time: Moment, place: Place }
+pub data Fix {
+  line: Int,
+  time: Moment,
+  place: Place,
+  segment: Int = 1,  // A new one starts wherever the track was lost and found somewhere else.
+}
 
 // What's wrong with a row that holds no fix.
 pub type Damage = csv(csv.ErrorKind) | time | latitude | longitude

@@ -61,29 +61,33 @@ pub fn Screen.push(edit self, fix: Fix) { @ahead.push(fix) }
 pub fn Screen.next(edit self, has_ended: Bool) -> Verdict? {
   // Each fix gets one verdict, in order.
   claim (result is none) == (old @ahead.size <= if has_ended { 0 } else { @lookahead })
+  claim @ahead == if result is none { old @ahead } else { (old @ahead)[1..] }
   claim if result is some(verdict) {
-    old @ahead == [verdict.fix()] + @ahead
-  } else {
-    @ahead == old @ahead
+    Fix { ..(old @ahead)[0], segment: verdict.fix().segment } == verdict.fix()
   }
 
-  // What's accepted can be reached from what was accepted before it.
+  // What's accepted is later than what was accepted before it, and can be reached from there unless
+  // it starts a new segment.
   claim if result is some(:accepted(fix)) { @last == fix } else { @last == old @last }
   claim if result is some(:accepted(fix)) and old @last is some(last) {
-    is_believable(last, fix, @max_speed)
+    last.time < fix.time and (fix.segment != last.segment or is_believable(last, fix, @max_speed))
   }
 
   // A drive at a believable speed loses no fix.
   claim if result is some(verdict) and is_smooth(old @last, old @ahead, @max_speed) {
-    verdict is :accepted(_)
+    verdict is :accepted(fix) and (old @last is not some(last) or fix.segment == last.segment)
   }
 
   if @ahead.size <= if has_ended { 0 } else { @lookahead } { return none }
   objection = @objection()
-  fix = @ahead.remove(0)
+  var fix = @ahead.remove(0)
   if objection is some(reason) {
     if reason is :jump { @leap = fix }
     return :rejected(fix, reason)
+  }
+
+  if @last is some(last) {
+    fix.segment = if is_believable(last, fix, @max_speed) { last.segment } else { last.segment + 1 }
   }
 
   @last = fix
@@ -98,12 +102,19 @@ fn Screen.objection(self) -> Reason? {
   fix = @ahead[0]
   if @last is some(last) {
     if fix.time <= last.time { return :out_of_order }
-    if not is_believable(last, fix, @max_speed) { return :jump }
+    if not is_believable(last, fix, @max_speed) and not @has_moved_from(last) { return :jump }
   }
 
   if run_size(@ahead, @max_speed) == @ahead.size { return none }
   if has_fast_clock(@last, @ahead) { return :out_of_order }
   if @is_stray(without_late_fixes(@ahead)) { :jump } else { none }
+}
+
+// Whether the tracker has settled somewhere else, with no way back in sight. Without this, one long
+// stretch of bad fixes could condemn the rest of the day.
+fn Screen.has_moved_from(self, last: Fix) -> Bool {
+  not @ahead.any(fix => is_believable(last, fix, @max_speed))
+    and run_size(without_late_fixes(@ahead), @max_speed) > max(@lookahead / 3, 2)
 }
 
 // A run is a series of fixes with only believable steps. Returns the size of the first one.

@@ -70,3 +70,19 @@ test "fixes that are sent again cost only the copies" {
   expect rejections(timed([(0, 900), (0, 900), (1, 0), (1, 0), (2, 5), (2, 5)]))
     == [(0, :jump), (1, :jump), (3, :out_of_order), (5, :out_of_order)]
 }
+
+fn segments(track: [Fix], lookahead: Lookahead) -> List<Int> {
+  verdicts(track, lookahead).filter_map(verdict => {
+    if verdict is :accepted(fix) { fix.segment } else { none }
+  })
+}
+
+test "a tracker that settles somewhere else starts a new segment" {
+  expect segments(along([9000, 9000, 9000, 9000, 9000, 0, 5, 10, 15]), 3)
+    == [1, 1, 1, 1, 1, 2, 2, 2, 2]
+}
+
+test "a leap that comes back in sight, or ends the input, starts no segment" {
+  expect segments(along([0, 0, 0, 0, 9000, 9000, 9000, 0]), 3) == [1, 1, 1, 1, 1]
+  expect segments(along([0, 0, 0, 0, 9000, 9000]), 3) == [1, 1, 1, 1]
+}
