@@ -54,3 +54,33 @@ fn Position.distance_to(self, other: Position) -> Meters {
   millimeters = squared.sqrt().round().to_int(0, 1 << 40) else panic("both are on the earth")
   Meters.units(millimeters)
 }
+
+// How far apart the averages of two groups of places are.
+pub fn distance_between_means(first: [Place], second: [Place]) -> Meters {
+  require first.size > 0, second.size > 0
+
+  summarize(first, mean).distance_to(summarize(second, mean))
+}
+
+// The place that's nearest the median of them all, which a few strays don't move.
+pub fn most_central(places: [Place]) -> Place {
+  require places.size > 0
+
+  middle = summarize(places, median)
+  places.min_by(place => middle.distance_to(place.position)) else panic("there's a place")
+}
+
+fn summarize(places: [Place], average: fn([Coordinate]) -> Coordinate) -> Position {
+  Position {
+    x: average(places.map(place => place.position.x)),
+    y: average(places.map(place => place.position.y)),
+    z: average(places.map(place => place.position.z)),
+  }
+}
+
+fn mean(values: [Coordinate]) -> Coordinate { values.sum() / values.size }
+
+fn median(values: [Coordinate]) -> Coordinate {
+  sorted = values.sorted()
+  (sorted[(sorted.size - 1) / 2] + sorted[sorted.size / 2]) / 2
+}

@@ -19,3 +19,21 @@ test "a distance is the same both ways" (a: (Latitude, Longitude), b: (Latitude,
   expect distance(from, to) == distance(to, from)
   expect distance(from, from) == 0
 }
+
+test "the most central place ignores a stray, even across the 180th meridian" {
+  places = [
+    Place(0, 179),
+    Place(0, -179.9999),
+    Place(0, 180),
+    Place(0, 179.9999),
+    Place(0, -179.9998),
+  ]
+  expect most_central(places) == Place(0, 180)
+}
+
+test "groups are compared by their means" {
+  expect is_about(
+    distance_between_means([Place(0, -0.001), Place(0, 0.001)], [Place(0, 0.001)]),
+    111.319,
+  )
+}
