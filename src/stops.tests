@@ -1,0 +1,55 @@
+import ./drives { along, place, timed }
+
+const rule = StopRule { radius: 15, min_stop: 10s }
+
+fn points_of(track: [Fix]) -> List<Point> {
+  var finder = Finder.new(rule), found = List<Point>()
+  for fix in track {
+    finder.push(fix)
+    while finder.next(has_ended: false) is some(point) { found.push(point) }
+  }
+
+  while finder.next(has_ended: true) is some(point) { found.push(point) }
+  found
+}
+
+// Each point's meters east, and for a stop its seconds too, as in "-40 0(1..12) 40".
+fn sketch(track: [Fix]) -> Text {
+  words = points_of(track).map(point => {
+    meters = geo.distance(place(-1000.0), point.place).to_int(:half_even) - 1000
+    match point.kind {
+      :travel => "{meters}"
+      :stop => "{meters}({point.arrival.seconds()}..{point.departure.seconds()})"
+    }
+  })
+
+  words.join(" ")
+}
+
+fn parked(east: Int) -> List<Int> {
+  [0, 2, -1, 0, -3, 1, 0, -2, 3, 0, 1, -1, 0, 0].map(off => east + off)
+}
+
+test "driving is left as it is" {
+  expect sketch([]) == ""
+  expect sketch(along([0])) == "0"
+  expect sketch(along([0, 10, 20, 30])) == "0 10 20 30"
+  expect points_of(along(List.filled_by(100, second => second * 2))).size == 100
+}
+
+test "a scribble at a mailbox is one point, from entering the radius to leaving it" {
+  expect sketch(along([-40, -20, -8] + parked(0) + [8, 20, 40])) == "-40 -20 0(2..17) 20 40"
+}
+
+test "a track can start and end parked" {
+  expect sketch(along(parked(0) + [20, 40] + parked(60))) == "0(0..13) 20 40 60(16..29)"
+}
+
+test "neighboring mailboxes are separate stops" {
+  expect sketch(along(parked(0) + parked(20))) == "0(0..13) 20(14..27)"
+}
+
+test "a gap is a stop only if the vehicle is still there after it" {
+  expect sketch(timed([(0, -30), (1, 0), (601, 0), (602, 30)])) == "-30 0(1..601) 30"
+  expect sketch(timed([(0, -30), (1, 0), (601, 500), (602, 530)])) == "-30 0 500 530"
+}
