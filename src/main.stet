@@ -1,27 +1,35 @@
 // tidy-track [FILE]
 //
 // Reads a tracker's fixes as CSV, and writes the cleaned track to standard output as it goes.
+// Rejected fixes and a summary go to standard error.
 import cli
 import io
-import time
 import ./fixes
 import ./jumps
+import ./report
+import ./rest
+import ./track { Track }
 
 // Cleans a mail carrier's track. Reads CSV with the columns time, lat and lon.
 data Options {
   file: cli.FileOrDash?,            // the fixes, or standard input if left out
+  radius: rest.Radius = 15,         // how many meters a parked tracker may wander
+  min_stop: rest.MinStop = 10s,     // the shortest wait that counts as a stop
   max_speed: jumps.Speed = 120,     // a step that's faster than this many km/h is a jump
   lookahead: jumps.Lookahead = 30,  // how many later fixes help to judge each one
 }
 
-Options is cli.Cli { file as "FILE" }
+Options is cli.Cli {
+  file as "FILE", radius as "--radius METERS", max_speed as "--max-speed KMH"
+}
 
-fn print_ready(edit screen: jumps.Screen, has_ended: Bool) {
-  while screen.next(has_ended) is some(verdict) {
-    match verdict {
-      :accepted(fix) =>
-        Console.print("{time.Timestamp.of(fix.time)},{fix.place.latitude},{fix.place.longitude}")
-      :rejected(fix, reason) => io.print_error("line {fix.line} rejected: {reason.message}")
+fn print_rejection(line: Int, reason: Str) { io.print_error("line {line} rejected: {reason}") }
+
+fn print_settled(edit cleaned: Track, has_ended: Bool) {
+  while cleaned.next(has_ended) is some(event) {
+    match event {
+      :point(point, distance) => Console.print(report.row(point, distance))
+      :rejected(fix, reason) => print_rejection(fix.line, reason.message)
     }
   }
 }
@@ -29,24 +37,25 @@ fn print_ready(edit screen: jumps.Screen, has_ended: Bool) {
 // Returns how many rows were unreadable.
 fn tidy(options: Options) -> Int {
   input = io.reader_or_stdin(options.file?.path())
-  var parser = fixes.Parser.new()
-  var screen = jumps.Screen.new(options.max_speed, options.lookahead)
-  var unreadable = 0
-  Console.print("time,lat,lon")
+  rule = rest.StopRule { radius: options.radius, min_stop: options.min_stop }
+  var cleaned = Track.new(rule, options.max_speed, options.lookahead)
+  var parser = fixes.Parser.new(), unreadable = 0
+  Console.print(report.header)
   input.each_line(line => {
     match parser.parse(line) else return {
       :fix(fix) => {
-        screen.push(fix)
-        print_ready(edit screen, has_ended: false)
+        cleaned.push(fix)
+        print_settled(edit cleaned, has_ended: false)
       }
       :unreadable(number, damage) => {
         unreadable += 1
-        io.print_error("line {number} rejected: {damage.message()}")
+        print_rejection(number, damage.message())
       }
     }
   })
 
-  print_ready(edit screen, has_ended: true)
+  print_settled(edit cleaned, has_ended: true)
+  io.print_error(report.summary(cleaned, unreadable))
   unreadable
 }
 

@@ -1,0 +1,118 @@
+// The whole filter: fixes go in, and points and rejections come out, a short way behind.
+import ./fixes { Fix }
+import ./geo { Meters }
+import ./jumps { Lookahead, Reason, Screen, Speed }
+import ./points { Point }
+import ./rest { StopRule }
+import ./stops { Finder }
+
+pub type Event = point(point: Point, distance: Meters) | rejected(Fix, Reason)
+
+// How many fixes were pushed, and how many have come out in each way.
+pub data Tally { pushed: Int = 0, travel: Int = 0, in_stops: Int = 0, rejected: Int = 0 }
+
+pub type Track {
+  screen: Screen,
+  finder: Finder,
+  pub readonly tally: Tally = Tally {},
+  pub readonly stop_count: Int = 0,
+  pub readonly distance: Meters = 0,
+  points: ProofOnly<List<Point>> = proof_only([]),  // All that have come out.
+}
+  // Every fix is counted once, or is still held.
+  claim @tally.pushed
+    == @tally.travel + @tally.in_stops + @tally.rejected + @finder.held().size + @screen.ahead.size
+
+  // No two points overlap in time.
+  claim every j in 0..@points.size {
+    every i in 0..j { @points[i].departure < @points[j].arrival }
+  }
+  claim @finder.previous == @points.last()
+
+  // A fix that's later than the last accepted one is later than all that the finder has seen.
+  claim every time: Moment {
+    if @screen.last is not some(last) or last.time < time { @finder.is_before(time) }
+  }
+
+pub fn Track.new(rule: StopRule, max_speed: Speed, lookahead: Lookahead) -> Track {
+  Track { screen: Screen.new(max_speed, lookahead), finder: Finder.new(rule) }
+}
+
+// Call `next` until it returns none, before pushing again.
+pub fn Track.push(edit self, fix: Fix) {
+  claim @tally == Tally { ..old @tally, pushed: old @tally.pushed + 1 }
+
+  @screen.push(fix)
+  @tally.pushed += 1
+}
+
+// Returns the next point or rejection, or none if that has to wait for more fixes.
+pub fn Track.next(edit self, has_ended: Bool) -> Event? {
+  // The tally counts just what comes out, and in the end that's everything.
+  claim is_counted(result, old @tally, @tally)
+  claim if has_ended and result is none {
+    @tally.pushed == @tally.travel + @tally.in_stops + @tally.rejected
+  }
+
+  // The distance grows by the straight line from the previous point, and by nothing else.
+  claim if result is some(:point(point, distance)) {
+    @points == old @points + [point]
+      and distance == @distance
+      and @distance == old @distance + leg((old @points).last(), point)
+  } else {
+    @points == old @points and @distance == old @distance
+  }
+
+  loop {
+    previous = @finder.previous
+    if @finder.next(has_ended and @screen.ahead.is_empty()) is some(point) {
+      match point.kind {
+        :travel => @tally.travel += 1
+        :stop => {
+          @tally.in_stops += point.fix_count
+          @stop_count += 1
+        }
+      }
+
+      @distance += leg(previous, point)
+      @points = proof_only(@points + [point])
+      return :point(point, @distance)
+    }
+
+    match try @screen.next(has_ended) {
+      :accepted(fix) => @finder.push(fix)
+      :rejected(fix, reason) => {
+        @tally.rejected += 1
+        return :rejected(fix, reason)
+      }
+    }
+  }
+}
+
+spec fn is_counted(event: Event?, before: Tally, after: Tally) -> Bool {
+  travel = if event is some(:point(point, _)) and point.kind is :travel {
+    point.fixes.size
+  } else {
+    0
+  }
+
+  in_stops = if event is some(:point(point, _)) and point.kind is :stop {
+    point.fixes.size
+  } else {
+    0
+  }
+
+  rejected = if event is some(:rejected(_, _)) { 1 } else { 0 }
+  after.pushed == before.pushed
+    and after.travel == before.travel + travel
+    and after.in_stops == before.in_stops + in_stops
+    and after.rejected == before.rejected + rejected
+}
+
+// Nobody drove from one segment to the next, so that counts for nothing.
+fn leg(previous: Point?, point: Point) -> Meters {
+  claim result >= 0
+
+  from = previous else return 0
+  if from.segment == point.segment { geo.distance(from.place, point.place) } else { 0 }
+}
