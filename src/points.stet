@@ -6,7 +6,8 @@ pub type Kind = travel | stop
 
 pub type Point {
   pub readonly kind: Kind,
-  pub readonly place: Place,
+  pub readonly place: Place,   // Where it's drawn.
+  pub readonly center: Place,  // Where a stop's radius is measured from.
   pub readonly arrival: Moment,
   pub readonly departure: Moment,
   pub readonly segment: Int,
@@ -30,6 +31,7 @@ fn starting_with(fix: Fix, kind: Kind, place: Place) -> Point {
   Point {
     kind,
     place,
+    center: place,
     arrival: fix.time,
     departure: fix.time,
     segment: fix.segment,
@@ -44,4 +46,10 @@ pub fn Point.add(edit self, fix: Fix) {
   @departure = fix.time
   @fix_count += 1
   @fixes = proof_only(@fixes + [fix])
+}
+
+pub fn Point.move_to(edit self, place: Place) {
+  proved require @kind is :stop
+
+  @place = place
 }

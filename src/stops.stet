@@ -1,26 +1,35 @@
 // Sorts good fixes into travel and stops.
 import ./fixes { Fix }
-import ./geo { Place }
+import ./geo { Place, distance }
 import ./points { Point }
 import ./rest { StopRule }
+import ./stays { Stay, is_farthest }
 
 pub type Finder {
   pub readonly rule: StopRule,
   pub readonly previous: Point? = none,  // The latest point that was given out.
-  pub readonly stop: Point? = none,      // The stop in progress, at its center.
+  pub readonly stay: Stay? = none,       // The stop in progress.
   pub readonly waiting: List<Fix> = [],  // The fixes that are in no point yet.
 }
   // Time runs forward from the previous point, through the stop, to the last waiting fix.
-  claim if @previous is some(point) and @stop is some(stop) { point.departure < stop.arrival }
+  claim if @previous is some(point) and @stay is some(stay) { point.departure < stay.point.arrival }
   claim if @previous is some(point) {
     every fix in @waiting { point.departure < fix.time }
   }
-  claim if @stop is some(stop) {
-    every fix in @waiting { stop.departure < fix.time }
+  claim if @stay is some(stay) {
+    every fix in @waiting { stay.point.departure < fix.time }
   }
   claim is_rising(@waiting)
 
-  claim if @stop is some(stop) { is_stop_at(stop, stop.place, @rule) }
+  claim if @stay is some(stay) { is_stop(stay.point, @rule) }
+  claim if @stay is some(stay) and @waiting.first() is some(exit) {
+    not @rule.covers(stay.point.center, exit.place)
+  }
+  claim if @stay is some(stay)
+      and @previous is some(point)
+      and point.segment == stay.point.segment {
+        stay.origin == point.place
+      }
 
 spec fn is_rising(fixes: [Fix]) -> Bool {
   every j in 0..fixes.size {
@@ -29,20 +38,20 @@ spec fn is_rising(fixes: [Fix]) -> Bool {
 }
 
 // A stop lasts long enough, and holds no fix from beyond its radius.
-pub spec fn is_stop_at(point: Point, center: Place, rule: StopRule) -> Bool {
+pub spec fn is_stop(point: Point, rule: StopRule) -> Bool {
   point.kind is :stop
     and point.departure - point.arrival >= rule.min_stop
-    and every fix in point.fixes { geo.distance(center, fix.place) <= rule.radius }
+    and every fix in point.fixes { distance(point.center, fix.place) <= rule.radius }
 }
 
 // The fixes that have come in, and haven't gone out in a point.
 pub spec fn Finder.held(self) -> [Fix] {
-  if @stop is some(stop) { stop.fixes + @waiting } else { @waiting }
+  if @stay is some(stay) { stay.point.fixes + @waiting } else { @waiting }
 }
 
 pub spec fn Finder.is_before(self, time: Moment) -> Bool {
   (@previous is not some(point) or point.departure < time)
-    and (@stop is not some(stop) or stop.departure < time)
+    and (@stay is not some(stay) or stay.point.departure < time)
     and every fix in @waiting { fix.time < time }
 }
 
@@ -56,8 +65,10 @@ pub fn Finder.push(edit self, fix: Fix) {
     if fix.time < time { @is_before(time) }
   }
 
-  if @waiting.is_empty() and edit @stop is some(stop) and @rule.covers(stop.place, fix.place) {
-    stop.add(fix)
+  if @waiting.is_empty()
+      and edit @stay is some(stay)
+      and @rule.covers(stay.point.center, fix.place) {
+    stay.add(fix)
   } else {
     @waiting.push(fix)
   }
@@ -79,14 +90,27 @@ pub fn Finder.next(edit self, has_ended: Bool) -> Point? {
     if (old self).is_before(time) { @is_before(time) }
   }
 
-  claim if result is some(point) and point.kind is :stop { is_stop_at(point, point.place, @rule) }
+  claim if result is some(point) and point.kind is :stop { is_stop(point, @rule) }
 
-  if @stop is none {
+  // If the vehicle goes beyond the radius, stops, and leaves for where it came from, the stop is
+  // drawn at the farthest of its fixes.
+  claim if result is some(point)
+      and old @previous is some(start)
+      and @waiting.first() is some(exit) {
+    if point.kind is :stop
+        and start.segment == point.segment == exit.segment
+        and (any fix in point.fixes { distance(start.place, fix.place) > @rule.radius })
+        and distance(start.place, exit.place) <= @rule.radius {
+      is_farthest(point.place, start.place, point.fixes)
+    }
+  }
+
+  if @stay is none {
     if @waiting.is_empty() { return none }
     center = @rule.resting_place(@waiting)
     if center is none and not has_ended and not @rule.is_left_behind(@waiting) { return none }
     if center is some(place) and @waiting.all(fix => @rule.covers(place, fix.place)) {
-      @stop = gather(place, @waiting)
+      @stay = gather(@origin(), place, @waiting)
       @waiting.clear()
     } else {
       @previous = Point.travel(@waiting.remove(0))
@@ -95,20 +119,39 @@ pub fn Finder.next(edit self, has_ended: Bool) -> Point? {
   }
 
   if @waiting.is_empty() and not has_ended { return none }
-  @previous = @stop.take()
+  stay = @stay.take() else panic("a stop is in progress")
+  exit = if @waiting.first() is some(fix) and fix.segment == stay.point.segment {
+    fix.place
+  } else {
+    none
+  }
+
+  @previous = stay.finish(exit, @rule.radius)
   @previous
 }
 
-fn gather(center: Place, fixes: [Fix]) -> Point {
+// Where the waiting fixes came from. At the start of a segment, that's the first of them.
+fn Finder.origin(self) -> Place {
+  first = @waiting[0]
+  if @previous is some(point) and point.segment == first.segment {
+    point.place
+  } else {
+    first.place
+  }
+}
+
+fn gather(origin: Place, center: Place, fixes: [Fix]) -> Stay {
   proved require fixes.size > 0 and is_rising(fixes)
-  claim result.kind is :stop and result.place == center and result.fixes == fixes
+  claim result.origin == origin and result.point.center == center
+  claim result.point.fixes == fixes and result.point.segment == fixes[0].segment
 
-  var stop = Point.stop(center, fixes[0])
+  var stay = Stay.new(origin, center, fixes[0])
   for i in 1..fixes.size {
-    invariant stop.kind is :stop and stop.place == center and stop.fixes == fixes[..i]
+    invariant stay.origin == origin and stay.point.center == center
+    invariant stay.point.fixes == fixes[..i] and stay.point.segment == fixes[0].segment
 
-    stop.add(fixes[i])
+    stay.add(fixes[i])
   }
 
-  stop
+  stay
 }

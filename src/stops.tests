@@ -53,3 +53,25 @@ test "a gap is a stop only if the vehicle is still there after it" {
   expect sketch(timed([(0, -30), (1, 0), (601, 0), (602, 30)])) == "-30 0(1..601) 30"
   expect sketch(timed([(0, -30), (1, 0), (601, 500), (602, 530)])) == "-30 0 500 530"
 }
+
+test "a quick turn at the porch is travel" {
+  expect sketch(along(parked(0) + [8, 16, 8] + parked(0))) == "0(0..14) 16 0(16..30)"
+}
+
+test "a wait at the porch is drawn at its farthest fix" {
+  expect sketch(along([0, 20, 40] + parked(60) + [40, 20, 0])) == "0 20 40 63(3..16) 40 20 0"
+  expect sketch(along(parked(0) + parked(20) + parked(0))) == "0(0..13) 23(14..27) 0(28..41)"
+}
+
+test "a turn that's slow enough to be a stop isn't cut short" {
+  tip = each(16, 29, 31, 47, 80)
+  creep = List.filled_by(6 * tip + 1, second => tip - (second - 3 * tip).abs() / 3)
+  expect points_of(along(parked(0) + creep)).any(point => point.place == place(F64(tip)))
+}
+
+test "a stop at a corner stays at its center" {
+  var track = along([-40, -20] + parked(0) + [0, 0])
+  track[16].place = place(0.0, 14.0)
+  track[17].place = place(0.0, 28.0)
+  expect sketch(track) == "-40 -20 0(2..16) 0"
+}
