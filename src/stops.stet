@@ -1,15 +1,20 @@
 // Sorts good fixes into travel and stops.
 import ./fixes { Fix }
-import ./geo { Place, distance }
+import ./geo { Meters, Place, distance }
 import ./points { Point }
 import ./rest { StopRule }
 import ./stays { Stay, is_farthest }
+
+// The drive since the last stop. `reach` is how far from that stop's center the track has been
+// drawn, counting the stop itself as its whole radius.
+data Trip { start: Place, reach: Meters }
 
 pub type Finder {
   pub readonly rule: StopRule,
   pub readonly previous: Point? = none,  // The latest point that was given out.
   pub readonly stay: Stay? = none,       // The stop in progress.
   pub readonly waiting: List<Fix> = [],  // The fixes that are in no point yet.
+  trip: Trip? = none,
 }
   // Time runs forward from the previous point, through the stop, to the last waiting fix.
   claim if @previous is some(point) and @stay is some(stay) { point.departure < stay.point.arrival }
@@ -109,11 +114,16 @@ pub fn Finder.next(edit self, has_ended: Bool) -> Point? {
     if @waiting.is_empty() { return none }
     center = @rule.resting_place(@waiting)
     if center is none and not has_ended and not @rule.is_left_behind(@waiting) { return none }
-    if center is some(place) and @waiting.all(fix => @rule.covers(place, fix.place)) {
+    if center is some(place) and @waiting.all(fix => @may_collapse(fix, place)) {
       @stay = gather(@origin(), place, @waiting)
       @waiting.clear()
     } else {
-      @previous = Point.travel(@waiting.remove(0))
+      fix = @waiting.remove(0)
+      if edit @trip is some(trip) {
+        trip.reach = max(trip.reach, distance(trip.start, fix.place))
+      }
+
+      @previous = Point.travel(fix)
       return @previous
     }
   }
@@ -126,8 +136,20 @@ pub fn Finder.next(edit self, has_ended: Bool) -> Point? {
     none
   }
 
+  @trip = Trip { start: stay.point.center, reach: @rule.radius }
   @previous = stay.finish(exit, @rule.radius)
   @previous
+}
+
+// Whether a new stop at `center` may take in a fix from before it was noticed. Back where it last
+// stopped, the vehicle gets a slightly different center, whose radius may include the far end of a
+// short trip. That has to go out as travel first.
+fn Finder.may_collapse(self, fix: Fix, center: Place) -> Bool {
+  if @trip is some(trip) and distance(trip.start, center) <= @rule.radius.div(2, :down) {
+    if distance(trip.start, fix.place) > trip.reach { return false }
+  }
+
+  @rule.covers(center, fix.place)
 }
 
 // Where the waiting fixes came from. At the start of a segment, that's the first of them.

@@ -75,3 +75,8 @@ test "a stop at a corner stays at its center" {
   track[17].place = place(0.0, 28.0)
   expect sketch(track) == "-40 -20 0(2..16) 0"
 }
+
+test "parking again a little nearer the porch doesn't swallow the trip" {
+  expect sketch(along(parked(0) + [8, 16, 8] + parked(4))) == "0(0..14) 16 4(16..30)"
+  expect sketch(along(parked(0) + [8, 16, 18, 17, 8] + parked(4))) == "0(0..14) 16 18 4(17..32)"
+}
