@@ -73,17 +73,17 @@ test "a mailbox, a leap and a driveway" with scenarios {
         kind,arrival,departure,lat,lon,fixes,distance_m,segment
         travel,2027-01-07T09:00:00Z,2027-01-07T09:00:00Z,45.0000000,-93.0015000,1,0.0,1
         travel,2027-01-07T09:00:05Z,2027-01-07T09:00:05Z,45.0000000,-93.0006000,1,71.0,1
-        stop,2027-01-07T09:00:10Z,2027-01-07T09:00:30Z,44.9999800,-92.9999700,4,120.7,1
-        travel,2027-01-07T09:00:35Z,2027-01-07T09:00:35Z,45.0002500,-93.0000000,1,150.8,1
-        travel,2027-01-07T09:00:40Z,2027-01-07T09:00:40Z,45.0005000,-93.0000000,1,178.6,1
-        travel,2027-01-07T09:00:45Z,2027-01-07T09:00:45Z,45.0002500,-93.0000000,1,206.4,1
-        travel,2027-01-07T09:00:50Z,2027-01-07T09:00:50Z,45.0000000,-93.0000000,1,234.1,1
-        travel,2027-01-07T09:00:55Z,2027-01-07T09:00:55Z,45.0000000,-92.9993000,1,289.3,1
+        stop,2027-01-07T09:00:10Z,2027-01-07T09:00:30Z,45.0000000,-93.0000000,4,118.3,1
+        travel,2027-01-07T09:00:35Z,2027-01-07T09:00:35Z,45.0002500,-93.0000000,1,146.1,1
+        travel,2027-01-07T09:00:40Z,2027-01-07T09:00:40Z,45.0005000,-93.0000000,1,173.8,1
+        travel,2027-01-07T09:00:45Z,2027-01-07T09:00:45Z,45.0002500,-93.0000000,1,201.6,1
+        travel,2027-01-07T09:00:50Z,2027-01-07T09:00:50Z,45.0000000,-93.0000000,1,229.4,1
+        travel,2027-01-07T09:00:55Z,2027-01-07T09:00:55Z,45.0000000,-92.9993000,1,284.6,1
 
         """,
       stderr: """
         line 7 rejected: an impossible jump
-        12 fixes: 7 travel, 4 in 1 stop, 1 rejected; 289.3 m
+        12 fixes: 7 travel, 4 in 1 stop, 1 rejected; 284.6 m
 
         """,
     }

@@ -44,7 +44,7 @@ fn StopRule.recent_start(self, fixes: [Fix]) -> Size {
 
 // A slow drive also stays inside the radius for a while. But jitter averages out and driving
 // doesn't, so this compares the averages of the first, middle and last thirds of the fixes. They
-// may drift by half the radius in each `min_stop`.
+// may drift by half the radius in each `min_stop`, or by two thirds if there's nothing to average.
 fn StopRule.is_still(self, fixes: [Fix]) -> Bool {
   places = fixes.map(fix => fix.place)
   third = places.size.ceil_div(3)
@@ -58,5 +58,6 @@ fn StopRule.is_still(self, fixes: [Fix]) -> Bool {
   )
 
   elapsed = fixes[last_start].time - fixes[0].time
-  i128(drift.units) * 2 * i128(@min_stop.micros()) <= i128(@radius.units) * i128(elapsed.micros())
+  allowed = if third == 1 { @radius - @radius.div(3, :down) } else { @radius.div(2, :up) }
+  i128(drift.units) * i128(@min_stop.micros()) <= i128(allowed.units) * i128(elapsed.micros())
 }

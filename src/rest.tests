@@ -28,3 +28,8 @@ test "a fix is left behind by distance or by time" {
   expect not rule.is_left_behind(timed([(0, 0), (20, 0), (30, 0)]))
   expect rule.is_left_behind(timed([(0, 0), (21, 0), (31, 0)]))
 }
+
+test "at a fix every five seconds, jitter is still rest and a walk still isn't" {
+  expect rule.resting_place(timed([(0, 0), (5, -4), (10, 5)])) == place(0.0)
+  expect rule.resting_place(timed([(0, 0), (5, 6), (10, 12)])) is none
+}
