@@ -6,7 +6,8 @@ import ./rest { Radius }
 
 pub type Stay {
   pub readonly point: Point,
-  pub readonly origin: Place,  // Where the vehicle came from.
+  pub readonly entry: Place,   // The track's last point before the stop.
+  pub readonly origin: Place,  // Where the trip here began.
   pub readonly farthest: Place,
   newest: Place,
 }
@@ -19,8 +20,14 @@ pub spec fn is_farthest(place: Place, origin: Place, fixes: [Fix]) -> Bool {
     and every fix in fixes { distance(origin, fix.place) <= distance(origin, place) }
 }
 
-pub fn Stay.new(origin: Place, center: Place, first: Fix) -> Stay {
-  Stay { point: Point.stop(center, first), origin, farthest: first.place, newest: first.place }
+pub fn Stay.new(entry: Place, origin: Place, center: Place, first: Fix) -> Stay {
+  Stay {
+    point: Point.stop(center, first),
+    entry,
+    origin,
+    farthest: first.place,
+    newest: first.place,
+  }
 }
 
 pub fn Stay.add(edit self, fix: Fix) {
@@ -39,10 +46,10 @@ pub fn Stay.finish(self, exit: Place?, radius: Radius) -> Point {
   point
 }
 
-// Going on, or around a square corner, puts the exit farther from the origin than either of them is
+// Going on, or around a square corner, puts the exit farther from the entry than either of them is
 // from the center.
 fn Stay.turns_back(self, exit: Place?) -> Bool {
   center = @point.center
-  place = exit else return distance(@origin, @newest) < distance(center, @newest)
-  distance(@origin, place) < max(distance(center, @origin), distance(center, place))
+  place = exit else return distance(@entry, @newest) < distance(center, @newest)
+  distance(@entry, place) < max(distance(center, @entry), distance(center, place))
 }

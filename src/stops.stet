@@ -30,11 +30,12 @@ pub type Finder {
   claim if @stay is some(stay) and @waiting.first() is some(exit) {
     not @rule.covers(stay.point.center, exit.place)
   }
-  claim if @stay is some(stay)
-      and @previous is some(point)
-      and point.segment == stay.point.segment {
-        stay.origin == point.place
-      }
+  claim if @stay is some(stay) and @previous is some(point) {
+    point.segment != stay.point.segment or stay.entry == point.place
+  }
+  claim if @stay is some(stay) {
+    stay.origin == origin_of(@trip, stay.entry, stay.point.center)
+  }
 
 spec fn is_rising(fixes: [Fix]) -> Bool {
   every j in 0..fixes.size {
@@ -97,16 +98,16 @@ pub fn Finder.next(edit self, has_ended: Bool) -> Point? {
 
   claim if result is some(point) and point.kind is :stop { is_stop(point, @rule) }
 
-  // If the vehicle goes beyond the radius, stops, and leaves for where it came from, the stop is
-  // drawn at the farthest of its fixes.
-  claim if result is some(point)
-      and old @previous is some(start)
-      and @waiting.first() is some(exit) {
-    if point.kind is :stop
-        and start.segment == point.segment == exit.segment
-        and (any fix in point.fixes { distance(start.place, fix.place) > @rule.radius })
-        and distance(start.place, exit.place) <= @rule.radius {
-      is_farthest(point.place, start.place, point.fixes)
+  // If a trip goes beyond the radius, stops, and leaves the way that it came, the stop is drawn at
+  // the fix that's farthest from where the trip began.
+  claim if result is some(point) and old @previous is some(entry) and @waiting.size > 0 {
+    exit = @waiting[0]
+    origin = origin_of(old @trip, entry.place, point.center)
+    goes_beyond = any fix in point.fixes { distance(origin, fix.place) > @rule.radius }
+    comes_back = entry.segment == point.segment == exit.segment
+      and distance(entry.place, exit.place) <= @rule.radius
+    if point.kind is :stop and goes_beyond and comes_back {
+      is_farthest(point.place, origin, point.fixes)
     }
   }
 
@@ -115,7 +116,8 @@ pub fn Finder.next(edit self, has_ended: Bool) -> Point? {
     center = @rule.resting_place(@waiting)
     if center is none and not has_ended and not @rule.is_left_behind(@waiting) { return none }
     if center is some(place) and @waiting.all(fix => @may_collapse(fix, place)) {
-      @stay = gather(@origin(), place, @waiting)
+      entry = @entry()
+      @stay = gather(entry, origin_of(@trip, entry, place), place, @waiting)
       @waiting.clear()
     } else {
       fix = @waiting.remove(0)
@@ -153,7 +155,7 @@ fn Finder.may_collapse(self, fix: Fix, center: Place) -> Bool {
 }
 
 // Where the waiting fixes came from. At the start of a segment, that's the first of them.
-fn Finder.origin(self) -> Place {
+fn Finder.entry(self) -> Place {
   first = @waiting[0]
   if @previous is some(point) and point.segment == first.segment {
     point.place
@@ -162,14 +164,22 @@ fn Finder.origin(self) -> Place {
   }
 }
 
-fn gather(origin: Place, center: Place, fixes: [Fix]) -> Stay {
+// Where a trip to `center` began. That's the last stop, if the vehicle is heading away from it, to
+// within 60 degrees. Otherwise it has turned off since, and only the point of entry shows the way.
+fn origin_of(trip: Trip?, entry: Place, center: Place) -> Place {
+  start = trip?.start else return entry
+  gain = distance(start, center) - distance(start, entry)
+  if gain * 2 >= distance(entry, center) { start } else { entry }
+}
+
+fn gather(entry: Place, origin: Place, center: Place, fixes: [Fix]) -> Stay {
   proved require fixes.size > 0 and is_rising(fixes)
-  claim result.origin == origin and result.point.center == center
+  claim result.entry == entry and result.origin == origin and result.point.center == center
   claim result.point.fixes == fixes and result.point.segment == fixes[0].segment
 
-  var stay = Stay.new(origin, center, fixes[0])
+  var stay = Stay.new(entry, origin, center, fixes[0])
   for i in 1..fixes.size {
-    invariant stay.origin == origin and stay.point.center == center
+    invariant stay.entry == entry and stay.origin == origin and stay.point.center == center
     invariant stay.point.fixes == fixes[..i] and stay.point.segment == fixes[0].segment
 
     stay.add(fixes[i])

@@ -80,3 +80,9 @@ test "parking again a little nearer the porch doesn't swallow the trip" {
   expect sketch(along(parked(0) + [8, 16, 8] + parked(4))) == "0(0..14) 16 4(16..30)"
   expect sketch(along(parked(0) + [8, 16, 18, 17, 8] + parked(4))) == "0(0..14) 16 18 4(17..32)"
 }
+
+test "the farthest fix is measured from the mailbox, and not from the end of the driveway" {
+  var track = along(parked(0) + [20, 40] + parked(60) + [40, 20, 0])
+  track[20].place = place(61.0, 12.0)  // This is the farthest from 40, but 63 is from 0.
+  expect sketch(track) == "0(0..13) 20 40 63(16..29) 40 20 0"
+}
