@@ -3,7 +3,7 @@ import ./fixes { Fix }
 import ./geo { Meters, Place, distance }
 import ./points { Point }
 import ./rest { StopRule }
-import ./stays { Stay, is_farthest }
+import ./stays { Stay, heads_for, is_farthest }
 
 // The drive since the last stop. `reach` is how far from that stop's center the track has been
 // drawn, counting the stop itself as its whole radius.
@@ -31,11 +31,9 @@ pub type Finder {
     not @rule.covers(stay.point.center, exit.place)
   }
   claim if @stay is some(stay) and @previous is some(point) {
-    point.segment != stay.point.segment or stay.entry == point.place
+    point.segment != stay.point.segment or stay.from_entry.origin == point.place
   }
-  claim if @stay is some(stay) {
-    stay.origin == origin_of(@trip, stay.entry, stay.point.center)
-  }
+  claim if @stay is some(stay) { stay.from_stop?.origin == @trip?.start }
 
 spec fn is_rising(fixes: [Fix]) -> Bool {
   every j in 0..fixes.size {
@@ -48,6 +46,36 @@ pub spec fn is_stop(point: Point, rule: StopRule) -> Bool {
   point.kind is :stop
     and point.departure - point.arrival >= rule.min_stop
     and every fix in point.fixes { distance(point.center, fix.place) <= rule.radius }
+}
+
+// If a stop reaches beyond the radius of the stop before, and the vehicle heads back there, it's
+// drawn at its farthest fix from there. Failing that, the same goes for the point before it.
+spec fn keeps_turnaround(
+  point: Point,
+  last_stop: Place?,
+  previous: Point?,
+  exit: Fix,
+  rule: StopRule,
+) -> Bool {
+  if exit.segment != point.segment { return true }
+  if last_stop is some(start)
+      and goes_beyond(point, start, rule)
+      and heads_for(start, point.center, exit.place, rule.radius) {
+    return is_farthest(point.place, start, point.fixes)
+  }
+
+  if previous is some(entry)
+      and entry.segment == point.segment
+      and goes_beyond(point, entry.place, rule)
+      and distance(entry.place, exit.place) <= rule.radius {
+    return is_farthest(point.place, entry.place, point.fixes)
+  }
+
+  true
+}
+
+spec fn goes_beyond(point: Point, origin: Place, rule: StopRule) -> Bool {
+  any fix in point.fixes { distance(origin, fix.place) > rule.radius }
 }
 
 // The fixes that have come in, and haven't gone out in a point.
@@ -98,17 +126,8 @@ pub fn Finder.next(edit self, has_ended: Bool) -> Point? {
 
   claim if result is some(point) and point.kind is :stop { is_stop(point, @rule) }
 
-  // If a trip goes beyond the radius, stops, and leaves the way that it came, the stop is drawn at
-  // the fix that's farthest from where the trip began.
-  claim if result is some(point) and old @previous is some(entry) and @waiting.size > 0 {
-    exit = @waiting[0]
-    origin = origin_of(old @trip, entry.place, point.center)
-    goes_beyond = any fix in point.fixes { distance(origin, fix.place) > @rule.radius }
-    comes_back = entry.segment == point.segment == exit.segment
-      and distance(entry.place, exit.place) <= @rule.radius
-    if point.kind is :stop and goes_beyond and comes_back {
-      is_farthest(point.place, origin, point.fixes)
-    }
+  claim if result is some(point) and point.kind is :stop and @waiting.first() is some(exit) {
+    keeps_turnaround(point, (old @trip)?.start, old @previous, exit, @rule)
   }
 
   if @stay is none {
@@ -116,8 +135,7 @@ pub fn Finder.next(edit self, has_ended: Bool) -> Point? {
     center = @rule.resting_place(@waiting)
     if center is none and not has_ended and not @rule.is_left_behind(@waiting) { return none }
     if center is some(place) and @waiting.all(fix => @may_collapse(fix, place)) {
-      entry = @entry()
-      @stay = gather(entry, origin_of(@trip, entry, place), place, @waiting)
+      @stay = gather(@trip?.start, @entry(), place, @waiting)
       @waiting.clear()
     } else {
       fix = @waiting.remove(0)
@@ -164,23 +182,17 @@ fn Finder.entry(self) -> Place {
   }
 }
 
-// Where a trip to `center` began. That's the last stop, if the vehicle is heading away from it, to
-// within 60 degrees. Otherwise it has turned off since, and only the point of entry shows the way.
-fn origin_of(trip: Trip?, entry: Place, center: Place) -> Place {
-  start = trip?.start else return entry
-  gain = distance(start, center) - distance(start, entry)
-  if gain * 2 >= distance(entry, center) { start } else { entry }
-}
-
-fn gather(entry: Place, origin: Place, center: Place, fixes: [Fix]) -> Stay {
+fn gather(last_stop: Place?, entry: Place, center: Place, fixes: [Fix]) -> Stay {
   proved require fixes.size > 0 and is_rising(fixes)
-  claim result.entry == entry and result.origin == origin and result.point.center == center
-  claim result.point.fixes == fixes and result.point.segment == fixes[0].segment
+  claim result.from_stop?.origin == last_stop and result.from_entry.origin == entry
+  claim result.point.center == center and result.point.segment == fixes[0].segment
+  claim result.point.fixes == fixes
 
-  var stay = Stay.new(entry, origin, center, fixes[0])
+  var stay = Stay.new(last_stop, entry, center, fixes[0])
   for i in 1..fixes.size {
-    invariant stay.entry == entry and stay.origin == origin and stay.point.center == center
-    invariant stay.point.fixes == fixes[..i] and stay.point.segment == fixes[0].segment
+    invariant stay.from_stop?.origin == last_stop and stay.from_entry.origin == entry
+    invariant stay.point.center == center and stay.point.segment == fixes[0].segment
+    invariant stay.point.fixes == fixes[..i]
 
     stay.add(fixes[i])
   }

@@ -86,3 +86,9 @@ test "the farthest fix is measured from the mailbox, and not from the end of the
   track[20].place = place(61.0, 12.0)  // This is the farthest from 40, but 63 is from 0.
   expect sketch(track) == "0(0..13) 20 40 63(16..29) 40 20 0"
 }
+
+test "a stray fix on the way in doesn't hide the turnaround" {
+  var track = along(parked(0) + [20, 40, 60] + parked(60) + [40, 20, 0])
+  track[16].place = place(62.0, 17.0)
+  expect sketch(track) == "0(0..13) 20 40 62 63(17..30) 40 20 0"
+}
