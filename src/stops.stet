@@ -2,8 +2,8 @@
 import ./fixes { Fix }
 import ./geo { Meters, Place, distance }
 import ./points { Point }
-import ./rest { StopRule }
-import ./stays { Stay, heads_for, is_farthest }
+import ./rest { Radius, StopRule }
+import ./stays { Stay, heads_for, is_farthest, is_inner }
 
 // The drive since the last stop. `reach` is how far from that stop's center the track has been
 // drawn, counting the stop itself as its whole radius.
@@ -26,7 +26,7 @@ pub type Finder {
   }
   claim is_rising(@waiting)
 
-  claim if @stay is some(stay) { is_stop(stay.point, @rule) }
+  claim if @stay is some(stay) { is_stop(stay.point, @rule) and stay.radius == @rule.radius }
   claim if @stay is some(stay) and @waiting.first() is some(exit) {
     not @rule.covers(stay.point.center, exit.place)
   }
@@ -135,7 +135,7 @@ pub fn Finder.next(edit self, has_ended: Bool) -> Point? {
     center = @rule.resting_place(@waiting)
     if center is none and not has_ended and not @rule.is_left_behind(@waiting) { return none }
     if center is some(place) and @waiting.all(fix => @may_collapse(fix, place)) {
-      @stay = gather(@trip?.start, @entry(), place, @waiting)
+      @stay = gather(@trip?.start, @entry(), place, @waiting, @rule.radius)
       @waiting.clear()
     } else {
       fix = @waiting.remove(0)
@@ -157,7 +157,7 @@ pub fn Finder.next(edit self, has_ended: Bool) -> Point? {
   }
 
   @trip = Trip { start: stay.point.center, reach: @rule.radius }
-  @previous = stay.finish(exit, @rule.radius)
+  @previous = stay.finish(exit)
   @previous
 }
 
@@ -165,7 +165,7 @@ pub fn Finder.next(edit self, has_ended: Bool) -> Point? {
 // stopped, the vehicle gets a slightly different center, whose radius may include the far end of a
 // short trip. That has to go out as travel first.
 fn Finder.may_collapse(self, fix: Fix, center: Place) -> Bool {
-  if @trip is some(trip) and distance(trip.start, center) <= @rule.radius.div(2, :down) {
+  if @trip is some(trip) and is_inner(trip.start, center, @rule.radius) {
     if distance(trip.start, fix.place) > trip.reach { return false }
   }
 
@@ -182,17 +182,17 @@ fn Finder.entry(self) -> Place {
   }
 }
 
-fn gather(last_stop: Place?, entry: Place, center: Place, fixes: [Fix]) -> Stay {
+fn gather(last_stop: Place?, entry: Place, center: Place, fixes: [Fix], radius: Radius) -> Stay {
   proved require fixes.size > 0 and is_rising(fixes)
   claim result.from_stop?.origin == last_stop and result.from_entry.origin == entry
   claim result.point.center == center and result.point.segment == fixes[0].segment
-  claim result.point.fixes == fixes
+  claim result.point.fixes == fixes and result.radius == radius
 
-  var stay = Stay.new(last_stop, entry, center, fixes[0])
+  var stay = Stay.new(last_stop, entry, center, fixes[0], radius)
   for i in 1..fixes.size {
     invariant stay.from_stop?.origin == last_stop and stay.from_entry.origin == entry
     invariant stay.point.center == center and stay.point.segment == fixes[0].segment
-    invariant stay.point.fixes == fixes[..i]
+    invariant stay.point.fixes == fixes[..i] and stay.radius == radius
 
     stay.add(fixes[i])
   }

@@ -1,0 +1,287 @@
+// The spec's rules, checked on whole tracks from the outside.
+import math { tau }
+import random
+import ./drives { place }
+import ./geo { Place, distance }
+
+const rule = StopRule { radius: 15, min_stop: 10s }
+
+data Cleaned {
+  points: List<Point> = [],
+  rejected: List<Int> = [],
+  tally: Tally = Tally {},
+  distance: Meters = 0,
+}
+
+fn Cleaned.take_from(edit self, edit track: Track, has_ended: Bool) {
+  while track.next(has_ended) is some(event) {
+    match event {
+      :point(point, _) => @points.push(point)
+      :rejected(fix, _) => @rejected.push(fix.line)
+    }
+  }
+
+  @tally = track.tally
+  @distance = track.distance
+}
+
+fn clean(fixes: [Fix], lookahead: Lookahead = 30) -> Cleaned {
+  var track = Track.new(rule, 120, lookahead), cleaned = Cleaned {}
+  for fix in fixes {
+    track.push(fix)
+    cleaned.take_from(edit track, has_ended: false)
+  }
+
+  cleaned.take_from(edit track, has_ended: true)
+  cleaned
+}
+
+// A vehicle that logs where it is, once every `interval` seconds.
+data Van {
+  east: F64 = 0.0,
+  north: F64 = 0.0,
+  second: Int = 0,
+  interval: Int = 1,
+  log: List<Fix> = [],
+}
+
+fn Van.tick(edit self, off_east: F64 = 0.0, off_north: F64 = 0.0) {
+  @log.push(Fix {
+    line: @log.size,
+    time: Moment.from_seconds(@second),
+    place: place(@east + off_east, @north + off_north),
+  })
+
+  @second += @interval
+}
+
+// Stands still, while the fixes scatter over a disk of `jitter` meters.
+fn Van.park(edit self, ticks: Int, jitter: F64, edit rng: random.Rng) {
+  for _ in 0..ticks {
+    angle = tau * rng.float()
+    off = jitter * rng.float().sqrt()
+    @tick(off * angle.cos(), off * angle.sin())
+  }
+}
+
+// Drives in a straight line, at no more than `speed` meters a second.
+fn Van.drive_to(edit self, east: F64, north: F64, speed: F64) {
+  length = (east - @east).hypot(north - @north)
+  ticks = (length / speed / F64(@interval)).ceil().to_int() else panic("it's a short way")
+  for left in reverse 1..=ticks {
+    @east += (east - @east) / F64(left)
+    @north += (north - @north) / F64(left)
+    @tick()
+  }
+}
+
+type Small = Int where -40 <= it <= 40
+type Ticks = Int where 0 <= it <= 25
+
+type Mishap =
+  | roll(east: Small, north: Small)
+  | park(Ticks)
+  | leap(Small, Ticks)
+  | move(Small)
+  | clock(Small)
+
+test "whatever the tracker does, each fix is counted once and nothing overlaps" (
+  mishaps: List<Mishap>,
+  seed: u8,
+) {
+  var van = Van {}, rng = random.new(seed)
+  for mishap in mishaps {
+    match mishap {
+      :roll(east, north) => van.drive_to(van.east + F64(east), van.north + F64(north), 6.0)
+      :park(ticks) => van.park(ticks, 12.0, edit rng)
+      :leap(far, ticks) => for _ in 0..ticks { van.tick(F64(far * 30)) }
+      :move(far) => van.north += F64(far * 100)
+      :clock(seconds) => van.second += seconds
+    }
+  }
+
+  cleaned = clean(van.log, each(2, 30))
+  kept = van.log.filter(fix => not cleaned.rejected.has(fix.line))
+  expect kept.size + cleaned.rejected.size == van.log.size
+  for fix in kept {
+    expect cleaned.points.count(point => point.arrival <= fix.time <= point.departure) == 1
+  }
+
+  var total: Meters = 0
+  for i, point in cleaned.points {
+    expect point.fix_count == kept.count(fix => point.arrival <= fix.time <= point.departure)
+    expect kept.any(
+      fix => point.arrival <= fix.time <= point.departure and fix.place == point.place
+    )
+    if i == 0 { continue }
+    before = cleaned.points[i - 1]
+    expect before.departure < point.arrival
+    if before.segment != point.segment { continue }
+    total += distance(before.place, point.place)
+    if before.kind is :travel and point.kind is :travel {
+      kmh = F64(distance(before.place, point.place).units) * 0.0036
+        / (point.arrival - before.departure).float_seconds()
+      expect kmh <= 120.0
+    }
+  }
+
+  expect cleaned.distance == total
+  expect cleaned.tally == Tally {
+    pushed: van.log.size,
+    travel: cleaned.points.count(point => point.kind is :travel),
+    in_stops: cleaned.points.filter(point => point.kind is :stop).sum(point => point.fix_count),
+    rejected: cleaned.rejected.size,
+  }
+}
+
+type Length = Int where 16 <= it <= 70
+type Bearing = Int where 0 <= it < 360
+
+table Pace | speed: F64 {
+  creep    | 0.3
+  amble    | 0.7
+  walk     | 1.4
+  roll     | 3.0
+  drive    | 10.0
+  race     | 33.0
+}
+
+table Sampling | seconds: Int {
+  dense        | 1
+  medium       | 5
+  sparse       | 20
+}
+
+data Errand {
+  length: Length,
+  bearing: Bearing,
+  out: Pace,
+  back: Pace,
+  sampling: Sampling,
+  comes_by_road: Bool,
+  leaves_by_road: Bool,
+  wait_before: Ticks,
+  wait_at_porch: Ticks,
+  wait_after: Ticks,
+}
+
+// Returns the cleaned track, and where the porch was.
+fn Errand.run(self) -> (Cleaned, Place) {
+  var van = Van { interval: @sampling.seconds }, rng = random.new(0)
+  if @comes_by_road { van.east = -100.0 }
+  van.tick()
+  van.drive_to(0.0, 0.0, 15.0)
+  van.park(@wait_before, 0.0, edit rng)
+
+  angle = F64(@bearing).to_radians()
+  van.drive_to(F64(@length) * angle.sin(), F64(@length) * angle.cos(), @out.speed)
+  porch = place(van.east, van.north)
+  van.park(@wait_at_porch, 0.0, edit rng)
+  van.drive_to(0.0, 0.0, @back.speed)
+  van.park(@wait_after, 0.0, edit rng)
+  if @leaves_by_road { van.drive_to(100.0, 0.0, 15.0) }
+
+  (clean(van.log), porch)
+}
+
+fn Errand.keeps_porch(self) -> Bool {
+  (cleaned, porch) = @run()
+  cleaned.rejected.is_empty() and cleaned.points.any(point => point.place == porch)
+}
+
+// With no stop to measure from, a trip whose two ends are in one stop's circle doesn't exceed it.
+fn Errand.fits_in_one_stop(self) -> Bool {
+  (cleaned, porch) = @run()
+  cleaned.points.any(point => {
+    point.kind is :stop
+      and distance(point.center, place(0.0)) <= 15
+      and distance(point.center, porch) <= 15
+  })
+}
+
+test "a trip from a stop, beyond its radius and back, keeps its farthest point" (errand: Errand) {
+  expect Errand { ..errand, wait_before: max(errand.wait_before, 10) }.keeps_porch()
+}
+
+test "so does a trip from the open road" (errand: Errand) {
+  expect errand.keeps_porch() or errand.fits_in_one_stop()
+}
+
+test "short trips that a stop's circle once hid" {
+  errand = Errand {
+    length: 17,
+    bearing: 0,
+    out: :walk,
+    back: :walk,
+    sampling: :dense,
+    comes_by_road: true,
+    leaves_by_road: true,
+    wait_before: 0,
+    wait_at_porch: 0,
+    wait_after: 0,
+  }
+
+  expect errand.keeps_porch()
+  expect Errand {
+    ..errand,
+    length: 18,
+    bearing: 115,
+    out: :roll,
+    back: :amble,
+    sampling: :medium,
+    wait_before: 20,
+  }.keeps_porch()
+
+  expect Errand {
+    ..errand,
+    length: 22,
+    out: :drive,
+    back: :amble,
+    sampling: :sparse,
+    wait_before: 20,
+    wait_after: 20,
+    leaves_by_road: false,
+  }.keeps_porch()
+
+  expect Errand {
+    ..errand,
+    length: 18,
+    bearing: 89,
+    out: :race,
+    back: :amble,
+    wait_before: 19,
+    wait_after: 4,
+  }.keeps_porch()
+}
+
+test "an hour of parked jitter is one stop, and adds no distance" (seed: u8) {
+  var van = Van {}, rng = random.new(seed)
+  van.park(3600, 7.0, edit rng)
+  cleaned = clean(van.log)
+  expect cleaned.points.size == 1 and cleaned.points[0].fix_count == 3600
+  expect cleaned.distance == 0
+}
+
+test "a route has a stop at each mailbox, loses just its leaps, and has its true length" (
+  seed: u8,
+) {
+  var van = Van {}, rng = random.new(seed), mailboxes = List<Place>(), leaps = List<Int>()
+  van.tick()
+  for _ in 0..10 {
+    van.drive_to(van.east + F64(rng.between(100, 400)), 0.0, 15.0)
+    mailboxes.push(place(van.east))
+    van.park(rng.between(15, 60), 4.0, edit rng)
+    for _ in 0..rng.below(5) {
+      leaps.push(van.log.size)
+      van.tick(off_north: 300.0)
+    }
+  }
+
+  van.drive_to(van.east + 100.0, 0.0, 15.0)
+  cleaned = clean(van.log)
+  found = cleaned.points.filter(point => point.kind is :stop)
+  expect cleaned.rejected == leaps
+  expect found.size == mailboxes.size
+  for i, stop in found { expect distance(stop.place, mailboxes[i]) <= 4.1 }
+  expect (cleaned.distance - distance(place(0.0), place(van.east))).abs() <= 10
+}
