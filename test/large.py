@@ -1,0 +1,53 @@
+#!/usr/bin/env python3
+# Runs the built program on a million fixes, which is eleven days at one a second, and on a pipe
+# that stays open.
+import datetime
+import os
+import random
+import select
+import subprocess
+
+PROGRAM = os.environ["PROGRAM"]
+START = datetime.datetime(2027, 1, 7)
+MAILBOXES = 20_000
+rng = random.Random(1)
+
+
+def row(second, east, north):
+    time = (START + datetime.timedelta(seconds=second)).isoformat()
+    return f"{time}Z,{north / 110_574.3:.7f},{east / 111_319.5:.7f}\n"
+
+
+# Each mailbox takes 50 fixes: 19 on the road, 30 parked and one leap.
+with open("fixes.csv", "w") as fixes:
+    fixes.write("time,lat,lon\n")
+    for box in range(MAILBOXES):
+        for tick in range(50):
+            east, north = box * 400 + min(tick + 1, 20) * 20, 0
+            if tick >= 19:
+                east += rng.uniform(-3, 3)
+                north = 900 if tick == 35 else rng.uniform(-3, 3)
+            fixes.write(row(box * 50 + tick, east, north))
+
+run = subprocess.run([PROGRAM, "fixes.csv"], capture_output=True, text=True, check=True)
+points = [line.split(",") for line in run.stdout.splitlines()[1:]]
+summary = run.stderr.splitlines()[-1]
+expected = "1,000,000 fixes: 380,000 travel, 600,000 in 20,000 stops, 20,000 rejected;"
+assert summary.startswith(expected), summary
+assert sum(int(point[5]) for point in points) == 980_000
+assert all(before[2] < after[1] for before, after in zip(points, points[1:]))
+assert abs(float(points[-1][6]) / (MAILBOXES * 400) - 1) < 0.001, points[-1]
+
+# Points come out while the tracker is still sending.
+with subprocess.Popen(
+    [PROGRAM], stdin=subprocess.PIPE, stdout=subprocess.PIPE, stderr=subprocess.DEVNULL, bufsize=0
+) as live:
+    live.stdin.write(("time,lat,lon\n" + "".join(row(s, s * 20, 0) for s in range(40))).encode())
+    printed = b""
+    while b"\ntravel," not in printed:
+        assert select.select([live.stdout], [], [], 60)[0], "no point came before the input ended"
+        piece = live.stdout.read(4096)
+        assert piece, "the program ended early"
+        printed += piece
+    live.communicate()
+assert live.returncode == 0
