@@ -126,6 +126,13 @@ pub fn Finder.next(edit self, has_ended: Bool) -> Point? {
 
   claim if result is some(point) and point.kind is :stop { is_stop(point, @rule) }
 
+  // The last stop is remembered, and a trip from it keeps its turnaround.
+  claim if result is some(point) and point.kind is :stop {
+    @trip?.start == point.center
+  } else {
+    @trip?.start == (old @trip)?.start
+  }
+
   claim if result is some(point) and point.kind is :stop and @waiting.first() is some(exit) {
     keeps_turnaround(point, (old @trip)?.start, old @previous, exit, @rule)
   }
