@@ -196,13 +196,7 @@ fn gather(last_stop: Place?, entry: Place, center: Place, fixes: [Fix], radius: 
   claim result.point.fixes == fixes and result.radius == radius
 
   var stay = Stay.new(last_stop, entry, center, fixes[0], radius)
-  for i in 1..fixes.size {
-    invariant stay.from_stop?.origin == last_stop and stay.from_entry.origin == entry
-    invariant stay.point.center == center and stay.point.segment == fixes[0].segment
-    invariant stay.point.fixes == fixes[..i] and stay.radius == radius
-
-    stay.add(fixes[i])
-  }
+  for i in 1..fixes.size { stay.add(fixes[i]) }
 
   stay
 }
