@@ -285,3 +285,122 @@ test "a route has a stop at each mailbox, loses just its leaps, and has its true
   for i, stop in found { expect distance(stop.place, mailboxes[i]) <= 4.1 }
   expect (cleaned.distance - distance(place(0.0), place(van.east))).abs() <= 10
 }
+
+type Leg { east: Small, north: Small }
+type Legs = List<Leg> where it.size <= 4
+type Jitter = Int where 0 <= it <= 4
+
+// From a mailbox along any legs at all, with a wait on the way, and back to the mailbox.
+data Ramble {
+  before_wait: Legs,
+  after_wait: Legs,
+  pace: Pace,
+  sampling: Sampling,
+  jitter: Jitter,
+  wait: Ticks,
+  wait_after: Ticks,
+  then: Leg,
+}
+
+fn Van.drive_by(edit self, leg: Leg, speed: F64) {
+  @drive_to(@east + F64(leg.east), @north + F64(leg.north), speed)
+}
+
+fn Ramble.keeps_farthest(self, seed: u8) -> Bool {
+  var van = Van { interval: @sampling.seconds }, rng = random.new(seed)
+  van.park(15, 0.0, edit rng)
+  for leg in @before_wait { van.drive_by(leg, @pace.speed) }
+  van.park(@wait, F64(@jitter), edit rng)
+  for leg in @after_wait { van.drive_by(leg, @pace.speed) }
+  van.drive_to(0.0, 0.0, @pace.speed)
+  trip = copy van.log
+  van.park(@wait_after, 0.0, edit rng)
+  van.drive_by(@then, 10.0)
+
+  cleaned = clean(van.log)
+  mailbox = cleaned.points[0]
+  accepted = trip.filter(fix => not cleaned.rejected.has(fix.line))
+  farthest = accepted.max_by(fix => distance(mailbox.center, fix.place)) else panic("it parked")
+  length = distance(mailbox.center, farthest.place)
+
+  // Once the van has left another stop, or parked at the mailbox again, it's on a new trip.
+  is_new_trip = cleaned.points[1..].any(point => {
+    has_parked = distance(mailbox.center, point.center) <= 7.5
+      and trip.any(fix => fix.place == point.center and point.arrival <= fix.time < farthest.time)
+    point.kind is :stop and (point.departure < farthest.time or has_parked)
+  })
+
+  length <= 15 or is_new_trip or cleaned.points.any(point => {
+    point.arrival <= farthest.time <= point.departure and point.place == farthest.place
+  })
+}
+
+test "a drive from a stop keeps its farthest fix, whatever its shape" (ramble: Ramble, seed: u8) {
+  expect ramble.keeps_farthest(seed)
+}
+
+type LoopRadius = Int where 4 <= it <= 25
+type Stem = Int where 10 <= it <= 150
+type Slant = Int where -45 <= it <= 45
+type Aside = Int where -12 <= it <= 12
+type Speedometer = Int where 3 <= it <= 8
+type Interval = Int where 1 <= it <= 5
+
+// A driveway that goes north from the road, and ends in a circle.
+data TurningLoop {
+  stem: Stem,
+  slant: Slant,  // In degrees east of north.
+  radius: LoopRadius,
+  is_clockwise: Bool,
+  speed: Speedometer,
+  interval: Interval,
+  aside: Aside,  // How many meters past the far end the van waits.
+  wait: Ticks,
+}
+
+// Drives round the circle between two angles, which are measured from the stem.
+fn TurningLoop.drive_round(self, edit van: Van, from: F64, to: F64) {
+  radius = F64(@radius)
+  slant = F64(@slant).to_radians()
+  steps = (to - from) * radius / F64(@speed * @interval)
+  ticks = steps.ceil().to_int() else panic("it's a short way")
+  for tick in 1..=ticks {
+    angle = from + (to - from) * F64(tick) / F64(ticks)
+    along = F64(@stem) + radius * (1.0 - angle.cos())
+    across = radius * angle.sin() * if @is_clockwise { -1.0 } else { 1.0 }
+    van.east = along * slant.sin() + across * slant.cos()
+    van.north = along * slant.cos() - across * slant.sin()
+    van.tick()
+  }
+}
+
+// Drives up from the road, round the loop, back, and on along the road. Returns how far the track
+// falls short of the farthest fix from the driveway's mouth, or 0 if that's within the radius.
+fn TurningLoop.shortfall(self, take start: Van, jitter: F64, edit rng: random.Rng) -> Meters {
+  var van = start
+  first = van.log.size
+  slant = F64(@slant).to_radians()
+  porch = tau / 2.0 + F64(@aside) / F64(@radius)
+  van.drive_to(F64(@stem) * slant.sin(), F64(@stem) * slant.cos(), F64(@speed))
+  @drive_round(edit van, 0.0, porch)
+  van.park(@wait, jitter, edit rng)
+  @drive_round(edit van, porch, tau)
+  van.drive_to(0.0, 0.0, F64(@speed))
+  trip = copy van.log[first..]
+  van.drive_to(600.0, 0.0, 15.0)
+
+  longest = trip.map(fix => distance(place(0.0), fix.place)).max() else panic("it drove")
+  if longest <= 15 { return 0 }
+  points = clean(van.log).points.filter(point => trip.any(fix => fix.place == point.place))
+  longest - (points.map(point => distance(place(0.0), point.place)).max() else 0)
+}
+
+test "a turning loop keeps its far end, after a stop at its mailbox" (
+  driveway: TurningLoop,
+  jitter: Jitter,
+  seed: u8,
+) {
+  var van = Van { interval: driveway.interval }, rng = random.new(seed)
+  van.park(15, 0.0, edit rng)
+  expect driveway.shortfall(van, F64(jitter), edit rng) == 0
+}
