@@ -13,23 +13,21 @@ pub type Finder {
   pub readonly rule: StopRule,
   pub readonly previous: Point? = none,  // The latest point that was given out.
   pub readonly stay: Stay? = none,       // The stop in progress.
-  pub readonly waiting: List<Fix> = [],  // The fixes that are in no point yet.
+  pub readonly waiting: List<Fix> = [],  // The fixes that may yet begin a stop.
+  pub readonly ahead: List<Fix> = [],    // Later ones, which came while a stop waited to be drawn.
   trip: Trip? = none,
 }
-  // Time runs forward from the previous point, through the stop, to the last waiting fix.
+  // Time runs forward from the previous point, through the stop, to the last fix.
   claim if @previous is some(point) and @stay is some(stay) { point.departure < stay.point.arrival }
   claim if @previous is some(point) {
-    every fix in @waiting { point.departure < fix.time }
+    every fix in @waiting + @ahead { point.departure < fix.time }
   }
   claim if @stay is some(stay) {
-    every fix in @waiting { stay.point.departure < fix.time }
+    @waiting.size == 0 and every fix in @ahead { stay.point.departure < fix.time }
   }
-  claim is_rising(@waiting)
+  claim is_rising(@waiting + @ahead)
 
   claim if @stay is some(stay) { is_stop(stay.point, @rule) and stay.radius == @rule.radius }
-  claim if @stay is some(stay) and @waiting.first() is some(exit) {
-    not @rule.covers(stay.point.center, exit.place)
-  }
   claim if @stay is some(stay) and @previous is some(point) {
     point.segment != stay.point.segment or stay.from_entry.origin == point.place
   }
@@ -80,13 +78,13 @@ spec fn goes_beyond(point: Point, origin: Place, rule: StopRule) -> Bool {
 
 // The fixes that have come in, and haven't gone out in a point.
 pub spec fn Finder.held(self) -> [Fix] {
-  if @stay is some(stay) { stay.point.fixes + @waiting } else { @waiting }
+  if @stay is some(stay) { stay.point.fixes + @ahead } else { @waiting + @ahead }
 }
 
 pub spec fn Finder.is_before(self, time: Moment) -> Bool {
   (@previous is not some(point) or point.departure < time)
     and (@stay is not some(stay) or stay.point.departure < time)
-    and every fix in @waiting { fix.time < time }
+    and every fix in @waiting + @ahead { fix.time < time }
 }
 
 pub fn Finder.new(rule: StopRule) -> Finder { Finder { rule } }
@@ -99,13 +97,28 @@ pub fn Finder.push(edit self, fix: Fix) {
     if fix.time < time { @is_before(time) }
   }
 
-  if @waiting.is_empty()
-      and edit @stay is some(stay)
-      and @rule.covers(stay.point.center, fix.place) {
+  @ahead.push(fix)
+  _ = @admit()
+}
+
+// Moves the next fix from `ahead` to the stop or to `waiting`. Returns false if there's none, or if
+// it has left the stop.
+fn Finder.admit(edit self) -> Bool {
+  claim @held() == (old self).held()
+  claim every time: Moment {
+    if (old self).is_before(time) { @is_before(time) }
+  }
+
+  fix = @ahead.first() else return false
+  if edit @stay is some(stay) {
+    if not @rule.covers(stay.point.center, fix.place) { return false }
     stay.add(fix)
   } else {
     @waiting.push(fix)
   }
+
+  @ahead.remove(0)
+  true
 }
 
 // Returns the track's next point, if it's settled.
@@ -126,46 +139,71 @@ pub fn Finder.next(edit self, has_ended: Bool) -> Point? {
 
   claim if result is some(point) and point.kind is :stop { is_stop(point, @rule) }
 
-  // The last stop is remembered, and a trip from it keeps its turnaround.
-  claim if result is some(point) and point.kind is :stop {
-    @trip?.start == point.center
-  } else {
-    @trip?.start == (old @trip)?.start
-  }
-
-  claim if result is some(point) and point.kind is :stop and @waiting.first() is some(exit) {
+  // The drive since the last stop is remembered, and a trip from there keeps its far end.
+  claim @trip == if result is some(point) { trip_after(old @trip, point, @rule) } else { old @trip }
+  claim if result is some(point) and point.kind is :stop and @ahead.first() is some(exit) {
     keeps_turnaround(point, (old @trip)?.start, old @previous, exit, @rule)
   }
 
-  if @stay is none {
-    if @waiting.is_empty() { return none }
-    center = @rule.resting_place(@waiting)
-    if center is none and not has_ended and not @rule.is_left_behind(@waiting) { return none }
-    if center is some(place) and @waiting.all(fix => @may_collapse(fix, place)) {
-      @stay = gather(@trip?.start, @entry(), place, @waiting, @rule.radius)
-      @waiting.clear()
-    } else {
-      fix = @waiting.remove(0)
-      if edit @trip is some(trip) {
-        trip.reach = max(trip.reach, distance(trip.start, fix.place))
-      }
-
-      @previous = Point.travel(fix)
-      return @previous
+  loop {
+    invariant @held() == (old self).held() and @previous == old @previous and @trip == old @trip
+    invariant every time: Moment {
+      if (old self).is_before(time) { @is_before(time) }
     }
+
+    if @sort_waiting(has_ended and @ahead.is_empty()) is some(point) { return point }
+    if not @admit() { return @finish_stay(has_ended) }
+  }
+}
+
+// Makes a stop of the waiting fixes, or gives out the first as travel, once it's clear which.
+fn Finder.sort_waiting(edit self, has_ended: Bool) -> Point? {
+  if @waiting.is_empty() { return none }
+  center = @rule.resting_place(@waiting)
+  if center is none and not has_ended and not @rule.is_left_behind(@waiting) { return none }
+  if center is some(place) and @waiting.all(fix => @may_collapse(fix, place)) {
+    @stay = gather(@trip?.start, @entry(), place, @waiting, @rule.radius)
+    @waiting.clear()
+    return none
   }
 
-  if @waiting.is_empty() and not has_ended { return none }
-  stay = @stay.take() else panic("a stop is in progress")
-  exit = if @waiting.first() is some(fix) and fix.segment == stay.point.segment {
+  @give_out(Point.travel(@waiting.remove(0)))
+}
+
+fn Finder.finish_stay(edit self, has_ended: Bool) -> Point? {
+  stay = try @stay
+  if @ahead.is_empty() and not has_ended { return none }
+  exit = if @ahead.first() is some(fix) and fix.segment == stay.point.segment {
     fix.place
   } else {
     none
   }
 
-  @trip = Trip { start: stay.point.center, reach: @rule.radius }
-  @previous = stay.finish(exit)
-  @previous
+  point = stay.finish(exit)
+  @stay = none
+  @give_out(point)
+}
+
+fn Finder.give_out(edit self, point: Point) -> Point {
+  proved require @stay is none
+  proved require every fix in @waiting + @ahead { point.departure < fix.time }
+
+  @trip = trip_after(@trip, point, @rule)
+  @previous = point
+  point
+}
+
+fn trip_after(trip: Trip?, point: Point, rule: StopRule) -> Trip? {
+  claim if point.kind is :stop { result == Trip { start: point.center, reach: rule.radius } }
+  claim if point.kind is :travel and trip is some(before) {
+    result is some(after)
+      and after.start == before.start
+      and after.reach == max(before.reach, distance(before.start, point.place))
+  }
+
+  if point.kind is :stop { return Trip { start: point.center, reach: rule.radius } }
+  Trip { start, reach } = try trip
+  Trip { start, reach: max(reach, distance(start, point.place)) }
 }
 
 // Whether a new stop at `center` may take in a fix from before it was noticed. Back where it last
