@@ -1,22 +1,78 @@
 // A stop in progress, and where to draw it once it's over.
 import ./fixes { Fix }
-import ./geo { Place, distance }
+import ./geo { Meters, Place, distance }
+import ./jumps { Lookahead }
 import ./points { Point }
 import ./rest { Radius }
 
-// Of a stop's fixes, the one that's farthest from some origin.
-pub data Reach { origin: Place, farthest: Place }
+// How many lookaheads a stop waits to see whether the vehicle gets back to the stop before.
+pub const patience = 10
 
-fn Reach.extend(edit self, place: Place) {
-  if distance(@origin, place) > distance(@origin, @farthest) { @farthest = place }
+// The drive since the last stop. `reach` is how far from that stop's center the track has been
+// drawn, counting the stop itself as its whole radius.
+pub data Trip { start: Place, reach: Meters }
+
+// Of a stop's fixes, the one that's farthest from some origin.
+type Reach { origin: Place, farthest: Place, length: Meters }
+  claim @length == distance(@origin, @farthest)
+
+fn Reach.new(origin: Place, farthest: Place) -> Reach {
+  Reach { origin, farthest, length: distance(origin, farthest) }
 }
 
-fn Reach.exceeds(self, radius: Radius) -> Bool { distance(@origin, @farthest) > radius }
+fn Reach.extend(edit self, place: Place) {
+  if @is_passed_by(place) { self = Reach(@origin, place) }
+}
+
+fn Reach.is_passed_by(self, place: Place) -> Bool { distance(@origin, place) > @length }
+
+type Outcome = came_back | went_farther | unsettled
+
+// Which the vehicle did first after it left the stop.
+fn Reach.outcome(self, way_out: [Fix], radius: Radius) -> Outcome {
+  for fix in way_out {
+    length = distance(@origin, fix.place)
+    if length > @length { return :went_farther }
+    if length <= radius { return :came_back }
+  }
+
+  :unsettled
+}
 
 // Whether one of the fixes is at `place`, and none is farther from `origin`.
-pub spec fn is_farthest(place: Place, origin: Place, fixes: [Fix]) -> Bool {
+spec fn is_farthest(place: Place, origin: Place, fixes: [Fix]) -> Bool {
   (any fix in fixes { fix.place == place })
     and every fix in fixes { distance(origin, fix.place) <= distance(origin, place) }
+}
+
+// If the stop is the farthest that a trip has been, or the vehicle turns here for the trip's start,
+// and it gets back there without going farther, or still might, the stop is drawn at its far end.
+pub spec fn keeps_far_end(
+  point: Point,
+  trip: Trip,
+  later: [Fix],
+  has_ended: Bool,
+  radius: Radius,
+) -> Bool {
+  turns = later.first() is some(exit) and heads_for(trip.start, point.center, exit.place, radius)
+  every fix in point.fixes {
+    length = distance(trip.start, fix.place)
+    comes_back = any i in 0..later.size {
+      distance(trip.start, later[i].place) <= radius
+        and stays_within(later[..i + 1], point.segment, trip.start, length)
+    }
+
+    may_come_back = not has_ended and stays_within(later, point.segment, trip.start, length)
+    if (length > trip.reach or (turns and length > radius)) and (comes_back or may_come_back) {
+      is_farthest(point.place, trip.start, point.fixes)
+    }
+  }
+}
+
+spec fn stays_within(fixes: [Fix], segment: Int, origin: Place, length: Meters) -> Bool {
+  every fix in fixes {
+    fix.segment == segment and distance(origin, fix.place) <= length
+  }
 }
 
 // The way through the inner half of a stop's circle. On a short driveway the whole circle reaches
@@ -29,7 +85,7 @@ data Passage {
 
 fn Passage.add(edit self, place: Place, is_inner: Bool) {
   if @farthest is none and not is_inner {
-    @way_in = Reach { origin: place, farthest: place }
+    @way_in = Reach(place, place)
     return
   }
 
@@ -42,83 +98,135 @@ fn Passage.add(edit self, place: Place, is_inner: Bool) {
   }
 }
 
-// Which trip ends here only shows when the vehicle leaves, so this follows each that might.
+// Which trip ends here only shows after the vehicle leaves, so this follows each that might.
 pub type Stay {
   pub readonly point: Point,
-  pub readonly from_stop: Reach?,  // From the center of the stop before.
-  pub readonly from_entry: Reach,  // From the track's last point before this stop.
-  round_trip: Place? = none,       // The far end of a trip that got back to the stop before.
+  pub readonly trip: Trip?,
+  from_stop: Reach?,          // From the start of that trip.
+  from_entry: Reach,          // From the track's last point before this stop.
+  round_trip: Place? = none,  // The far end of a trip that got back to the stop before.
   passage: Passage,
   pub readonly radius: Radius,
 }
   claim @point.kind is :stop and @point.place == @point.center
+  claim @from_stop?.origin == @trip?.start
   claim if @from_stop is some(reach) { is_farthest(reach.farthest, reach.origin, @point.fixes) }
   claim is_farthest(@from_entry.farthest, @from_entry.origin, @point.fixes)
 
-pub fn Stay.new(
-  last_stop: Place?,
-  entry: Place,
-  center: Place,
-  first: Fix,
-  radius: Radius,
-) -> Stay {
-  var passage = Passage { way_in: Reach { origin: entry, farthest: entry } }
+pub fn Stay.new(trip: Trip?, entry: Place, center: Place, first: Fix, radius: Radius) -> Stay {
+  claim result.entry() == entry
+
+  var passage = Passage { way_in: Reach(entry, entry) }
   passage.add(first.place, is_inner(center, first.place, radius))
   Stay {
     point: Point.stop(center, first),
-    from_stop: last_stop.map(origin => Reach { origin, farthest: first.place }),
-    from_entry: Reach { origin: entry, farthest: first.place },
+    trip,
+    from_stop: trip.map(drive => Reach(drive.start, first.place)),
+    from_entry: Reach(entry, first.place),
     passage,
     radius,
   }
 }
 
+// The track's last point before this stop.
+pub fn Stay.entry(self) -> Place { @from_entry.origin }
+
 pub fn Stay.add(edit self, fix: Fix) {
   proved require @point.departure < fix.time
+  claim @entry() == (old self).entry()
+  claim @point.fixes == old @point.fixes + [fix]
+  claim @point.center == old @point.center and @point.segment == old @point.segment
 
   @point.add(fix)
-  if edit @from_stop is some(reach) {
-    reach.extend(fix.place)
-    if reach.exceeds(@radius) and is_inner(reach.origin, fix.place, @radius) {
-      @round_trip = reach.farthest
+  if edit @from_stop is some(reach) { reach.extend(fix.place) }
+  @from_entry.extend(fix.place)
+  @passage.add(fix.place, is_inner(@point.center, fix.place, @radius))
+  if @farthest_yet() is some(reach) and @is_back(reach, fix.place) { @round_trip = reach.farthest }
+}
+
+// The reach from the stop before, if the trip from there has been no farther.
+fn Stay.farthest_yet(self) -> Reach? {
+  reach = try @from_stop
+  if reach.length > (try @trip).reach { reach } else { none }
+}
+
+// Whether a fix of this stop is back at the stop before. Where their circles overlap, jitter around
+// this one's center or on the way to it mustn't count, and nothing does if they're at one spot.
+fn Stay.is_back(self, reach: Reach, place: Place) -> Bool {
+  center = @point.center
+  if distance(reach.origin, place) > @radius { return false }
+  if is_inner(reach.origin, center, @radius) { return false }
+  is_inner(reach.origin, place, @radius)
+    or not (is_inner(center, place, @radius) or reach.is_passed_by(center))
+}
+
+// A stop is drawn at its center, unless that would cut the end off an out-and-back trip. `later`
+// has the fixes since the vehicle left. Returns none if it takes more of them to tell.
+pub fn Stay.finish(self, later: [Fix], has_ended: Bool, lookahead: Lookahead) -> Point? {
+  claim if result is none { not has_ended and later.size < patience * lookahead }
+  claim if result is some(point) {
+    point.kind is :stop
+      and point.fixes == @point.fixes
+      and point.center == @point.center
+      and point.segment == @point.segment
+  }
+
+  claim if result is some(point) and @trip is some(trip) {
+    keeps_far_end(point, trip, later, has_ended, @radius)
+  }
+
+  end = later.find_where(fix => fix.segment != @point.segment) else later.size
+  way_out = later[..end]
+  is_over = has_ended or end < later.size
+  var cut_short: Place? = none  // The far end of a trip whose fixes end on the way back.
+  if @far_end_so_far(way_out) is some(reach) {
+    match reach.outcome(way_out, @radius) {
+      :came_back => return @drawn_at(reach.farthest)
+      :went_farther => {}
+      :unsettled if is_over => if way_out.last() is some(last)
+          and distance(reach.origin, last.place) < distance(reach.origin, @point.center) {
+        cut_short = reach.farthest
+      }
+      :unsettled if end / patience < lookahead => return none
+      :unsettled => return @drawn_at(reach.farthest)
     }
   }
 
-  @from_entry.extend(fix.place)
-  @passage.add(fix.place, is_inner(@point.center, fix.place, @radius))
+  far_end = @round_trip else @far_end_from_road(way_out) else cut_short
+  @drawn_at(far_end else @turn_inside(way_out) else @point.center)
 }
 
-// A stop is drawn at its center, unless that would cut the end off an out-and-back trip. `exit` is
-// the first place outside the radius, or none if the track ends here.
-pub fn Stay.finish(self, exit: Place?) -> Point {
+fn Stay.drawn_at(self, place: Place) -> Point {
   var point = @point
-  if @turnaround(exit) is some(place) { point.move_to(place) }
+  point.move_to(place)
   point
 }
 
-fn Stay.turnaround(self, exit: Place?) -> Place? {
+// The reach from the stop before, if the trip from there may have its far end here. A stray fix on
+// the way in may have been farther, so it also counts if the vehicle turns for that stop here.
+fn Stay.far_end_so_far(self, way_out: [Fix]) -> Reach? {
+  if @farthest_yet() is some(reach) { return reach }
+  reach = try @from_stop
+  exit = (try way_out.first()).place
+  turns = heads_for(reach.origin, @point.center, exit, @radius)
+  if turns and reach.length > @radius { reach } else { none }
+}
+
+fn Stay.far_end_from_road(self, way_out: [Fix]) -> Place? {
+  exit = (try way_out.first()).place
+  if @from_entry.length > @radius and turns_back(@entry(), @point.center, exit) {
+    @from_entry.farthest
+  } else {
+    none
+  }
+}
+
+// The far end of a trip that turned back without leaving the circle.
+fn Stay.turn_inside(self, way_out: [Fix]) -> Place? {
   center = @point.center
-  if @from_stop is some(reach) and reach.exceeds(@radius) {
-    if exit is some(place) and heads_for(reach.origin, center, place, @radius) {
-      return reach.farthest
-    }
-  }
-
-  if exit is some(place)
-      and @from_entry.exceeds(@radius)
-      and turns_back(@from_entry.origin, center, place) {
-    return @from_entry.farthest
-  }
-
-  // The rest are trips that turned back without leaving the circle.
-  if @round_trip is some(place) and @from_stop is some(reach) {
-    // If the two stops are at one spot, that was only jitter.
-    if not is_inner(reach.origin, center, @radius) { return place }
-  }
-
-  way_in = @passage.way_in.origin
-  way_out = try (@passage.way_out else exit)
-  if not is_inner(center, way_in, @radius) and turns_back(way_in, center, way_out) {
+  before = @passage.way_in.origin
+  after = try (@passage.way_out else way_out.first()?.place)
+  if not is_inner(center, before, @radius) and turns_back(before, center, after) {
     @passage.farthest
   } else {
     none
@@ -130,7 +238,7 @@ pub fn is_inner(center: Place, place: Place, radius: Radius) -> Bool {
 }
 
 // Whether the step from `center` to `exit` reaches the goal, or points at it to within 30 degrees.
-pub fn heads_for(goal: Place, center: Place, exit: Place, radius: Radius) -> Bool {
+fn heads_for(goal: Place, center: Place, exit: Place, radius: Radius) -> Bool {
   claim if distance(goal, exit) <= radius { result }
 
   gain = distance(goal, center) - distance(goal, exit)

@@ -1,16 +1,14 @@
 // Sorts good fixes into travel and stops.
 import ./fixes { Fix }
-import ./geo { Meters, Place, distance }
+import ./geo { Place, distance }
+import ./jumps { Lookahead }
 import ./points { Point }
 import ./rest { Radius, StopRule }
-import ./stays { Stay, heads_for, is_farthest, is_inner }
-
-// The drive since the last stop. `reach` is how far from that stop's center the track has been
-// drawn, counting the stop itself as its whole radius.
-data Trip { start: Place, reach: Meters }
+import ./stays { Stay, Trip, is_inner, keeps_far_end, patience }
 
 pub type Finder {
   pub readonly rule: StopRule,
+  pub readonly lookahead: Lookahead,
   pub readonly previous: Point? = none,  // The latest point that was given out.
   pub readonly stay: Stay? = none,       // The stop in progress.
   pub readonly waiting: List<Fix> = [],  // The fixes that may yet begin a stop.
@@ -27,11 +25,12 @@ pub type Finder {
   }
   claim is_rising(@waiting + @ahead)
 
-  claim if @stay is some(stay) { is_stop(stay.point, @rule) and stay.radius == @rule.radius }
-  claim if @stay is some(stay) and @previous is some(point) {
-    point.segment != stay.point.segment or stay.from_entry.origin == point.place
+  claim if @stay is some(stay) {
+    is_stop(stay.point, @rule) and stay.radius == @rule.radius and stay.trip == @trip
   }
-  claim if @stay is some(stay) { stay.from_stop?.origin == @trip?.start }
+  claim if @stay is some(stay) and @previous is some(point) {
+    point.segment != stay.point.segment or stay.entry() == point.place
+  }
 
 spec fn is_rising(fixes: [Fix]) -> Bool {
   every j in 0..fixes.size {
@@ -46,36 +45,6 @@ pub spec fn is_stop(point: Point, rule: StopRule) -> Bool {
     and every fix in point.fixes { distance(point.center, fix.place) <= rule.radius }
 }
 
-// If a stop reaches beyond the radius of the stop before, and the vehicle heads back there, it's
-// drawn at its farthest fix from there. Failing that, the same goes for the point before it.
-spec fn keeps_turnaround(
-  point: Point,
-  last_stop: Place?,
-  previous: Point?,
-  exit: Fix,
-  rule: StopRule,
-) -> Bool {
-  if exit.segment != point.segment { return true }
-  if last_stop is some(start)
-      and goes_beyond(point, start, rule)
-      and heads_for(start, point.center, exit.place, rule.radius) {
-    return is_farthest(point.place, start, point.fixes)
-  }
-
-  if previous is some(entry)
-      and entry.segment == point.segment
-      and goes_beyond(point, entry.place, rule)
-      and distance(entry.place, exit.place) <= rule.radius {
-    return is_farthest(point.place, entry.place, point.fixes)
-  }
-
-  true
-}
-
-spec fn goes_beyond(point: Point, origin: Place, rule: StopRule) -> Bool {
-  any fix in point.fixes { distance(origin, fix.place) > rule.radius }
-}
-
 // The fixes that have come in, and haven't gone out in a point.
 pub spec fn Finder.held(self) -> [Fix] {
   if @stay is some(stay) { stay.point.fixes + @ahead } else { @waiting + @ahead }
@@ -87,7 +56,7 @@ pub spec fn Finder.is_before(self, time: Moment) -> Bool {
     and every fix in @waiting + @ahead { fix.time < time }
 }
 
-pub fn Finder.new(rule: StopRule) -> Finder { Finder { rule } }
+pub fn Finder.new(rule: StopRule, lookahead: Lookahead) -> Finder { Finder { rule, lookahead } }
 
 // Call `next` until it returns none, before pushing again.
 pub fn Finder.push(edit self, fix: Fix) {
@@ -141,9 +110,12 @@ pub fn Finder.next(edit self, has_ended: Bool) -> Point? {
 
   // The drive since the last stop is remembered, and a trip from there keeps its far end.
   claim @trip == if result is some(point) { trip_after(old @trip, point, @rule) } else { old @trip }
-  claim if result is some(point) and point.kind is :stop and @ahead.first() is some(exit) {
-    keeps_turnaround(point, (old @trip)?.start, old @previous, exit, @rule)
+  claim if result is some(point) and point.kind is :stop and old @trip is some(trip) {
+    keeps_far_end(point, trip, @ahead, has_ended, @rule.radius)
   }
+
+  // A stop doesn't wait long to be drawn.
+  claim if result is none { @ahead.size < patience * @lookahead }
 
   loop {
     invariant @held() == (old self).held() and @previous == old @previous and @trip == old @trip
@@ -162,7 +134,7 @@ fn Finder.sort_waiting(edit self, has_ended: Bool) -> Point? {
   center = @rule.resting_place(@waiting)
   if center is none and not has_ended and not @rule.is_left_behind(@waiting) { return none }
   if center is some(place) and @waiting.all(fix => @may_collapse(fix, place)) {
-    @stay = gather(@trip?.start, @entry(), place, @waiting, @rule.radius)
+    @stay = gather(@trip, @entry(), place, @waiting, @rule.radius)
     @waiting.clear()
     return none
   }
@@ -173,13 +145,7 @@ fn Finder.sort_waiting(edit self, has_ended: Bool) -> Point? {
 fn Finder.finish_stay(edit self, has_ended: Bool) -> Point? {
   stay = try @stay
   if @ahead.is_empty() and not has_ended { return none }
-  exit = if @ahead.first() is some(fix) and fix.segment == stay.point.segment {
-    fix.place
-  } else {
-    none
-  }
-
-  point = stay.finish(exit)
+  point = try stay.finish(@ahead, has_ended, @lookahead)
   @stay = none
   @give_out(point)
 }
@@ -227,13 +193,13 @@ fn Finder.entry(self) -> Place {
   }
 }
 
-fn gather(last_stop: Place?, entry: Place, center: Place, fixes: [Fix], radius: Radius) -> Stay {
+fn gather(trip: Trip?, entry: Place, center: Place, fixes: [Fix], radius: Radius) -> Stay {
   proved require fixes.size > 0 and is_rising(fixes)
-  claim result.from_stop?.origin == last_stop and result.from_entry.origin == entry
+  claim result.trip == trip and result.entry() == entry
   claim result.point.center == center and result.point.segment == fixes[0].segment
   claim result.point.fixes == fixes and result.radius == radius
 
-  var stay = Stay.new(last_stop, entry, center, fixes[0], radius)
+  var stay = Stay.new(trip, entry, center, fixes[0], radius)
   for i in 1..fixes.size { stay.add(fixes[i]) }
 
   stay

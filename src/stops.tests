@@ -3,7 +3,7 @@ import ./drives { along, place, timed }
 const rule = StopRule { radius: 15, min_stop: 10s }
 
 fn points_of(track: [Fix]) -> List<Point> {
-  var finder = Finder.new(rule), found = List<Point>()
+  var finder = Finder.new(rule, 30), found = List<Point>()
   for fix in track {
     finder.push(fix)
     while finder.next(has_ended: false) is some(point) { found.push(point) }
@@ -91,4 +91,54 @@ test "a stray fix on the way in doesn't hide the turnaround" {
   var track = along(parked(0) + [20, 40, 60] + parked(60) + [40, 20, 0])
   track[16].place = place(62.0, 17.0)
   expect sketch(track) == "0(0..13) 20 40 62 63(17..30) 40 20 0"
+}
+
+// A wait with one fix at 63, and an exit that's nearer the mailbox but doesn't head for it.
+fn porch_then(later: [Int]) -> List<Fix> {
+  var track = along(parked(0) + [20, 40] + parked(60) + [55] + later)
+  track[30].place = place(55.0, 20.0)
+  track
+}
+
+test "what the vehicle does next says whether a stop was the far end" {
+  expect sketch(porch_then([40, 20, 0, 90])) == "0(0..13) 20 40 63(16..29) 55 40 20 0 90"
+  expect sketch(porch_then([80, 40, 0])) == "0(0..13) 20 40 60(16..29) 55 80 40 0"
+}
+
+test "a trip whose fixes end on the way back keeps its far end" {
+  expect sketch(porch_then([])) == "0(0..13) 20 40 63(16..29) 55"
+
+  // Nobody drove to the new segment, so the trip didn't go farther.
+  var track = porch_then([900])
+  track[31].segment = 2
+  expect sketch(track) == "0(0..13) 20 40 63(16..29) 55 900"
+}
+
+test "a stop that's still in doubt after ten lookaheads is drawn at its farthest fix" {
+  var finder = Finder.new(rule, 30), drawn = List<(Int, Place)>()
+  var track = porch_then(List.filled(400, 0))
+  for edit fix in track[31..] {
+    angle = F64(fix.line - 29) / 4.0
+    fix.place = place(58.0 * angle.cos(), 58.0 * angle.sin())
+  }
+
+  for fix in track {
+    finder.push(fix)
+    while finder.next(has_ended: false) is some(point) {
+      if point.kind is :stop { drawn.push((fix.line, point.place)) }
+    }
+  }
+
+  expect drawn == [(14, place(0.0)), (329, place(63.0))]
+}
+
+test "a trip can get back to the mailbox without leaving the porch's circle" {
+  var track = along(parked(0) + [17] + parked(22) + [12, 5, 0])
+  track[30].place = place(5.0, 26.0)
+  track[31].place = place(0.0, 50.0)
+  expect sketch(track) == "0(0..13) 25(14..29) 5 1"
+}
+
+test "but a neighbor's scribble that strays over the radius is no trip" {
+  expect sketch(along(parked(0) + parked(17) + [40, 60])) == "0(0..13) 17(14..27) 40 60"
 }

@@ -35,7 +35,7 @@ pub type Track {
   }
 
 pub fn Track.new(rule: StopRule, max_speed: Speed, lookahead: Lookahead) -> Track {
-  Track { screen: Screen.new(max_speed, lookahead), finder: Finder.new(rule) }
+  Track { screen: Screen.new(max_speed, lookahead), finder: Finder.new(rule, lookahead) }
 }
 
 // Call `next` until it returns none, before pushing again.
