@@ -142,3 +142,12 @@ test "a trip can get back to the mailbox without leaving the porch's circle" {
 test "but a neighbor's scribble that strays over the radius is no trip" {
   expect sketch(along(parked(0) + parked(17) + [40, 60])) == "0(0..13) 17(14..27) 40 60"
 }
+
+test "a mailbox on the way back to the stop before stays at its center" {
+  track = along(parked(0) + [30, 60, 90, 120, 90, 70] + parked(60) + [40, 20, 0])
+  expect sketch(track) == "0(0..13) 30 60 90 120 90 60(19..33) 40 20 0"
+
+  // This one's circle reaches into the other's.
+  near = along(parked(0) + [30, 60, 90, 60, 35] + parked(25) + [12, 0, -20])
+  expect sketch(near) == "0(0..13) 30 60 90 60 25(18..33) 0 -20"
+}
