@@ -404,3 +404,37 @@ test "a turning loop keeps its far end, after a stop at its mailbox" (
   van.park(15, 0.0, edit rng)
   expect driveway.shortfall(van, F64(jitter), edit rng) == 0
 }
+
+type Stretch = Int where 50 <= it <= 300
+
+// A drive to the next mailbox, which may first go the other way and turn round.
+data Hop { is_east: Bool, detour: Stretch?, length: Stretch }
+
+test "a mailbox on a straight road stays at its center, whichever way the van is going" (
+  hops: List<Hop>,
+  speed: Speedometer,
+  interval: Interval,
+  jitter: Jitter,
+  seed: u8,
+) {
+  var van = Van { interval }, rng = random.new(seed), passed = List<Moment>()
+  van.park(15, 0.0, edit rng)
+  for hop in hops.first_items(6) {
+    way = if hop.is_east { 1.0 } else { -1.0 }
+    if hop.detour is some(detour) { van.drive_to(van.east - way * F64(detour), 0.0, F64(speed)) }
+    van.drive_to(van.east + way * F64(hop.length), 0.0, F64(speed))
+    van.park(10, F64(jitter), edit rng)
+    passed.push(Moment.from_seconds(van.second))
+    van.park(10, F64(jitter), edit rng)
+    van.drive_to(van.east + way * 50.0, 0.0, F64(speed))
+  }
+
+  points = clean(van.log).points
+  for time in passed {
+    expect points.any(point => {
+      point.kind is :stop
+        and point.arrival <= time <= point.departure
+        and point.place == point.center
+    })
+  }
+}
