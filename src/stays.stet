@@ -50,11 +50,15 @@ spec fn is_farthest(place: Place, origin: Place, fixes: [Fix]) -> Bool {
 pub spec fn keeps_far_end(
   point: Point,
   trip: Trip,
+  entry: Place?,
   later: [Fix],
   has_ended: Bool,
   radius: Radius,
 ) -> Bool {
-  turns = later.first() is some(exit) and heads_for(trip.start, point.center, exit.place, radius)
+  turns = entry is some(before)
+    and later.first() is some(exit)
+    and heads_for(trip.start, point.center, exit.place, radius)
+    and not heads_for(trip.start, before, point.center, radius)
   every fix in point.fixes {
     length = distance(trip.start, fix.place)
     comes_back = any i in 0..later.size {
@@ -172,7 +176,7 @@ pub fn Stay.finish(self, later: [Fix], has_ended: Bool, lookahead: Lookahead) ->
   }
 
   claim if result is some(point) and @trip is some(trip) {
-    keeps_far_end(point, trip, later, has_ended, @radius)
+    keeps_far_end(point, trip, @entry(), later, has_ended, @radius)
   }
 
   end = later.find_where(fix => fix.segment != @point.segment) else later.size
@@ -209,6 +213,7 @@ fn Stay.far_end_so_far(self, way_out: [Fix]) -> Reach? {
   reach = try @from_stop
   exit = (try way_out.first()).place
   turns = heads_for(reach.origin, @point.center, exit, @radius)
+    and not heads_for(reach.origin, @entry(), @point.center, @radius)
   if turns and reach.length > @radius { reach } else { none }
 }
 

@@ -111,7 +111,8 @@ pub fn Finder.next(edit self, has_ended: Bool) -> Point? {
   // The drive since the last stop is remembered, and a trip from there keeps its far end.
   claim @trip == if result is some(point) { trip_after(old @trip, point, @rule) } else { old @trip }
   claim if result is some(point) and point.kind is :stop and old @trip is some(trip) {
-    keeps_far_end(point, trip, @ahead, has_ended, @rule.radius)
+    entry = if old @previous?.segment == point.segment { old @previous?.place } else { none }
+    keeps_far_end(point, trip, entry, @ahead, has_ended, @rule.radius)
   }
 
   // A stop doesn't wait long to be drawn.
