@@ -236,3 +236,29 @@ test "a mailbox on a straight road is drawn at its center" with scenarios {
     """
   expect_track(places, points)
 }
+
+test "a loop that's entered from the open road keeps its far end" with scenarios {
+  places = """
+    45.00000,-93.00120 45.00000,-93.00060 45.00000,-93.00000 45.00020,-93.00000
+    45.00040,-93.00000 45.00055,-93.00000 45.00063,-92.99990 45.00070,-92.99994
+    45.00075,-93.00000 45.00075,-93.00000 45.00075,-93.00000 45.00075,-93.00000
+    45.00072,-93.00004 45.00065,-93.00011 45.00055,-93.00000 45.00040,-93.00000
+    45.00020,-93.00000 45.00000,-93.00000 45.00000,-92.99940
+    """
+  points = """
+    travel,2027-01-07T09:00:00Z,2027-01-07T09:00:00Z,45.0000000,-93.0012000,1,0.0,1
+    travel,2027-01-07T09:00:05Z,2027-01-07T09:00:05Z,45.0000000,-93.0006000,1,47.3,1
+    travel,2027-01-07T09:00:10Z,2027-01-07T09:00:10Z,45.0000000,-93.0000000,1,94.6,1
+    travel,2027-01-07T09:00:15Z,2027-01-07T09:00:15Z,45.0002000,-93.0000000,1,116.8,1
+    travel,2027-01-07T09:00:20Z,2027-01-07T09:00:20Z,45.0004000,-93.0000000,1,139.1,1
+    travel,2027-01-07T09:00:25Z,2027-01-07T09:00:25Z,45.0005500,-93.0000000,1,155.7,1
+    travel,2027-01-07T09:00:30Z,2027-01-07T09:00:30Z,45.0006300,-92.9999000,1,167.6,1
+    stop,2027-01-07T09:00:35Z,2027-01-07T09:01:05Z,45.0007500,-93.0000000,7,183.1,1
+    travel,2027-01-07T09:01:10Z,2027-01-07T09:01:10Z,45.0005500,-93.0000000,1,205.3,1
+    travel,2027-01-07T09:01:15Z,2027-01-07T09:01:15Z,45.0004000,-93.0000000,1,222.0,1
+    travel,2027-01-07T09:01:20Z,2027-01-07T09:01:20Z,45.0002000,-93.0000000,1,244.2,1
+    travel,2027-01-07T09:01:25Z,2027-01-07T09:01:25Z,45.0000000,-93.0000000,1,266.5,1
+    travel,2027-01-07T09:01:30Z,2027-01-07T09:01:30Z,45.0000000,-92.9994000,1,313.8,1
+    """
+  expect_track(places, points)
+}
