@@ -438,3 +438,18 @@ test "a mailbox on a straight road stays at its center, whichever way the van is
     })
   }
 }
+
+type Road = Int where 50 <= it <= 500
+
+test "a turning loop keeps its far end when it's entered from the open road" (
+  driveway: TurningLoop,
+  road: Road,
+  has_stopped_before: Bool,
+) {
+  var van = Van { east: -F64(road), interval: driveway.interval }, rng = random.new(0)
+  van.park(if has_stopped_before { 15 } else { 1 }, 0.0, edit rng)
+  van.drive_to(0.0, 0.0, 15.0)
+
+  // Two fixes on either side of the far end can tie, to within the rounding of their degrees.
+  expect driveway.shortfall(van, 0.0, edit rng) <= 0.02
+}
