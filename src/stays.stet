@@ -107,33 +107,34 @@ pub type Stay {
   pub readonly point: Point,
   pub readonly trip: Trip?,
   from_stop: Reach?,          // From the start of that trip.
-  from_entry: Reach,          // From the track's last point before this stop.
+  from_road: List<Reach>,     // From each of the track's last points before this stop, in order.
   round_trip: Place? = none,  // The far end of a trip that got back to the stop before.
   passage: Passage,
   pub readonly radius: Radius,
 }
   claim @point.kind is :stop and @point.place == @point.center
-  claim @from_stop?.origin == @trip?.start
+  claim @from_stop?.origin == @trip?.start and @from_road.size > 0
   claim if @from_stop is some(reach) { is_farthest(reach.farthest, reach.origin, @point.fixes) }
-  claim is_farthest(@from_entry.farthest, @from_entry.origin, @point.fixes)
 
-pub fn Stay.new(trip: Trip?, entry: Place, center: Place, first: Fix, radius: Radius) -> Stay {
-  claim result.entry() == entry
+pub fn Stay.new(trip: Trip?, way_in: [Place], center: Place, first: Fix, radius: Radius) -> Stay {
+  proved require way_in.size > 0
+  claim result.entry() == way_in.last()
 
+  entry = way_in[way_in.size - 1]
   var passage = Passage { way_in: Reach(entry, entry) }
   passage.add(first.place, is_inner(center, first.place, radius))
   Stay {
     point: Point.stop(center, first),
     trip,
     from_stop: trip.map(drive => Reach(drive.start, first.place)),
-    from_entry: Reach(entry, first.place),
+    from_road: way_in.map(origin => Reach(origin, first.place)),
     passage,
     radius,
   }
 }
 
 // The track's last point before this stop.
-pub fn Stay.entry(self) -> Place { @from_entry.origin }
+pub fn Stay.entry(self) -> Place { @from_road[@from_road.size - 1].origin }
 
 pub fn Stay.add(edit self, fix: Fix) {
   proved require @point.departure < fix.time
@@ -143,7 +144,7 @@ pub fn Stay.add(edit self, fix: Fix) {
 
   @point.add(fix)
   if edit @from_stop is some(reach) { reach.extend(fix.place) }
-  @from_entry.extend(fix.place)
+  for edit reach in @from_road { reach.extend(fix.place) }
   @passage.add(fix.place, is_inner(@point.center, fix.place, @radius))
   if @farthest_yet() is some(reach) and @is_back(reach, fix.place) { @round_trip = reach.farthest }
 }
@@ -196,7 +197,8 @@ pub fn Stay.finish(self, later: [Fix], has_ended: Bool, lookahead: Lookahead) ->
     }
   }
 
-  far_end = @round_trip else @far_end_from_road(way_out) else cut_short
+  if not is_over and end < lookahead and @may_turn_back(way_out) { return none }
+  far_end = @round_trip else @far_end_from_road(way_out.first_items(lookahead)) else cut_short
   @drawn_at(far_end else @turn_inside(way_out) else @point.center)
 }
 
@@ -217,13 +219,42 @@ fn Stay.far_end_so_far(self, way_out: [Fix]) -> Reach? {
   if turns and reach.length > @radius { reach } else { none }
 }
 
-fn Stay.far_end_from_road(self, way_out: [Fix]) -> Place? {
-  exit = (try way_out.first()).place
-  if @from_entry.length > @radius and turns_back(@entry(), @point.center, exit) {
-    @from_entry.farthest
-  } else {
-    none
+// Whether this stop is beyond the radius of a point on the way in, and no point since was farther.
+fn Stay.is_far_from(self, index: Size) -> Bool {
+  reach = @from_road[index]
+  reach.length > @radius and not @from_road[index..].any(later => reach.is_passed_by(later.origin))
+}
+
+// Whether the vehicle has yet to go farther from some point on the way in.
+fn Stay.may_turn_back(self, way_out: [Fix]) -> Bool {
+  for i, reach in @from_road {
+    if not way_out.any(fix => reach.is_passed_by(fix.place)) and @is_far_from(i) { return true }
   }
+
+  false
+}
+
+// A trip from the open road is measured from where the way out comes closest to the way in, before
+// it goes any farther. Sparse fixes may not come close, so a sharp turn at the stop also counts.
+fn Stay.far_end_from_road(self, way_out: [Fix]) -> Place? {
+  var far_end: Place? = none, least_gap: Meters? = none
+  for i, reach in @from_road {
+    for j, fix in way_out {
+      gap = distance(reach.origin, fix.place)
+      is_at_stop = i == @from_road.size - 1 and j == 0
+      if (gap <= @radius or is_at_stop)
+          and (least_gap is not some(least) or gap <= least)
+          and turns_back(reach.origin, @point.center, fix.place)
+          and @is_far_from(i) {
+        far_end = reach.farthest
+        least_gap = gap
+      }
+
+      if gap > reach.length { break }
+    }
+  }
+
+  far_end
 }
 
 // The far end of a trip that turned back without leaving the circle.

@@ -14,6 +14,7 @@ pub type Finder {
   pub readonly waiting: List<Fix> = [],  // The fixes that may yet begin a stop.
   pub readonly ahead: List<Fix> = [],    // Later ones, which came while a stop waited to be drawn.
   trip: Trip? = none,
+  trail: List<Place> = [],  // Where the segment's last `lookahead` points were drawn.
 }
   // Time runs forward from the previous point, through the stop, to the last fix.
   claim if @previous is some(point) and @stay is some(stay) { point.departure < stay.point.arrival }
@@ -31,6 +32,7 @@ pub type Finder {
   claim if @stay is some(stay) and @previous is some(point) {
     point.segment != stay.point.segment or stay.entry() == point.place
   }
+  claim @trail.last() == @previous?.place
 
 spec fn is_rising(fixes: [Fix]) -> Bool {
   every j in 0..fixes.size {
@@ -135,7 +137,7 @@ fn Finder.sort_waiting(edit self, has_ended: Bool) -> Point? {
   center = @rule.resting_place(@waiting)
   if center is none and not has_ended and not @rule.is_left_behind(@waiting) { return none }
   if center is some(place) and @waiting.all(fix => @may_collapse(fix, place)) {
-    @stay = gather(@trip, @entry(), place, @waiting, @rule.radius)
+    @stay = gather(@trip, @way_in(), place, @waiting, @rule.radius)
     @waiting.clear()
     return none
   }
@@ -156,6 +158,9 @@ fn Finder.give_out(edit self, point: Point) -> Point {
   proved require every fix in @waiting + @ahead { point.departure < fix.time }
 
   @trip = trip_after(@trip, point, @rule)
+  if @previous?.segment != point.segment { @trail.clear() }
+  if @trail.size == @lookahead { @trail.remove(0) }
+  @trail.push(point.place)
   @previous = point
   point
 }
@@ -185,22 +190,18 @@ fn Finder.may_collapse(self, fix: Fix, center: Place) -> Bool {
 }
 
 // Where the waiting fixes came from. At the start of a segment, that's the first of them.
-fn Finder.entry(self) -> Place {
+fn Finder.way_in(self) -> List<Place> {
   first = @waiting[0]
-  if @previous is some(point) and point.segment == first.segment {
-    point.place
-  } else {
-    first.place
-  }
+  if @previous?.segment == first.segment { @trail } else { [first.place] }
 }
 
-fn gather(trip: Trip?, entry: Place, center: Place, fixes: [Fix], radius: Radius) -> Stay {
-  proved require fixes.size > 0 and is_rising(fixes)
-  claim result.trip == trip and result.entry() == entry
+fn gather(trip: Trip?, way_in: [Place], center: Place, fixes: [Fix], radius: Radius) -> Stay {
+  proved require way_in.size > 0 and fixes.size > 0 and is_rising(fixes)
+  claim result.trip == trip and result.entry() == way_in.last()
   claim result.point.center == center and result.point.segment == fixes[0].segment
   claim result.point.fixes == fixes and result.radius == radius
 
-  var stay = Stay.new(trip, entry, center, fixes[0], radius)
+  var stay = Stay.new(trip, way_in, center, fixes[0], radius)
   for i in 1..fixes.size { stay.add(fixes[i]) }
 
   stay
