@@ -122,9 +122,6 @@ pub fn Finder.next(edit self, has_ended: Bool) -> Point? {
 
   loop {
     invariant @held() == (old self).held() and @previous == old @previous and @trip == old @trip
-    invariant every time: Moment {
-      if (old self).is_before(time) { @is_before(time) }
-    }
 
     if @sort_waiting(has_ended and @ahead.is_empty()) is some(point) { return point }
     if not @admit() { return @finish_stay(has_ended) }
