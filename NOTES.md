@@ -1,22 +1,22 @@
 # Notes
 
 ## Open questions
-- **What is the farthest point of a trip that parks at the porch?** The spec wants a stop to be one
-  point, a distance free of parked wandering, and the farthest point always kept. At a porch these
-  pull apart, since the farthest fix is part of the scribble. "Always" wins: a stop where the
-  track turns back is drawn at its farthest fix, and not at its center. So that one fix's error is
-  in the distance, on the way in and on the way out.
-- **Where is "exceeds the stop radius" measured from?** We take the center of a stop. Jitter
-  within a radius spans twice that, so measuring between any two fixes would make trips of it. So a
-  slow trip that starts from no stop can be collapsed if its two ends fit in one stop's circle.
-- **Is one stray fix a trip?** If it's beyond the radius at a believable speed, we can't tell it
-  from one. It's kept, and splits its stop in two. A larger `--radius` absorbs it.
-- **The spec gives no formats and no numbers.** CSV and the defaults in README.md are our choice.
+- **May a porch come out later on a live feed?** The spec wants a short lookahead. But a bent
+  driveway from a stop, and a loop off the road beyond that stop, look alike until the van is back
+  at the road, and their far ends differ. So a stop that may be a far end waits for up to ten
+  lookaheads. A smaller `patience` in src/stays.stet gives a shorter delay, and has more loops on
+  the open road measured from the stop before. Trips from a stop keep their farthest fix either way.
+- **Has a van come back if a neighbor's scribble crosses the last stop's radius?** A mailbox on a
+  straight road should stay at its center, so we say no for a fix that's within half the radius of
+  the neighbor's center, or comes before the van gets that far. It does count if it's within half
+  the radius of the last stop. So wide jitter can move a mailbox whose circle overlaps the last
+  one's.
 
 ## Rules that must always hold
 1. Every fix is counted exactly once: as travel, as part of a stop, or as rejected.
 2. Stops never overlap in time, and the track only runs forward.
-3. A drive out and back at a believable speed, beyond the stop radius, keeps its farthest point.
+3. A drive from a stop at a believable speed, beyond its radius and back, keeps its farthest point,
+   whatever the driveway's shape.
 4. An impossible jump is never part of the track.
 5. A stop is one point, and the scribble inside it adds nothing to the distance.
 
@@ -47,8 +47,13 @@ Stops
   seconds of rolling up and pulling away.
 - A stop's center is the most central fix of the `--min-stop` in which it was noticed, and doesn't
   move afterward. Every point of the track is a place that the tracker reported.
+- The radius is measured from a stop's center. One stray fix beyond it, at a believable speed, is a
+  trip, and splits its stop in two. A larger `--radius` absorbs it.
+- A porch is also drawn at its farthest fix if the van turns there for the stop before, although a
+  stray fix on the way in was farther, or if the fixes end on the way back.
 - A gap in the fixes, of any length, is a stop if the vehicle is at the same place after it.
 
 Distance
 - Travel isn't smoothed, so jitter while moving, or in a pause too short to be a stop, is counted.
+- A porch is drawn at one fix of its scribble, so that fix's error is counted, in and out.
 - A leg is the straight line between two points on the WGS 84 ellipsoid. Heights are ignored.
