@@ -109,6 +109,9 @@ pub fn Finder.next(edit self, has_ended: Bool) -> Point? {
   }
 
   claim if result is some(point) and point.kind is :stop { is_stop(point, @rule) }
+  claim if result is some(point) and point.kind is :stop and @ahead.first() is some(exit) {
+    not @rule.covers(point.center, exit.place)
+  }
 
   // The drive since the last stop is remembered, and a trip from there keeps its far end.
   claim @trip == if result is some(point) { trip_after(old @trip, point, @rule) } else { old @trip }
