@@ -15,8 +15,8 @@
 ## Rules that must always hold
 1. Every fix is counted exactly once: as travel, as part of a stop, or as rejected.
 2. Stops never overlap in time, and the track only runs forward.
-3. A drive from a stop at a believable speed, beyond its radius and back, keeps its farthest point,
-   whatever the driveway's shape.
+3. A drive out and back at a believable speed, beyond the stop radius, keeps its farthest point,
+   whatever the driveway's shape. Where the fixes don't settle that point, README.md has the limits.
 4. An impossible jump is never part of the track.
 5. A stop is one point, and the scribble inside it adds nothing to the distance.
 
