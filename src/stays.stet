@@ -108,6 +108,7 @@ pub type Stay {
   pub readonly trip: Trip?,
   from_stop: Reach?,          // From the start of that trip.
   from_road: List<Reach>,     // From each of the track's last points before this stop, in order.
+  ruled_out: Size = 0,        // How many of those, from the first, the stop needn't wait for.
   round_trip: Place? = none,  // The far end of a trip that got back to the stop before.
   passage: Passage,
   pub readonly radius: Radius,
@@ -143,6 +144,7 @@ pub fn Stay.add(edit self, fix: Fix) {
   claim @point.center == old @point.center and @point.segment == old @point.segment
 
   @point.add(fix)
+  @ruled_out = 0
   if edit @from_stop is some(reach) { reach.extend(fix.place) }
   for edit reach in @from_road { reach.extend(fix.place) }
   @passage.add(fix.place, is_inner(@point.center, fix.place, @radius))
@@ -167,7 +169,7 @@ fn Stay.is_back(self, reach: Reach, place: Place) -> Bool {
 
 // A stop is drawn at its center, unless that would cut the end off an out-and-back trip. `later`
 // has the fixes since the vehicle left. Returns none if it takes more of them to tell.
-pub fn Stay.finish(self, later: [Fix], has_ended: Bool, lookahead: Lookahead) -> Point? {
+pub fn Stay.finish(edit self, later: [Fix], has_ended: Bool, lookahead: Lookahead) -> Point? {
   claim if result is none { not has_ended and later.size < patience * lookahead }
   claim if result is some(point) {
     point.kind is :stop
@@ -225,10 +227,14 @@ fn Stay.is_far_from(self, index: Size) -> Bool {
   reach.length > @radius and not @from_road[index..].any(later => reach.is_passed_by(later.origin))
 }
 
-// Whether the vehicle has yet to go farther from some point on the way in.
-fn Stay.may_turn_back(self, way_out: [Fix]) -> Bool {
-  for i, reach in @from_road {
-    if not way_out.any(fix => reach.is_passed_by(fix.place)) and @is_far_from(i) { return true }
+// Whether the vehicle has yet to go farther from some point on the way in. This is asked again
+// for each new fix, so it mustn't go back over the points that it has ruled out.
+fn Stay.may_turn_back(edit self, way_out: [Fix]) -> Bool {
+  while @ruled_out < @from_road.size {
+    reach = @from_road[@ruled_out]
+    is_passed = way_out.any(fix => reach.is_passed_by(fix.place))
+    if not is_passed and @is_far_from(@ruled_out) { return true }
+    @ruled_out += 1
   }
 
   false

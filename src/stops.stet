@@ -146,7 +146,7 @@ fn Finder.sort_waiting(edit self, has_ended: Bool) -> Point? {
 }
 
 fn Finder.finish_stay(edit self, has_ended: Bool) -> Point? {
-  stay = try @stay
+  edit stay = @stay else return none
   if @ahead.is_empty() and not has_ended { return none }
   point = try stay.finish(@ahead, has_ended, @lookahead)
   @stay = none

@@ -1,0 +1,77 @@
+#!/usr/bin/env python3
+# README.md advises a larger --lookahead for long loops, so this checks what one costs on a day's
+# route. It compares processor time with the default's, so that a slow or busy machine doesn't
+# matter.
+import datetime
+import math
+import os
+import random
+import resource
+import subprocess
+
+PROGRAM = os.environ["PROGRAM"]
+START = datetime.datetime(2027, 1, 7)
+FIXES = 20_000
+
+# How far the road turns at each mailbox. A straight one is cheap, since each stop is soon known not
+# to be a far end. On the others, a stop goes on waiting while the van might yet turn back.
+ROADS = {
+    "straight": lambda rng: 0,
+    "grid": lambda rng: rng.choice([-1, 0, 0, 0, 0, 0, 0, 1]) * math.pi / 2,
+    "winding": lambda rng: rng.gauss(0, 0.6),
+    "ring": lambda rng: math.tau / 40,
+}
+
+# A lookahead of 1000 is 33 times the default, and takes 15 to 90 times as long. It took 280 to over
+# 2,000 times as long when a waiting stop went through its whole way in again for each new fix.
+MAX_SLOWDOWN = 200
+
+
+def write_route(turn):
+    rng = random.Random(1)
+    places, at, heading = [], 0j, 0
+
+    def drive(direction, meters, speed, wait):
+        nonlocal at
+        for _ in range(meters // speed):
+            at += speed * complex(math.cos(direction), math.sin(direction))
+            places.append(at)
+        places.extend(at + complex(rng.uniform(-3, 3), rng.uniform(-3, 3)) for _ in range(wait))
+
+    while len(places) < FIXES:
+        heading += turn(rng)
+        drive(heading, rng.randint(100, 500), 12, rng.randint(15, 35))
+        if rng.random() < 0.2:
+            driveway = rng.randint(30, 150)
+            drive(heading + math.pi / 2, driveway, 4, 25)
+            drive(heading - math.pi / 2, driveway, 4, 0)
+
+    with open("route.csv", "w") as route:
+        route.write("time,lat,lon\n")
+        for second, place in enumerate(places[:FIXES]):
+            time = (START + datetime.timedelta(seconds=second)).isoformat()
+            route.write(f"{time}Z,{place.imag / 110_574.3:.7f},{place.real / 111_319.5:.7f}\n")
+
+
+def processor_seconds():
+    usage = resource.getrusage(resource.RUSAGE_CHILDREN)
+    return usage.ru_utime + usage.ru_stime
+
+
+# Returns the average time of a run, and each point's kind, arrival and departure.
+def clean(lookahead, runs):
+    command = [PROGRAM, "route.csv", "--lookahead", str(lookahead)]
+    before = processor_seconds()
+    for _ in range(runs):
+        run = subprocess.run(command, capture_output=True, text=True, check=True)
+    seconds = (processor_seconds() - before) / runs
+    return seconds, [line.split(",")[:3] for line in run.stdout.splitlines()]
+
+
+for name, turn in ROADS.items():
+    write_route(turn)
+    usual, usual_points = clean(30, runs=10)
+    larger, larger_points = clean(1000, runs=1)
+    print(f"{name}: {usual:.3f} s by default, {larger:.3f} s with --lookahead 1000")
+    assert larger_points == usual_points, f"{name}: the lookahead changed what's a stop"
+    assert larger <= usual * MAX_SLOWDOWN, f"{name}: {larger / usual:.0f} times as slow"
