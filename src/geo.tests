@@ -37,3 +37,45 @@ test "groups are compared by their means" {
     111.319,
   )
 }
+
+type Offset = Int where -20_000 <= it <= 20_000  // In ten-millionths of a degree: up to 220 m.
+
+// A place near this one, unless that would be over an edge of the map.
+fn Place.moved(self, north: Offset, east: Offset) -> Place? {
+  Place(
+    try Latitude.of(@latitude + Degrees.units(north)),
+    try Longitude.of(@longitude + Degrees.units(east)),
+  )
+}
+
+type Parallel = Int where -85 <= it <= 85
+type Meridian = Int where -179 <= it <= 179
+
+// Every claim measures with `distance`. These are the usual series for the lengths of a degree on
+// WGS 84, which share no code with it.
+test "a short distance agrees with the surveyor's formula, anywhere and in any direction" (
+  latitude: Parallel,
+  longitude: Meridian,
+  north: Offset,
+  east: Offset,
+) {
+  from = Place(Degrees.units(latitude * 10_000_000), Degrees.units(longitude * 10_000_000))
+  to = from.moved(north, east) else panic("it's far from the edges")
+  middle = (F64(latitude) + F64(north) / 2e7).to_radians()
+  per_north = 111_132.954 - 559.822 * (2.0 * middle).cos() + 1.175 * (4.0 * middle).cos()
+  per_east = 111_412.84 * middle.cos() - 93.5 * (3.0 * middle).cos() + 0.118 * (5.0 * middle).cos()
+  meters = (per_north * F64(north) / 1e7).hypot(per_east * F64(east) / 1e7)
+  expect (F64(distance(from, to).units) / 1000.0 - meters).abs() <= 0.003
+}
+
+// So two places within a stop's radius are within twice the radius of each other.
+test "no detour is shorter than the straight line, to within a millimeter" (
+  at: (Latitude, Longitude),
+  first: (Offset, Offset),
+  second: (Offset, Offset),
+) {
+  center = Place(at.0, at.1)
+  from = center.moved(first.0, first.1) else return
+  to = center.moved(second.0, second.1) else return
+  expect distance(from, to) <= distance(from, center) + distance(center, to) + 0.001
+}

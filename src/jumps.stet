@@ -26,8 +26,19 @@ fn can_cover(length: Meters, time: Duration, max_speed: Speed) -> Bool {
   i128(length.units) * 3600 <= i128(max_speed) * i128(time.micros())
 }
 
-// Whether a vehicle could get from one fix to the other.
-pub fn is_believable(from: Fix, to: Fix, max_speed: Speed) -> Bool {
+// Whether a vehicle could get from one fix to the other. The claims use this, and the code uses
+// `is_believable`, so that a slip in one doesn't change the other.
+pub spec fn could_drive(from: Fix, to: Fix, max_speed: Speed) -> Bool {
+  millimeters_per_hour = max_speed * 1000 * 1000
+  micros_per_hour = 60 * 60 * 1000 * 1000
+  millimeters = geo.distance(from.place, to.place).units
+  micros = (to.time - from.time).micros()
+  micros > 0 and millimeters * micros_per_hour <= millimeters_per_hour * micros
+}
+
+fn is_believable(from: Fix, to: Fix, max_speed: Speed) -> Bool {
+  claim result == could_drive(from, to, max_speed)
+
   from.time < to.time
     and can_cover(geo.distance(from.place, to.place), to.time - from.time, max_speed)
 }
@@ -36,9 +47,9 @@ pub fn is_believable(from: Fix, to: Fix, max_speed: Speed) -> Bool {
 spec fn is_smooth(last: Fix?, ahead: [Fix], max_speed: Speed) -> Bool {
   every i in 0..ahead.size {
     if i > 0 {
-      is_believable(ahead[i - 1], ahead[i], max_speed)
+      could_drive(ahead[i - 1], ahead[i], max_speed)
     } else {
-      if last is some(fix) { is_believable(fix, ahead[0], max_speed) } else { true }
+      if last is some(fix) { could_drive(fix, ahead[0], max_speed) } else { true }
     }
   }
 }
@@ -70,7 +81,7 @@ pub fn Screen.next(edit self, has_ended: Bool) -> Verdict? {
   // it starts a new segment.
   claim if result is some(:accepted(fix)) { @last == fix } else { @last == old @last }
   claim if result is some(:accepted(fix)) and old @last is some(last) {
-    last.time < fix.time and (fix.segment != last.segment or is_believable(last, fix, @max_speed))
+    last.time < fix.time and (fix.segment != last.segment or could_drive(last, fix, @max_speed))
   }
 
   // A drive at a believable speed loses no fix.
@@ -120,9 +131,7 @@ fn Screen.has_moved_from(self, last: Fix) -> Bool {
 // A run is a series of fixes with only believable steps. Returns the size of the first one.
 fn run_size(fixes: [Fix], max_speed: Speed) -> Size {
   claim min(1, fixes.size) <= result <= fixes.size
-  claim if result < fixes.size {
-    not is_believable(fixes[result - 1], fixes[result], max_speed)
-  }
+  claim if result < fixes.size { not could_drive(fixes[result - 1], fixes[result], max_speed) }
 
   for i in 1..fixes.size {
     if not is_believable(fixes[i - 1], fixes[i], max_speed) { return i }

@@ -6,7 +6,7 @@ import ./points { Point }
 import ./rest { Radius }
 
 // How many lookaheads a stop waits to see whether the vehicle gets back to the stop before.
-pub const patience = 10
+const patience = 10
 
 // The drive since the last stop. `reach` is how far from that stop's center the track has been
 // drawn, counting the stop itself as its whole radius.
@@ -57,8 +57,8 @@ pub spec fn keeps_far_end(
 ) -> Bool {
   turns = entry is some(before)
     and later.first() is some(exit)
-    and heads_for(trip.start, point.center, exit.place, radius)
-    and not heads_for(trip.start, before, point.center, radius)
+    and is_toward(trip.start, point.center, exit.place, radius)
+    and not is_toward(trip.start, before, point.center, radius)
   every fix in point.fixes {
     length = distance(trip.start, fix.place)
     comes_back = any i in 0..later.size {
@@ -71,6 +71,12 @@ pub spec fn keeps_far_end(
       is_farthest(point.place, trip.start, point.fixes)
     }
   }
+}
+
+// Whether a step ends within the goal's radius, or 87% of its length goes to getting nearer.
+spec fn is_toward(goal: Place, from: Place, to: Place, radius: Radius) -> Bool {
+  left = distance(goal, to).units
+  left <= radius.units or 100 * (distance(goal, from).units - left) >= 87 * distance(from, to).units
 }
 
 spec fn stays_within(fixes: [Fix], segment: Int, origin: Place, length: Meters) -> Bool {
@@ -281,7 +287,7 @@ pub fn is_inner(center: Place, place: Place, radius: Radius) -> Bool {
 
 // Whether the step from `center` to `exit` reaches the goal, or points at it to within 30 degrees.
 fn heads_for(goal: Place, center: Place, exit: Place, radius: Radius) -> Bool {
-  claim if distance(goal, exit) <= radius { result }
+  claim result == is_toward(goal, center, exit, radius)
 
   gain = distance(goal, center) - distance(goal, exit)
   distance(goal, exit) <= radius or gain * 100 >= distance(center, exit) * 87

@@ -4,7 +4,7 @@ import ./geo { Place, distance }
 import ./jumps { Lookahead }
 import ./points { Point }
 import ./rest { Radius, StopRule }
-import ./stays { Stay, Trip, is_inner, keeps_far_end, patience }
+import ./stays { Stay, Trip, is_inner, keeps_far_end }
 
 pub type Finder {
   pub readonly rule: StopRule,
@@ -13,7 +13,7 @@ pub type Finder {
   pub readonly stay: Stay? = none,       // The stop in progress.
   pub readonly waiting: List<Fix> = [],  // The fixes that may yet begin a stop.
   pub readonly ahead: List<Fix> = [],    // Later ones, which came while a stop waited to be drawn.
-  trip: Trip? = none,
+  pub readonly trip: Trip? = none,
   trail: List<Place> = [],  // Where the segment's last `lookahead` points were drawn.
 }
   // Time runs forward from the previous point, through the stop, to the last fix.
@@ -45,6 +45,15 @@ pub spec fn is_stop(point: Point, rule: StopRule) -> Bool {
   point.kind is :stop
     and point.departure - point.arrival >= rule.min_stop
     and every fix in point.fixes { distance(point.center, fix.place) <= rule.radius }
+}
+
+// Each stop begins a trip, and travel can only lengthen one.
+spec fn is_continued(before: Trip?, point: Point, after: Trip?, radius: Radius) -> Bool {
+  match point.kind {
+    :stop => after?.start == point.center and after?.reach == radius
+    :travel => after?.start == before?.start
+      and after?.reach == before.map(trip => max(trip.reach, distance(trip.start, point.place)))
+  }
 }
 
 // The fixes that have come in, and haven't gone out in a point.
@@ -110,18 +119,23 @@ pub fn Finder.next(edit self, has_ended: Bool) -> Point? {
 
   claim if result is some(point) and point.kind is :stop { is_stop(point, @rule) }
   claim if result is some(point) and point.kind is :stop and @ahead.first() is some(exit) {
-    not @rule.covers(point.center, exit.place)
+    distance(point.center, exit.place) > @rule.radius
   }
 
   // The drive since the last stop is remembered, and a trip from there keeps its far end.
-  claim @trip == if result is some(point) { trip_after(old @trip, point, @rule) } else { old @trip }
+  claim if result is some(point) {
+    is_continued(old @trip, point, @trip, @rule.radius)
+  } else {
+    @trip == old @trip
+  }
+
   claim if result is some(point) and point.kind is :stop and old @trip is some(trip) {
     entry = if old @previous?.segment == point.segment { old @previous?.place } else { none }
     keeps_far_end(point, trip, entry, @ahead, has_ended, @rule.radius)
   }
 
   // A stop doesn't wait long to be drawn.
-  claim if result is none { @ahead.size < patience * @lookahead }
+  claim if result is none { @ahead.size < 10 * @lookahead }
 
   loop {
     invariant @held() == (old self).held() and @previous == old @previous and @trip == old @trip
@@ -166,12 +180,7 @@ fn Finder.give_out(edit self, point: Point) -> Point {
 }
 
 fn trip_after(trip: Trip?, point: Point, rule: StopRule) -> Trip? {
-  claim if point.kind is :stop { result == Trip { start: point.center, reach: rule.radius } }
-  claim if point.kind is :travel and trip is some(before) {
-    result is some(after)
-      and after.start == before.start
-      and after.reach == max(before.reach, distance(before.start, point.place))
-  }
+  claim is_continued(trip, point, result, rule.radius)
 
   if point.kind is :stop { return Trip { start: point.center, reach: rule.radius } }
   Trip { start, reach } = try trip

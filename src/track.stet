@@ -29,10 +29,22 @@ pub type Track {
   }
   claim @finder.previous == @points.last()
 
+  // The distance is measured from point to point, so a stop's scribble is no part of it.
+  claim @distance.units == millimeters_along(@points)
+
   // A fix that's later than the last accepted one is later than all that the finder has seen.
   claim every time: Moment {
     if @screen.last is not some(last) or last.time < time { @finder.is_before(time) }
   }
+
+// The length of the straight lines that join each point to the next one in its segment.
+pub spec fn millimeters_along(points: [Point]) -> Int {
+  if points.size < 2 { return 0 }
+  from = points[points.size - 2]
+  to = points[points.size - 1]
+  millimeters_along(points[..points.size - 1])
+    + if from.segment == to.segment { geo.distance(from.place, to.place).units } else { 0 }
+}
 
 pub fn Track.new(rule: StopRule, max_speed: Speed, lookahead: Lookahead) -> Track {
   Track { screen: Screen.new(max_speed, lookahead), finder: Finder.new(rule, lookahead) }
@@ -54,13 +66,11 @@ pub fn Track.next(edit self, has_ended: Bool) -> Event? {
     @tally.pushed == @tally.travel + @tally.in_stops + @tally.rejected
   }
 
-  // The distance grows by the straight line from the previous point, and by nothing else.
+  // A point comes with the length of the track up to it.
   claim if result is some(:point(point, distance)) {
-    @points == old @points + [point]
-      and distance == @distance
-      and @distance == old @distance + leg((old @points).last(), point)
+    @points == old @points + [point] and distance.units == millimeters_along(@points)
   } else {
-    @points == old @points and @distance == old @distance
+    @points == old @points
   }
 
   loop {
