@@ -54,6 +54,24 @@ spec fn is_smooth(last: Fix?, ahead: [Fix], max_speed: Speed) -> Bool {
   }
 }
 
+// The fixes that are later than all before them.
+spec fn on_time(fixes: [Fix]) -> [Fix] {
+  last = fixes.last() else return []
+  earlier = fixes[..fixes.size - 1]
+  on_time(earlier) + if every fix in earlier { fix.time < last.time } { [last] } else { [] }
+}
+
+// Whether the track has been lost and found somewhere else: nothing in sight can be reached from
+// the last accepted fix, and the next ones agree. That takes three, and over a third of the
+// lookahead.
+spec fn has_settled_away(last: Fix, ahead: [Fix], lookahead: Lookahead, max_speed: Speed) -> Bool {
+  needed = max(3, lookahead / 3 + 1)
+  witnesses = on_time(ahead)
+  (every fix in ahead { not could_drive(last, fix, max_speed) })
+    and witnesses.size >= needed
+    and is_smooth(none, witnesses[..needed], max_speed)
+}
+
 pub type Screen {
   pub readonly max_speed: Speed,
   pub readonly lookahead: Lookahead,
@@ -77,11 +95,25 @@ pub fn Screen.next(edit self, has_ended: Bool) -> Verdict? {
     Fix { ..(old @ahead)[0], segment: verdict.fix().segment } == verdict.fix()
   }
 
-  // What's accepted is later than what was accepted before it, and can be reached from there unless
-  // it starts a new segment.
+  // What's accepted is later than what was accepted before it, and can be reached from there. The
+  // only exception is a tracker that has settled somewhere else, which starts the next segment.
   claim if result is some(:accepted(fix)) { @last == fix } else { @last == old @last }
   claim if result is some(:accepted(fix)) and old @last is some(last) {
-    last.time < fix.time and (fix.segment != last.segment or could_drive(last, fix, @max_speed))
+    last.time < fix.time
+      and if has_settled_away(last, old @ahead, @lookahead, @max_speed) {
+        fix.segment == last.segment + 1
+      } else {
+        fix.segment == last.segment and could_drive(last, fix, @max_speed)
+      }
+  }
+
+  // So one long stretch of bad fixes can't condemn the rest of the day.
+  claim if result is some(verdict) and old @last is some(last) {
+    if last.time < verdict.fix().time
+        and is_smooth(none, old @ahead, @max_speed)
+        and has_settled_away(last, old @ahead, @lookahead, @max_speed) {
+      verdict is :accepted(_)
+    }
   }
 
   // A drive at a believable speed loses no fix.
@@ -124,6 +156,8 @@ fn Screen.objection(self) -> Reason? {
 // Whether the tracker has settled somewhere else, with no way back in sight. Without this, one long
 // stretch of bad fixes could condemn the rest of the day.
 fn Screen.has_moved_from(self, last: Fix) -> Bool {
+  claim result == has_settled_away(last, @ahead, @lookahead, @max_speed)
+
   not @ahead.any(fix => is_believable(last, fix, @max_speed))
     and run_size(without_late_fixes(@ahead), @max_speed) > max(@lookahead / 3, 2)
 }
@@ -131,6 +165,7 @@ fn Screen.has_moved_from(self, last: Fix) -> Bool {
 // A run is a series of fixes with only believable steps. Returns the size of the first one.
 fn run_size(fixes: [Fix], max_speed: Speed) -> Size {
   claim min(1, fixes.size) <= result <= fixes.size
+  claim every i in 1..result { could_drive(fixes[i - 1], fixes[i], max_speed) }
   claim if result < fixes.size { not could_drive(fixes[result - 1], fixes[result], max_speed) }
 
   for i in 1..fixes.size {
@@ -154,8 +189,15 @@ fn has_fast_clock(last: Fix?, ahead: [Fix]) -> Bool {
 
 // Repeated rows mustn't cut a run short, since they say nothing about where the vehicle was.
 fn without_late_fixes(fixes: [Fix]) -> List<Fix> {
+  claim result == on_time(fixes)
+
   var kept = List<Fix>()
-  for fix in fixes {
+  for i, fix in fixes {
+    invariant kept == on_time(fixes[..i]) and (kept.size == 0) == (i == 0)
+    invariant if kept.last() is some(last) {
+      fixes[..i].has(last) and every earlier in fixes[..i] { earlier.time <= last.time }
+    }
+
     if kept.last() is not some(last) or last.time < fix.time { kept.push(fix) }
   }
 

@@ -91,3 +91,11 @@ test "a leap that comes back in sight, or ends the input, starts no segment" {
   expect segments(along([0, 0, 0, 0, 9000, 9000, 9000, 0]), 3) == [1, 1, 1, 1, 1]
   expect segments(along([0, 0, 0, 0, 9000, 9000]), 3) == [1, 1, 1, 1]
 }
+
+test "with the default lookahead, it takes 31 fixes away, or 11 that end the input" {
+  home = List.filled(40, 0)
+  expect segments(along(home + List.filled(30, 9000) + home), 30) == List.filled(80, 1)
+  expect segments(along(home + List.filled(31, 9000) + home), 30).has(2)
+  expect segments(along(home + List.filled(10, 9000)), 30) == List.filled(40, 1)
+  expect segments(along(home + List.filled(11, 9000)), 30).count(segment => segment == 2) == 11
+}
