@@ -65,6 +65,7 @@ pub fn distance_between_means(first: [Place], second: [Place]) -> Meters {
 // The place that's nearest the median of them all, which a few strays don't move.
 pub fn most_central(places: [Place]) -> Place {
   require places.size > 0
+  claim places.has(result)
 
   middle = summarize(places, median)
   places.min_by(place => middle.distance_to(place.position)) else panic("there's a place")

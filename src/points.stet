@@ -16,10 +16,15 @@ pub type Point {
 }
   claim @fix_count == @fixes.size >= 1
   claim @arrival == @fixes[0].time and @departure == @fixes[@fixes.size - 1].time
-  claim @arrival <= @departure
+  claim @arrival <= @departure and @segment == @fixes[0].segment
 
   // Travel is a single fix, left where it was.
   claim if @kind is :travel { @fixes.size == 1 and @place == @fixes[0].place }
+
+// Whether the tracker reported this place, in one of these fixes.
+pub spec fn is_reported(place: Place, fixes: [Fix]) -> Bool {
+  any fix in fixes { fix.place == place }
+}
 
 pub fn Point.travel(fix: Fix) -> Point { starting_with(fix, :travel, fix.place) }
 

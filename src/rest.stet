@@ -1,6 +1,7 @@
 // Decides whether the vehicle has come to rest, and where.
 import ./fixes { Fix }
 import ./geo { Meters, Place }
+import ./points { is_reported }
 
 pub type Radius = Meters where it > 0
 pub type MinStop = Duration where it > 0s
@@ -14,6 +15,7 @@ pub fn StopRule.covers(self, center: Place, place: Place) -> Bool {
 
 // Where the vehicle has been standing for the last `min_stop` of these fixes, if it has.
 pub fn StopRule.resting_place(self, fixes: [Fix]) -> Place? {
+  claim if result is some(center) { is_reported(center, fixes) }
   claim if result is not none {
     fixes.size >= 2 and fixes[fixes.size - 1].time - fixes[0].time >= @min_stop
   }

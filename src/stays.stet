@@ -2,7 +2,7 @@
 import ./fixes { Fix }
 import ./geo { Meters, Place, distance }
 import ./jumps { Lookahead }
-import ./points { Point }
+import ./points { Point, is_reported }
 import ./rest { Radius }
 
 // How many lookaheads a stop waits to see whether the vehicle gets back to the stop before.
@@ -41,7 +41,7 @@ fn Reach.outcome(self, way_out: [Fix], radius: Radius) -> Outcome {
 
 // Whether one of the fixes is at `place`, and none is farther from `origin`.
 spec fn is_farthest(place: Place, origin: Place, fixes: [Fix]) -> Bool {
-  (any fix in fixes { fix.place == place })
+  is_reported(place, fixes)
     and every fix in fixes { distance(origin, fix.place) <= distance(origin, place) }
 }
 
@@ -121,14 +121,22 @@ pub type Stay {
 }
   claim @point.kind is :stop and @point.place == @point.center
   claim @from_stop?.origin == @trip?.start and @from_road.size > 0
+
+  // Each reach ends at the stop's farthest fix from its origin.
   claim if @from_stop is some(reach) { is_farthest(reach.farthest, reach.origin, @point.fixes) }
+  claim every reach in @from_road { is_farthest(reach.farthest, reach.origin, @point.fixes) }
+
+  // The other places where it may be drawn are among its fixes too.
+  claim if @round_trip is some(place) { is_reported(place, @point.fixes) }
+  claim if @passage.farthest is some(place) { is_reported(place, @point.fixes) }
+  claim is_reported(@passage.way_in.farthest, @point.fixes)
 
 pub fn Stay.new(trip: Trip?, way_in: [Place], center: Place, first: Fix, radius: Radius) -> Stay {
   proved require way_in.size > 0
   claim result.entry() == way_in.last()
 
   entry = way_in[way_in.size - 1]
-  var passage = Passage { way_in: Reach(entry, entry) }
+  var passage = Passage { way_in: Reach(entry, first.place) }
   passage.add(first.place, is_inner(center, first.place, radius))
   Stay {
     point: Point.stop(center, first),
@@ -182,6 +190,10 @@ pub fn Stay.finish(edit self, later: [Fix], has_ended: Bool, lookahead: Lookahea
       and point.fixes == @point.fixes
       and point.center == @point.center
       and point.segment == @point.segment
+  }
+
+  claim if result is some(point) {
+    point.place == point.center or is_reported(point.place, point.fixes)
   }
 
   claim if result is some(point) and @trip is some(trip) {

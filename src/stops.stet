@@ -2,7 +2,7 @@
 import ./fixes { Fix }
 import ./geo { Place, distance }
 import ./jumps { Lookahead }
-import ./points { Point }
+import ./points { Point, is_reported }
 import ./rest { Radius, StopRule }
 import ./stays { Stay, Trip, is_inner, keeps_far_end }
 
@@ -40,10 +40,13 @@ spec fn is_rising(fixes: [Fix]) -> Bool {
   }
 }
 
-// A stop lasts long enough, and holds no fix from beyond its radius.
+// A stop lasts long enough, and holds no fix from beyond its radius. Its center is one of its
+// fixes, and so is the place where it's drawn.
 pub spec fn is_stop(point: Point, rule: StopRule) -> Bool {
   point.kind is :stop
     and point.departure - point.arrival >= rule.min_stop
+    and is_reported(point.center, point.fixes)
+    and is_reported(point.place, point.fixes)
     and every fix in point.fixes { distance(point.center, fix.place) <= rule.radius }
 }
 

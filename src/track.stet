@@ -4,7 +4,7 @@ import ./geo { Meters }
 import ./jumps { Lookahead, Reason, Screen, Speed }
 import ./points { Point }
 import ./rest { StopRule }
-import ./stops { Finder }
+import ./stops { Finder, is_stop }
 
 pub type Event = point(point: Point, distance: Meters) | rejected(Fix, Reason)
 
@@ -22,6 +22,10 @@ pub type Track {
   // Every fix is counted once, or is still held.
   claim @tally.pushed
     == @tally.travel + @tally.in_stops + @tally.rejected + @finder.held().size + @screen.ahead.size
+
+  claim every point in @points {
+    if point.kind is :stop { is_stop(point, @finder.rule) }
+  }
 
   // No two points overlap in time.
   claim every j in 0..@points.size {

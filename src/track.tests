@@ -104,7 +104,9 @@ test "whatever the tracker does, each fix is counted once and nothing overlaps" 
   kept = van.log.filter(fix => not cleaned.rejected.has(fix.line))
   expect kept.size + cleaned.rejected.size == van.log.size
   for fix in kept {
-    expect cleaned.points.count(point => point.arrival <= fix.time <= point.departure) == 1
+    holders = cleaned.points.filter(point => point.arrival <= fix.time <= point.departure)
+    expect holders.size == 1
+    expect distance(holders[0].place, fix.place) <= 30.001  // Twice the radius, and its rounding.
   }
 
   var total: Meters = 0
