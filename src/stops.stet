@@ -4,7 +4,8 @@ import ./geo { Place, distance }
 import ./jumps { Lookahead }
 import ./points { Point, is_reported }
 import ./rest { Radius, StopRule }
-import ./stays { Stay, Trip, is_inner, keeps_far_end }
+import ./stays { Stay, Trip, is_inner }
+import ./trips { keeps_far_end }
 
 pub type Finder {
   pub readonly rule: StopRule,
