@@ -1,10 +1,15 @@
 // A stop in progress, and where to draw it once it's over.
+part proofs/stays
+
 import ./fixes { Fix }
 import ./geo { Meters, Place, distance }
 import ./jumps { Lookahead }
 import ./points { Point, is_reported }
 import ./rest { Radius }
-import ./trips { is_farthest, is_toward, keeps_far_end }
+import ./trips {
+  has_round_trip, is_far_end, is_farthest, is_toward, is_trip_from_stop, keeps_far_end,
+  keeps_far_end_from_road,
+}
 
 // How many lookaheads a stop waits to see whether the vehicle gets back to the stop before.
 const patience = 10
@@ -86,9 +91,24 @@ pub type Stay {
   claim if @passage.farthest is some(place) { is_reported(place, @point.fixes) }
   claim is_reported(@passage.way_in.farthest, @point.fixes)
 
+  claim if @trip is some(trip) { trip.reach >= @radius }
+  claim if @round_trip is not none {
+    @trip is some(trip) and has_round_trip(@point.fixes, trip.start, @radius)
+  }
+  claim @ruled_out <= @from_road.size
+
+// The track's last points before this stop.
+pub spec fn Stay.way_in(self) -> [Place] { @from_road.map(reach => reach.origin) }
+
+// Whether these fixes bear out `ruled_out`.
+pub spec fn Stay.has_seen(self, later: [Fix]) -> Bool {
+  every i in 0..@ruled_out { not @is_open(i, later) }
+}
+
 pub fn Stay.new(trip: Trip?, way_in: [Place], center: Place, first: Fix, radius: Radius) -> Stay {
   proved require way_in.size > 0
-  claim result.entry() == way_in.last()
+  proved require if trip is some(drive) { drive.reach >= radius }
+  claim result.entry() == way_in.last() and result.way_in() == way_in and result.has_seen([])
 
   entry = way_in[way_in.size - 1]
   var passage = Passage { way_in: Reach(entry, first.place) }
@@ -108,7 +128,7 @@ pub fn Stay.entry(self) -> Place { @from_road[@from_road.size - 1].origin }
 
 pub fn Stay.add(edit self, fix: Fix) {
   proved require @point.departure < fix.time
-  claim @entry() == (old self).entry()
+  claim @entry() == (old self).entry() and @way_in() == (old self).way_in() and @has_seen([])
   claim @point.fixes == old @point.fixes + [fix]
   claim @point.center == old @point.center and @point.segment == old @point.segment
 
@@ -139,6 +159,8 @@ fn Stay.is_back(self, reach: Reach, place: Place) -> Bool {
 // A stop is drawn at its center, unless that would cut the end off an out-and-back trip. `later`
 // has the fixes since the vehicle left. Returns none if it takes more of them to tell.
 pub fn Stay.finish(edit self, later: [Fix], has_ended: Bool, lookahead: Lookahead) -> Point? {
+  proved require @has_seen(later)
+  claim @has_seen(later) and self == Stay { ..old self, ruled_out: @ruled_out }
   claim if result is none { not has_ended and later.size < patience * lookahead }
   claim if result is some(point) {
     point.kind is :stop
@@ -155,6 +177,11 @@ pub fn Stay.finish(edit self, later: [Fix], has_ended: Bool, lookahead: Lookahea
     keeps_far_end(point, trip, @entry(), later, has_ended, @radius)
   }
 
+  claim if result is some(point)
+      and not is_trip_from_stop(point, @trip, later, @radius, lookahead) {
+    keeps_far_end_from_road(point, @way_in(), later, has_ended, @radius, lookahead)
+  }
+
   end = later.find_where(fix => fix.segment != @point.segment) else later.size
   way_out = later[..end]
   is_over = has_ended or end < later.size
@@ -168,13 +195,18 @@ pub fn Stay.finish(edit self, later: [Fix], has_ended: Bool, lookahead: Lookahea
         cut_short = reach.farthest
       }
       :unsettled if end / patience < lookahead => return none
-      :unsettled => return @drawn_at(reach.farthest)
+      :unsettled => {
+        prove distance(reach.origin, later[end - 1].place) <= reach.length
+        return @drawn_at(reach.farthest)
+      }
     }
   }
 
   if not is_over and end < lookahead and @may_turn_back(way_out) { return none }
   far_end = @round_trip else @far_end_from_road(way_out.first_items(lookahead)) else cut_short
-  @drawn_at(far_end else @turn_inside(way_out) else @point.center)
+  point = @drawn_at(far_end else @turn_inside(way_out) else @point.center)
+  proof @keeps_road_trip(point, later, end, has_ended, lookahead)
+  point
 }
 
 fn Stay.drawn_at(self, place: Place) -> Point {
@@ -196,6 +228,8 @@ fn Stay.far_end_so_far(self, way_out: [Fix]) -> Reach? {
 
 // Whether this stop is beyond the radius of a point on the way in, and no point since was farther.
 fn Stay.is_far_from(self, index: Size) -> Bool {
+  claim result == @is_open(index, [])
+
   reach = @from_road[index]
   reach.length > @radius and not @from_road[index..].any(later => reach.is_passed_by(later.origin))
 }
@@ -203,6 +237,10 @@ fn Stay.is_far_from(self, index: Size) -> Bool {
 // Whether the vehicle has yet to go farther from some point on the way in. This is asked again
 // for each new fix, so it mustn't go back over the points that it has ruled out.
 fn Stay.may_turn_back(edit self, way_out: [Fix]) -> Bool {
+  proved require @has_seen(way_out)
+  claim @has_seen(way_out) and self == Stay { ..old self, ruled_out: @ruled_out }
+  claim result == any i in 0..@from_road.size { @is_open(i, way_out) }
+
   while @ruled_out < @from_road.size {
     reach = @from_road[@ruled_out]
     is_passed = way_out.any(fix => reach.is_passed_by(fix.place))
@@ -216,9 +254,17 @@ fn Stay.may_turn_back(edit self, way_out: [Fix]) -> Bool {
 // A trip from the open road is measured from where the way out comes closest to the way in, before
 // it goes any farther. Sparse fixes may not come close, so a sharp turn at the stop also counts.
 fn Stay.far_end_from_road(self, way_out: [Fix]) -> Place? {
+  claim if result is some(place) { is_reported(place, @point.fixes) }
+  claim @is_closest(result, way_out)
+
   var far_end: Place? = none, least_gap: Meters? = none
   for i, reach in @from_road {
+    invariant @is_best_before(i, way_out, far_end, least_gap)
+
     for j, fix in way_out {
+      invariant @is_best_before(i, way_out, far_end, least_gap)
+      invariant @is_no_closer(i, way_out, j, least_gap)
+
       gap = distance(reach.origin, fix.place)
       is_at_stop = i == @from_road.size - 1 and j == 0
       if (gap <= @radius or is_at_stop)

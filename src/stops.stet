@@ -5,7 +5,7 @@ import ./jumps { Lookahead }
 import ./points { Point, is_reported }
 import ./rest { Radius, StopRule }
 import ./stays { Stay, Trip, is_inner }
-import ./trips { keeps_far_end }
+import ./trips { is_trip_from_stop, keeps_far_end, keeps_far_end_from_road }
 
 pub type Finder {
   pub readonly rule: StopRule,
@@ -31,8 +31,11 @@ pub type Finder {
     is_stop(stay.point, @rule) and stay.radius == @rule.radius and stay.trip == @trip
   }
   claim if @stay is some(stay) and @previous is some(point) {
-    point.segment != stay.point.segment or stay.entry() == point.place
+    point.segment != stay.point.segment or (stay.entry() == point.place and stay.way_in() == @trail)
   }
+  claim if @stay is some(stay) { stay.has_seen(@ahead) }
+  claim if @trip is some(trip) { trip.reach >= @rule.radius }
+  claim @trail.size <= @lookahead
   claim @trail.last() == @previous?.place
 
 spec fn is_rising(fixes: [Fix]) -> Bool {
@@ -138,11 +141,27 @@ pub fn Finder.next(edit self, has_ended: Bool) -> Point? {
     keeps_far_end(point, trip, entry, @ahead, has_ended, @rule.radius)
   }
 
+  // So are the segment's last points, and a trip from one of them keeps its far end too.
+  claim if result is some(point) {
+    kept = if old @previous?.segment == point.segment { old @trail } else { [] }
+    @trail == (kept + [point.place]).last_items(@lookahead)
+  } else {
+    @trail == old @trail
+  }
+
+  claim if result is some(point)
+      and point.kind is :stop
+      and old @previous?.segment == point.segment {
+    is_trip_from_stop(point, old @trip, @ahead, @rule.radius, @lookahead)
+      or keeps_far_end_from_road(point, old @trail, @ahead, has_ended, @rule.radius, @lookahead)
+  }
+
   // A stop doesn't wait long to be drawn.
   claim if result is none { @ahead.size < 10 * @lookahead }
 
   loop {
     invariant @held() == (old self).held() and @previous == old @previous and @trip == old @trip
+    invariant @trail == old @trail
 
     if @sort_waiting(has_ended and @ahead.is_empty()) is some(point) { return point }
     if not @admit() { return @finish_stay(has_ended) }
@@ -210,7 +229,9 @@ fn Finder.way_in(self) -> List<Place> {
 
 fn gather(trip: Trip?, way_in: [Place], center: Place, fixes: [Fix], radius: Radius) -> Stay {
   proved require way_in.size > 0 and fixes.size > 0 and is_rising(fixes)
+  proved require if trip is some(drive) { drive.reach >= radius }
   claim result.trip == trip and result.entry() == way_in.last()
+  claim result.way_in() == way_in and result.has_seen([])
   claim result.point.center == center and result.point.segment == fixes[0].segment
   claim result.point.fixes == fixes and result.radius == radius
 

@@ -476,3 +476,20 @@ test "a turning loop keeps its far end when it's entered from the open road" (
   far_end = driveway.run(van, 0.0, edit rng)
   expect far_end.shortfall <= 0.02 or far_end.fits_in_one_stop
 }
+
+test "a loop that's too long for the lookahead keeps its far end with a larger one" {
+  var van = Van { east: -100.0 }, rng = random.new(0)
+  van.drive_to(0.0, 0.0, 15.0)
+  van.drive_to(0.0, 20.0, 4.0)
+  for tick in 1..=120 {
+    angle = tau * F64(tick) / 120.0
+    van.drive_to(60.0 * angle.sin(), 80.0 - 60.0 * angle.cos(), 4.0)
+    if tick == 63 { van.park(20, 0.0, edit rng) }
+  }
+
+  van.drive_to(0.0, 0.0, 4.0)
+  van.drive_to(100.0, 0.0, 15.0)
+  far_end = place(0.0, 140.0)
+  expect not clean(van.log).points.any(point => point.place == far_end)
+  expect clean(van.log, 100).points.any(point => point.kind is :stop and point.place == far_end)
+}

@@ -2,6 +2,7 @@
 // code that it judges, except to measure a distance.
 import ./fixes { Fix }
 import ./geo { Meters, Place, distance }
+import ./jumps { Lookahead }
 import ./points { Point, is_reported }
 import ./rest { Radius }
 import ./stays { Trip }
@@ -37,6 +38,71 @@ pub spec fn keeps_far_end(
     if (length > trip.reach or (turns and length > radius)) and (comes_back or may_come_back) {
       is_farthest(point.place, trip.start, point.fixes)
     }
+  }
+}
+
+// A stop at the far end of a trip from the open road is drawn at its farthest fix, as seen from
+// where the way out comes closest to the way in. It doesn't come out while that might yet happen.
+pub spec fn keeps_far_end_from_road(
+  point: Point,
+  way_in: [Place],
+  later: [Fix],
+  has_ended: Bool,
+  radius: Radius,
+  lookahead: Lookahead,
+) -> Bool {
+  every from in 0..way_in.size {
+    origin = way_in[from]
+    if distance(point.center, origin) > radius {
+      (has_ended or later.size >= lookahead or not is_far_end(point, way_in[from..], later, radius))
+        and every back in 0..min(later.size, lookahead) {
+          gap = distance(origin, later[back].place)
+          if gap <= radius and is_far_end(point, way_in[from..], later[..back + 1], radius) {
+            any start in way_in {
+              is_farthest(point.place, start, point.fixes)
+                and any fix in later { distance(start, fix.place) <= gap }
+            }
+          }
+        }
+    }
+  }
+}
+
+// Whether the stop reaches beyond the radius of where `way_in` starts, and neither way is farther.
+pub spec fn is_far_end(point: Point, way_in: [Place], way_out: [Fix], radius: Radius) -> Bool {
+  origin = way_in.first() else return false
+  any fix in point.fixes {
+    length = distance(origin, fix.place)
+    length > radius
+      and (every place in way_in { distance(origin, place) <= length })
+      and stays_within(way_out, point.segment, origin, length)
+  }
+}
+
+// Whether the stop before comes first: the vehicle goes back to it, during this stop or after it,
+// or gets no farther from it in ten lookaheads.
+pub spec fn is_trip_from_stop(
+  point: Point,
+  trip: Trip?,
+  later: [Fix],
+  radius: Radius,
+  lookahead: Lookahead,
+) -> Bool {
+  home = trip?.start else return false
+  has_round_trip(point.fixes, home, radius) or any fix in point.fixes {
+    length = distance(home, fix.place)
+    length > radius and any i in 0..later.size {
+      (distance(home, later[i].place) <= radius or i + 1 >= 10 * lookahead)
+        and stays_within(later[..i + 1], point.segment, home, length)
+    }
+  }
+}
+
+// Whether the fixes go beyond the radius of `home`, and come back inside it.
+pub spec fn has_round_trip(fixes: [Fix], home: Place, radius: Radius) -> Bool {
+  any back in 0..fixes.size {
+    distance(home, fixes[back].place) <= radius
+      and any far in 0..back { distance(home, fixes[far].place) > radius }
   }
 }
 
