@@ -7,8 +7,8 @@ import ./jumps { Lookahead }
 import ./points { Point, is_reported }
 import ./rest { Radius }
 import ./trips {
-  has_round_trip, is_far_end, is_farthest, is_toward, is_trip_from_stop, keeps_far_end,
-  keeps_far_end_from_road,
+  gets_back_during, has_parked_again, is_within_half, keeps_round_trip, has_round_trip, is_far_end,
+  is_farthest, is_toward, is_trip_from_stop, keeps_far_end, keeps_far_end_from_road,
 }
 
 // How many lookaheads a stop waits to see whether the vehicle gets back to the stop before.
@@ -100,6 +100,26 @@ pub type Stay {
 // The track's last points before this stop.
 pub spec fn Stay.way_in(self) -> [Place] { @from_road.map(reach => reach.origin) }
 
+// Whether `round_trip` is as far as any trip that has got back to a different stop.
+pub spec fn Stay.knows_round_trips(self) -> Bool {
+  trip = @trip else return true
+  is_within_half(trip.start, @point.center, @radius) or every far, fix in @point.fixes {
+    length = distance(trip.start, fix.place)
+    if length > trip.reach and gets_back_during(@point, far, trip.start, @radius) {
+      @round_trip is some(place) and distance(trip.start, place) >= length
+    }
+  }
+}
+
+// Back where it last stopped, a stop begins with no fix that's farther than the track has been.
+pub spec fn Stay.hides_no_trip(self) -> Bool {
+  trip = @trip else return true
+  not is_within_half(trip.start, @point.center, @radius) or every far, fix in @point.fixes {
+    distance(trip.start, fix.place) <= trip.reach
+      or has_parked_again(@point, far, trip.start, @radius)
+  }
+}
+
 // Whether these fixes bear out `ruled_out`.
 pub spec fn Stay.has_seen(self, later: [Fix]) -> Bool {
   every i in 0..@ruled_out { not @is_open(i, later) }
@@ -109,6 +129,7 @@ pub fn Stay.new(trip: Trip?, way_in: [Place], center: Place, first: Fix, radius:
   proved require way_in.size > 0
   proved require if trip is some(drive) { drive.reach >= radius }
   claim result.entry() == way_in.last() and result.way_in() == way_in and result.has_seen([])
+  claim result.knows_round_trips()
 
   entry = way_in[way_in.size - 1]
   var passage = Passage { way_in: Reach(entry, first.place) }
@@ -130,6 +151,11 @@ pub fn Stay.add(edit self, fix: Fix) {
   proved require @point.departure < fix.time
   claim @entry() == (old self).entry() and @way_in() == (old self).way_in() and @has_seen([])
   claim @point.fixes == old @point.fixes + [fix]
+  claim if (old self).knows_round_trips() { @knows_round_trips() }
+  claim if (old self).hides_no_trip() and is_reported(@point.center, old @point.fixes) {
+    @hides_no_trip()
+  }
+
   claim @point.center == old @point.center and @point.segment == old @point.segment
 
   @point.add(fix)
@@ -175,6 +201,13 @@ pub fn Stay.finish(edit self, later: [Fix], has_ended: Bool, lookahead: Lookahea
 
   claim if result is some(point) and @trip is some(trip) {
     keeps_far_end(point, trip, @entry(), later, has_ended, @radius)
+  }
+
+  claim if result is some(point)
+      and @trip is some(trip)
+      and @knows_round_trips()
+      and @hides_no_trip() {
+    keeps_round_trip(point, trip, @radius)
   }
 
   claim if result is some(point)

@@ -5,7 +5,7 @@ import ./jumps { Lookahead }
 import ./points { Point, is_reported }
 import ./rest { Radius, StopRule }
 import ./stays { Stay, Trip, is_inner }
-import ./trips { is_trip_from_stop, keeps_far_end, keeps_far_end_from_road }
+import ./trips { is_trip_from_stop, keeps_far_end, keeps_far_end_from_road, keeps_round_trip }
 
 pub type Finder {
   pub readonly rule: StopRule,
@@ -33,7 +33,9 @@ pub type Finder {
   claim if @stay is some(stay) and @previous is some(point) {
     point.segment != stay.point.segment or (stay.entry() == point.place and stay.way_in() == @trail)
   }
-  claim if @stay is some(stay) { stay.has_seen(@ahead) }
+  claim if @stay is some(stay) {
+    stay.has_seen(@ahead) and stay.knows_round_trips() and stay.hides_no_trip()
+  }
   claim if @trip is some(trip) { trip.reach >= @rule.radius }
   claim @trail.size <= @lookahead
   claim @trail.last() == @previous?.place
@@ -139,6 +141,7 @@ pub fn Finder.next(edit self, has_ended: Bool) -> Point? {
   claim if result is some(point) and point.kind is :stop and old @trip is some(trip) {
     entry = if old @previous?.segment == point.segment { old @previous?.place } else { none }
     keeps_far_end(point, trip, entry, @ahead, has_ended, @rule.radius)
+      and keeps_round_trip(point, trip, @rule.radius)
   }
 
   // So are the segment's last points, and a trip from one of them keeps its far end too.
@@ -231,7 +234,7 @@ fn gather(trip: Trip?, way_in: [Place], center: Place, fixes: [Fix], radius: Rad
   proved require way_in.size > 0 and fixes.size > 0 and is_rising(fixes)
   proved require if trip is some(drive) { drive.reach >= radius }
   claim result.trip == trip and result.entry() == way_in.last()
-  claim result.way_in() == way_in and result.has_seen([])
+  claim result.way_in() == way_in and result.has_seen([]) and result.knows_round_trips()
   claim result.point.center == center and result.point.segment == fixes[0].segment
   claim result.point.fixes == fixes and result.radius == radius
 

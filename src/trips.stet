@@ -106,6 +106,39 @@ pub spec fn has_round_trip(fixes: [Fix], home: Place, radius: Radius) -> Bool {
   }
 }
 
+// Whether the vehicle gets back `home` after `point.fixes[far]`, without leaving this stop. Jitter
+// around the stop's center or on the way to it doesn't count, unless it's within half the radius.
+pub spec fn gets_back_during(point: Point, far: Int, home: Place, radius: Radius) -> Bool {
+  if not 0 <= far < point.fixes.size { return false }
+  has_reached_center = distance(home, point.fixes[far].place) >= distance(home, point.center)
+  any back in far + 1..point.fixes.size {
+    place = point.fixes[back].place
+    is_jitter = is_within_half(point.center, place, radius) or not has_reached_center
+    is_within_half(home, place, radius) or (distance(home, place) <= radius and not is_jitter)
+  }
+}
+
+// Whether the vehicle had already parked at `home` again, before `point.fixes[far]`.
+pub spec fn has_parked_again(point: Point, far: Int, home: Place, radius: Radius) -> Bool {
+  is_within_half(home, point.center, radius)
+    and any i in 0..min(far, point.fixes.size) { point.fixes[i].place == point.center }
+}
+
+// A stop that ends a trip doesn't swallow that trip's far end.
+pub spec fn keeps_round_trip(point: Point, trip: Trip, radius: Radius) -> Bool {
+  every far, fix in point.fixes {
+    length = distance(trip.start, fix.place)
+    if gets_back_during(point, far, trip.start, radius)
+        and not has_parked_again(point, far, trip.start, radius) {
+      length <= max(trip.reach, distance(trip.start, point.place))
+    }
+  }
+}
+
+pub spec fn is_within_half(center: Place, place: Place, radius: Radius) -> Bool {
+  2 * distance(center, place).units <= radius.units
+}
+
 // Whether a step ends within the goal's radius, or 87% of its length goes to getting nearer.
 pub spec fn is_toward(goal: Place, from: Place, to: Place, radius: Radius) -> Bool {
   left = distance(goal, to).units
