@@ -78,7 +78,17 @@ pub type Screen {
   pub readonly last: Fix? = none,      // The latest fix that was accepted.
   pub readonly ahead: List<Fix> = [],  // The fixes that have no verdict yet.
   leap: Fix? = none,                   // The latest jump since `last`.
+  pub readonly accepted: ProofOnly<List<Fix>> = proof_only([]),
 }
+  claim @last == @accepted.last()
+
+  // Within a segment, every accepted fix is a believable step from the one before.
+  claim every i in 1..@accepted.size {
+    from = @accepted[i - 1]
+    to = @accepted[i]
+    to.segment == from.segment + 1
+      or (to.segment == from.segment and could_drive(from, to, @max_speed))
+  }
 
 pub fn Screen.new(max_speed: Speed, lookahead: Lookahead) -> Screen {
   Screen { max_speed, lookahead }
@@ -97,7 +107,12 @@ pub fn Screen.next(edit self, has_ended: Bool) -> Verdict? {
 
   // What's accepted is later than what was accepted before it, and can be reached from there. The
   // only exception is a tracker that has settled somewhere else, which starts the next segment.
-  claim if result is some(:accepted(fix)) { @last == fix } else { @last == old @last }
+  claim if result is some(:accepted(fix)) {
+    @accepted == old @accepted + [fix]
+  } else {
+    @accepted == old @accepted
+  }
+
   claim if result is some(:accepted(fix)) and old @last is some(last) {
     last.time < fix.time
       and if has_settled_away(last, old @ahead, @lookahead, @max_speed) {
@@ -134,6 +149,7 @@ pub fn Screen.next(edit self, has_ended: Bool) -> Verdict? {
   }
 
   @last = fix
+  @accepted = proof_only(@accepted + [fix])
   @leap = none
   :accepted(fix)
 }

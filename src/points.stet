@@ -26,6 +26,8 @@ pub spec fn is_reported(place: Place, fixes: [Fix]) -> Bool {
   any fix in fixes { fix.place == place }
 }
 
+pub spec fn fixes_of(points: [Point]) -> [Fix] { points.flat_map(point => point.fixes) }
+
 pub fn Point.travel(fix: Fix) -> Point { starting_with(fix, :travel, fix.place) }
 
 pub fn Point.stop(center: Place, first: Fix) -> Point { starting_with(first, :stop, center) }

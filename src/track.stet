@@ -2,7 +2,7 @@
 import ./fixes { Fix }
 import ./geo { Meters }
 import ./jumps { Lookahead, Reason, Screen, Speed }
-import ./points { Point }
+import ./points { Point, fixes_of }
 import ./rest { StopRule }
 import ./stops { Finder, is_stop }
 
@@ -23,6 +23,8 @@ pub type Track {
   claim @tally.pushed
     == @tally.travel + @tally.in_stops + @tally.rejected + @finder.held().size + @screen.ahead.size
 
+  // The points stand for just the fixes that were accepted, each once and in order.
+  claim @screen.accepted == fixes_of(@points) + @finder.held()
   claim every point in @points {
     if point.kind is :stop { is_stop(point, @finder.rule) }
   }
@@ -51,12 +53,16 @@ pub spec fn millimeters_along(points: [Point]) -> Int {
 }
 
 pub fn Track.new(rule: StopRule, max_speed: Speed, lookahead: Lookahead) -> Track {
+  claim result.finder.rule == rule and result.finder.lookahead == lookahead
+  claim result.screen.max_speed == max_speed and result.screen.lookahead == lookahead
+
   Track { screen: Screen.new(max_speed, lookahead), finder: Finder.new(rule, lookahead) }
 }
 
 // Call `next` until it returns none, before pushing again.
 pub fn Track.push(edit self, fix: Fix) {
   claim @tally == Tally { ..old @tally, pushed: old @tally.pushed + 1 }
+  claim @screen.ahead == old @screen.ahead + [fix]
 
   @screen.push(fix)
   @tally.pushed += 1
@@ -68,6 +74,7 @@ pub fn Track.next(edit self, has_ended: Bool) -> Event? {
   claim is_counted(result, old @tally, @tally)
   claim if has_ended and result is none {
     @tally.pushed == @tally.travel + @tally.in_stops + @tally.rejected
+      and @screen.accepted == fixes_of(@points)
   }
 
   // A point comes with the length of the track up to it.
