@@ -26,6 +26,8 @@ Options is cli.Cli {
 fn print_rejection(line: Int, reason: Str) { io.print_error("line {line} rejected: {reason}") }
 
 fn print_settled(edit cleaned: Track, has_ended: Bool) {
+  claim cleaned.has_ended == (old cleaned.has_ended or has_ended)
+
   while cleaned.next(has_ended) is some(event) {
     match event {
       :point(point, distance) => Console.print(report.row(point, distance))
@@ -42,6 +44,8 @@ fn tidy(options: Options) -> Int {
   var parser = fixes.Parser.new(), unreadable = 0
   Console.print(report.header)
   input.each_line(line => {
+    invariant not cleaned.has_ended
+
     match parser.parse(line) else return {
       :fix(fix) => {
         cleaned.push(fix)

@@ -57,7 +57,7 @@ pub spec fn is_stop(point: Point, rule: StopRule) -> Bool {
 }
 
 // Each stop begins a trip, and travel can only lengthen one.
-spec fn is_continued(before: Trip?, point: Point, after: Trip?, radius: Radius) -> Bool {
+pub spec fn is_continued(before: Trip?, point: Point, after: Trip?, radius: Radius) -> Bool {
   match point.kind {
     :stop => after?.start == point.center and after?.reach == radius
     :travel => after?.start == before?.start
@@ -115,6 +115,7 @@ pub fn Finder.next(edit self, has_ended: Bool) -> Point? {
   // Each fix goes out in exactly one point, in order, and none is left at the end.
   claim (old self).held() == if result is some(point) { point.fixes + @held() } else { @held() }
   claim if has_ended and result is none { @held().size == 0 }
+  claim if result is some(point) and point.kind is :stop { @held() == @ahead }
 
   // Each point begins after the one before it has ended.
   claim @previous == if result is none { old @previous } else { result }

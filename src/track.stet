@@ -1,10 +1,14 @@
 // The whole filter: fixes go in, and points and rejections come out, a short way behind.
+part proofs/track
+
 import ./fixes { Fix }
-import ./geo { Meters }
+import ./geo { Meters, Place }
 import ./jumps { Lookahead, Reason, Screen, Speed }
 import ./points { Point, fixes_of }
-import ./rest { StopRule }
-import ./stops { Finder, is_stop }
+import ./rest { Radius, StopRule }
+import ./stays { Trip }
+import ./stops { Finder, is_continued, is_stop }
+import ./trips
 
 pub type Event = point(point: Point, distance: Meters) | rejected(Fix, Reason)
 
@@ -18,6 +22,7 @@ pub type Track {
   pub readonly stop_count: Int = 0,
   pub readonly distance: Meters = 0,
   points: ProofOnly<List<Point>> = proof_only([]),  // All that have come out.
+  pub readonly has_ended: ProofOnly<Bool> = proof_only(false),
 }
   // Every fix is counted once, or is still held.
   claim @tally.pushed
@@ -34,6 +39,13 @@ pub type Track {
     every i in 0..j { @points[i].departure < @points[j].arrival }
   }
   claim @finder.previous == @points.last()
+
+  // A trip from a stop, beyond its radius and back, keeps its farthest point. Until the last fix is
+  // in, so does one that may yet get back.
+  claim trips.keeps_every_trip(@points, @finder.held(), @finder.rule.radius)
+  claim (@has_ended and @screen.ahead.size == 0)
+    or keeps_open_trips(@points, @finder.held(), @finder.rule.radius)
+  claim is_trip_of(@points, @finder.trip, @finder.rule.radius)
 
   // The distance is measured from point to point, so a stop's scribble is no part of it.
   claim @distance.units == millimeters_along(@points)
@@ -59,8 +71,9 @@ pub fn Track.new(rule: StopRule, max_speed: Speed, lookahead: Lookahead) -> Trac
   Track { screen: Screen.new(max_speed, lookahead), finder: Finder.new(rule, lookahead) }
 }
 
-// Call `next` until it returns none, before pushing again.
+// Call `next` until it returns none, before pushing again. Nothing can follow the end.
 pub fn Track.push(edit self, fix: Fix) {
+  proved require not @has_ended
   claim @tally == Tally { ..old @tally, pushed: old @tally.pushed + 1 }
   claim @screen.ahead == old @screen.ahead + [fix]
 
@@ -84,8 +97,12 @@ pub fn Track.next(edit self, has_ended: Bool) -> Event? {
     @points == old @points
   }
 
+  claim @has_ended == (old @has_ended or has_ended)
+
+  @has_ended = proof_only(@has_ended or has_ended)
   loop {
     previous = @finder.previous
+    spec trip = @finder.trip
     if @finder.next(has_ended and @screen.ahead.is_empty()) is some(point) {
       match point.kind {
         :travel => @tally.travel += 1
@@ -96,12 +113,24 @@ pub fn Track.next(edit self, has_ended: Bool) -> Event? {
       }
 
       @distance += leg(previous, point)
+      proof add_point(
+        @points,
+        point,
+        trip,
+        @finder.trip,
+        @finder.held(),
+        has_ended and @screen.ahead.size == 0,
+        @finder.rule.radius,
+      )
       @points = proof_only(@points + [point])
       return :point(point, @distance)
     }
 
     match try @screen.next(has_ended) {
-      :accepted(fix) => @finder.push(fix)
+      :accepted(fix) => {
+        proof add_fix(@points, @finder.held(), fix, @finder.rule.radius)
+        @finder.push(fix)
+      }
       :rejected(fix, reason) => {
         @tally.rejected += 1
         return :rejected(fix, reason)

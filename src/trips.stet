@@ -3,9 +3,63 @@
 import ./fixes { Fix }
 import ./geo { Meters, Place, distance }
 import ./jumps { Lookahead }
-import ./points { Point, is_reported }
+import ./points { Point, fixes_of, is_reported }
 import ./rest { Radius }
 import ./stays { Trip }
+
+// The spec's rule, for a whole track. `held` has the accepted fixes that aren't in a point yet.
+pub spec fn keeps_every_trip(points: [Point], held: [Fix], radius: Radius) -> Bool {
+  every end in 0..points.size {
+    every start in 0..end {
+      if is_last_stop(points[..end], start) {
+        keeps_trip(
+          points[start].center,
+          points[start + 1..end + 1],
+          fixes_of(points[end + 1..]) + held,
+          radius,
+        )
+      }
+    }
+  }
+}
+
+pub spec fn is_last_stop(points: [Point], index: Int) -> Bool {
+  points.get(index)?.kind == :stop
+    and every i in index + 1..points.size { points[i].kind is :travel }
+}
+
+// `trip` has the points since a stop at `home`, and its last may be travel or another stop. If one
+// of that point's fixes is beyond the radius, and the vehicle gets back from there without going
+// farther, the track gets as far as that fix.
+pub spec fn keeps_trip(home: Place, trip: [Point], later: [Fix], radius: Radius) -> Bool {
+  point = trip.last() else return true
+  every far, fix in point.fixes {
+    length = distance(home, fix.place)
+    gets_back = gets_back_after(point, length, later, home, radius)
+      or (gets_back_during(point, far, home, radius)
+        and not has_parked_again(point, far, home, radius))
+    if length > radius and gets_back { reaches(trip, home, length) }
+  }
+}
+
+pub spec fn reaches(points: [Point], home: Place, length: Meters) -> Bool {
+  any point in points { distance(home, point.place) >= length }
+}
+
+// Whether the fixes after a point get back `home`, with none on the way that's farther than
+// `length`.
+pub spec fn gets_back_after(
+  point: Point,
+  length: Meters,
+  later: [Fix],
+  home: Place,
+  radius: Radius,
+) -> Bool {
+  any i in 0..later.size {
+    distance(home, later[i].place) <= radius
+      and stays_within(later[..i + 1], point.segment, home, length)
+  }
+}
 
 // Whether one of the fixes is at `place`, and none is farther from `origin`.
 pub spec fn is_farthest(place: Place, origin: Place, fixes: [Fix]) -> Bool {
@@ -29,11 +83,7 @@ pub spec fn keeps_far_end(
     and not is_toward(trip.start, before, point.center, radius)
   every fix in point.fixes {
     length = distance(trip.start, fix.place)
-    comes_back = any i in 0..later.size {
-      distance(trip.start, later[i].place) <= radius
-        and stays_within(later[..i + 1], point.segment, trip.start, length)
-    }
-
+    comes_back = gets_back_after(point, length, later, trip.start, radius)
     may_come_back = not has_ended and stays_within(later, point.segment, trip.start, length)
     if (length > trip.reach or (turns and length > radius)) and (comes_back or may_come_back) {
       is_farthest(point.place, trip.start, point.fixes)
@@ -145,7 +195,7 @@ pub spec fn is_toward(goal: Place, from: Place, to: Place, radius: Radius) -> Bo
   left <= radius.units or 100 * (distance(goal, from).units - left) >= 87 * distance(from, to).units
 }
 
-spec fn stays_within(fixes: [Fix], segment: Int, origin: Place, length: Meters) -> Bool {
+pub spec fn stays_within(fixes: [Fix], segment: Int, origin: Place, length: Meters) -> Bool {
   every fix in fixes {
     fix.segment == segment and distance(origin, fix.place) <= length
   }
