@@ -39,6 +39,14 @@ pub fn Parser.new() -> Parser { Parser {} }
 
 // Takes the input's next line. Returns none for the header and for a blank line.
 pub fn Parser.parse(edit self, line: [u8]) -> Row? {
+  // Every other line is a row, so none goes uncounted.
+  claim if succeeds {
+    (result is none) == (line.trim().is_empty() or old @columns is none)
+  }
+
+  claim if succeeds and not line.trim().is_empty() { @columns is not none }
+  claim if old @columns is not none { succeeds and @columns == old @columns }
+
   @line += 1
   if line.trim().is_empty() { return none }
 

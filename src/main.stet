@@ -4,7 +4,7 @@
 // Rejected fixes and a summary go to standard error.
 import cli
 import io
-import ./fixes
+import ./fixes { Parser }
 import ./jumps
 import ./report
 import ./rest
@@ -25,10 +25,36 @@ Options is cli.Cli {
 
 fn print_rejection(line: Int, reason: Str) { io.print_error("line {line} rejected: {reason}") }
 
+fn print_summary(summary: report.Summary) { io.print_error(summary.text()) }
+
 fn print_settled(edit cleaned: Track, has_ended: Bool) {
+  // Each point is printed once, as it comes out.
+  claim Console.print.calls.size == cleaned.points.size - old cleaned.points.size
+  claim before Console.print(text) {
+    last Track.next returned some(:point(point, distance))
+      and text == report.row(point, distance)
+      and Console.print.calls.size == points_given() - 1
+  }
+
+  // Each rejection is reported.
+  claim print_rejection.calls.size == cleaned.tally.rejected - old cleaned.tally.rejected
+  claim before print_rejection(line, reason) {
+    last Track.next returned some(:rejected(fix, why))
+      and line == fix.line
+      and reason == why.message
+  }
+
+  claim cleaned.tally.pushed == old cleaned.tally.pushed
   claim cleaned.has_ended == (old cleaned.has_ended or has_ended)
+  claim if has_ended {
+    cleaned.tally.pushed == cleaned.tally.travel + cleaned.tally.in_stops + cleaned.tally.rejected
+  }
 
   while cleaned.next(has_ended) is some(event) {
+    invariant Console.print.calls.size == points_given()
+    invariant Console.print.calls.size == cleaned.points.size - old cleaned.points.size
+    invariant print_rejection.calls.size == cleaned.tally.rejected - old cleaned.tally.rejected
+
     match event {
       :point(point, distance) => Console.print(report.row(point, distance))
       :rejected(fix, reason) => print_rejection(fix.line, reason.message)
@@ -36,17 +62,54 @@ fn print_settled(edit cleaned: Track, has_ended: Bool) {
   }
 }
 
+spec fn points_given() -> Int {
+  Track.next.calls.count(call => call.result is some(some(:point(_, _))))
+}
+
+spec fn rows_read() -> Int {
+  Parser.parse.calls.count(call => call.result is some(some(_)))
+}
+
+spec fn unreadable_rows() -> Int {
+  Parser.parse.calls.count(call => call.result is some(some(:unreadable(_, _))))
+}
+
 // Returns how many rows were unreadable.
 fn tidy(options: Options) -> Int {
-  input = io.reader_or_stdin(options.file?.path())
+  claim if succeeds {
+    result == unreadable_rows() and print_summary.calls.size == 1
+  }
+
+  claim before Track.push(_, fix) {
+    last Parser.parse returned some(:fix(parsed)) and fix == parsed
+  }
+
+  // The summary comes after every line has been parsed. It counts each row once, and agrees with
+  // the points and rejections that were printed.
+  claim before print_summary(summary) {
+    last io.Reader.read_line returned none
+      and Parser.parse.calls.size == io.Reader.read_line.calls.size - 1
+      and last report.summarize returned summary
+      and summary.fixes == rows_read()
+      and summary.fixes == summary.travel + summary.in_stops + summary.rejected
+      and Console.print.calls.size == 1 + summary.travel + summary.stops
+      and print_rejection.calls.size == summary.rejected
+  }
+
+  var input = io.reader_or_stdin(options.file?.path())
   rule = rest.StopRule { radius: options.radius, min_stop: options.min_stop }
   var cleaned = Track.new(rule, options.max_speed, options.lookahead)
-  var parser = fixes.Parser.new(), unreadable = 0
+  var parser = Parser.new(), unreadable = 0
   Console.print(report.header)
-  input.each_line(line => {
+  while input.read_line() is some(line) {
     invariant not cleaned.has_ended
+    invariant Parser.parse.calls.size == io.Reader.read_line.calls.size
+    invariant cleaned.tally.pushed + unreadable == rows_read()
+    invariant unreadable == unreadable_rows()
+    invariant Console.print.calls.size == 1 + cleaned.points.size
+    invariant print_rejection.calls.size == cleaned.tally.rejected + unreadable
 
-    match parser.parse(line) else return {
+    match parser.parse(line) else continue {
       :fix(fix) => {
         cleaned.push(fix)
         print_settled(edit cleaned, has_ended: false)
@@ -56,10 +119,10 @@ fn tidy(options: Options) -> Int {
         print_rejection(number, damage.message())
       }
     }
-  })
+  }
 
   print_settled(edit cleaned, has_ended: true)
-  io.print_error(report.summary(cleaned, unreadable))
+  print_summary(report.summarize(cleaned, unreadable))
   unreadable
 }
 

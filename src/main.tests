@@ -262,3 +262,72 @@ test "a loop that's entered from the open road keeps its far end" with scenarios
     """
   expect_track(places, points)
 }
+
+type Count = Int where 1 <= it <= 15
+type Entry = drive(Count) | park(Count) | leap | repeat | damaged | blank
+
+// The lines of a CSV file, with a fix every second.
+fn log_of(entries: [Entry]) -> List<Text> {
+  var lines: List<Text> = ["time,lat,lon"], second = 0, north = 0
+  for entry in entries {
+    count = if entry is :drive(n) | :park(n) { n } else { 1 }
+    for _ in 0..count {
+      if entry is not :repeat { second += 1 }
+      if entry is :drive(_) { north += 1 }
+      time = Moment.from_seconds(second)
+      lines.push(match entry {
+        :drive(_) | :park(_) | :repeat => "{time},45.{north.zero_pad(4)},-93"
+        :leap => "{time},46,-93"
+        :damaged => "{time},north,-93"
+        :blank => " "
+      })
+    }
+  }
+
+  lines
+}
+
+type Entries = List<Entry> where it.size <= 12
+
+test "the summary adds up the printed points and rejections, and each row is in one" (
+  entries: Entries,
+) with scenarios {
+  lines = log_of(entries)
+  with_tool(() => {
+    run = run_command("", input: lines.join("\n"))
+    points = run.stdout.lines()[1..].map(row => row.split(',').list())
+    messages = run.stderr.lines()
+    rejected = messages[..messages.size - 1].map(message => {
+      message.words().get(1)?.to_int() else panic("a rejection names its line")
+    })
+
+    rows = lines[1..].count(line => not line.is_blank())
+    travel = points.count(point => point[0] == "travel")
+    stops = points.filter(point => point[0] == "stop")
+    in_stops = stops.sum(point => point[5].to_int() else panic("it's a count"))
+    distance = if points.last() is some(point) { point[6] } else { "0.0" }
+    expect travel + in_stops + rejected.size == rows
+    expect messages[messages.size - 1].replace(",", "")
+      == "{rows.with_noun("fix", "fixes")}: {travel} travel {in_stops} in "
+        + "{stops.size.with_noun("stop", "stops")} {rejected.size} rejected; {distance} m"
+
+    for index, line in lines {
+      times_rejected = rejected.count(number => number == index + 1)
+      if index == 0 or line.is_blank() {
+        expect times_rejected == 0
+      } else if line.contains("north") {
+        expect times_rejected == 1
+      } else {
+        expect times_rejected <= 1
+      }
+    }
+
+    expect run.exit_code == if entries.has(:damaged) { 1 } else { 0 }
+  })
+}
+
+test "a byte-order mark before the header is skipped" with scenarios {
+  with_tool(() => {
+    expect run_command("", input: "\u{feff}{two_fixes}") == run_command("in")
+  })
+}

@@ -21,12 +21,16 @@ pub type Track {
   pub readonly tally: Tally = Tally {},
   pub readonly stop_count: Int = 0,
   pub readonly distance: Meters = 0,
-  points: ProofOnly<List<Point>> = proof_only([]),  // All that have come out.
+  pub readonly points: ProofOnly<List<Point>> = proof_only([]),  // All that have come out.
   pub readonly has_ended: ProofOnly<Bool> = proof_only(false),
 }
   // Every fix is counted once, or is still held.
   claim @tally.pushed
     == @tally.travel + @tally.in_stops + @tally.rejected + @finder.held().size + @screen.ahead.size
+  claim @tally.travel == @points.count(point => point.kind is :travel)
+  claim @stop_count == @points.count(point => point.kind is :stop)
+  claim @tally.travel + @tally.in_stops == @points.sum(point => point.fix_count)
+  claim @points.size == @tally.travel + @stop_count
 
   // The points stand for just the fixes that were accepted, each once and in order.
   claim @screen.accepted == fixes_of(@points) + @finder.held()
