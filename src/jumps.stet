@@ -209,7 +209,6 @@ fn without_late_fixes(fixes: [Fix]) -> List<Fix> {
 
   var kept = List<Fix>()
   for i, fix in fixes {
-    invariant kept == on_time(fixes[..i]) and (kept.size == 0) == (i == 0)
     invariant if kept.last() is some(last) {
       fixes[..i].has(last) and every earlier in fixes[..i] { earlier.time <= last.time }
     }

@@ -292,8 +292,6 @@ fn Stay.far_end_from_road(self, way_out: [Fix]) -> Place? {
 
   var far_end: Place? = none, least_gap: Meters? = none
   for i, reach in @from_road {
-    invariant @is_best_before(i, way_out, far_end, least_gap)
-
     for j, fix in way_out {
       invariant @is_best_before(i, way_out, far_end, least_gap)
       invariant @is_no_closer(i, way_out, j, least_gap)

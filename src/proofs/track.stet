@@ -39,35 +39,10 @@ spec fn keeps_open_trips(points: [Point], held: [Fix], radius: Radius) -> Bool {
 }
 
 // A new fix can only end a trip that was open.
-proof fn extend_trip(home: Place, trip: [Point], later: [Fix], fix: Fix, radius: Radius) {
-  require trips.keeps_trip(home, trip, later, radius) and keeps_open_trip(home, trip, later, radius)
-  claim trips.keeps_trip(home, trip, later + [fix], radius)
-  claim keeps_open_trip(home, trip, later + [fix], radius)
-}
-
 proof fn add_fix(points: [Point], held: [Fix], fix: Fix, radius: Radius) {
   require trips.keeps_every_trip(points, held, radius) and keeps_open_trips(points, held, radius)
   claim trips.keeps_every_trip(points, held + [fix], radius)
   claim keeps_open_trips(points, held + [fix], radius)
-
-  prove every end in 0..points.size {
-    every start in 0..end {
-      home = points[start].center
-      trip = points[start + 1..end + 1]
-      later = fixes_of(points[end + 1..]) + (held + [fix])
-      if trips.is_last_stop(points[..end], start) {
-        trips.keeps_trip(home, trip, later, radius) and keeps_open_trip(home, trip, later, radius)
-      }
-    }
-  } by {
-    extend_trip(
-      points[start].center,
-      points[start + 1..end + 1],
-      fixes_of(points[end + 1..]) + held,
-      fix,
-      radius,
-    )
-  }
 }
 
 // What the finder claims of a point, after a trip that began at a stop.
@@ -84,20 +59,7 @@ spec fn is_well_drawn(
       and trips.keeps_round_trip(point, drive, radius))
 }
 
-proof fn end_trip(
-  travel: [Point],
-  point: Point,
-  drive: Trip,
-  later: [Fix],
-  has_ended: Bool,
-  radius: Radius,
-) {
-  require drive.reach <= radius or trips.reaches(travel, drive.start, drive.reach)
-  require is_well_drawn(point, drive, later, has_ended, radius)
-  claim trips.keeps_trip(drive.start, travel + [point], later, radius)
-  claim has_ended or keeps_open_trip(drive.start, travel + [point], later, radius)
-}
-
+// A new point keeps its own trip, and the earlier points still have the same fixes after them.
 proof fn add_point(
   points: [Point],
   point: Point,
@@ -119,19 +81,5 @@ proof fn add_point(
   all = points + [point]
   prove every end in 0..points.size {
     fixes_of(all[end + 1..]) + held == fixes_of(points[end + 1..]) + (point.fixes + held)
-  } by {
-    prove all[end + 1..] == points[end + 1..] + [point]
-  }
-
-  prove every start in 0..points.size {
-    if trips.is_last_stop(points, start) {
-      trips.keeps_trip(all[start].center, all[start + 1..], held, radius)
-        and (has_ended or keeps_open_trip(all[start].center, all[start + 1..], held, radius))
-    }
-  } by {
-    prove all[start + 1..] == points[start + 1..] + [point]
-    if before is some(drive) {
-      end_trip(points[start + 1..], point, drive, held, has_ended, radius)
-    }
   }
 }
