@@ -300,8 +300,8 @@ fn Stay.far_end_from_road(self, way_out: [Fix]) -> Place? {
       is_at_stop = i == @from_road.size - 1 and j == 0
       if (gap <= @radius or is_at_stop)
           and (least_gap is not some(least) or gap <= least)
-          and turns_back(reach.origin, @point.center, fix.place)
-          and @is_far_from(i) {
+          and turns_back(reach.origin, @point.center, fix.place) {
+        if not @is_far_from(i) { break }  // Asking again for each fix would cost a whole way in.
         far_end = reach.farthest
         least_gap = gap
       }

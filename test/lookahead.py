@@ -13,21 +13,10 @@ PROGRAM = os.environ["PROGRAM"]
 START = datetime.datetime(2027, 1, 7)
 FIXES = 20_000
 
-# How far the road turns at each mailbox. A straight one is cheap, since each stop is soon known not
-# to be a far end. On the others, a stop goes on waiting while the van might yet turn back.
-ROADS = {
-    "straight": lambda rng: 0,
-    "grid": lambda rng: rng.choice([-1, 0, 0, 0, 0, 0, 0, 1]) * math.pi / 2,
-    "winding": lambda rng: rng.gauss(0, 0.6),
-    "ring": lambda rng: math.tau / 40,
-}
 
-# A lookahead of 1000 is 33 times the default, and takes 15 to 90 times as long. It took 280 to over
-# 2,000 times as long when a waiting stop went through its whole way in again for each new fix.
-MAX_SLOWDOWN = 200
-
-
-def write_route(turn):
+# Mailboxes and driveways along a road, which turns by `turn` at each. A straight one is cheap, since
+# each stop is soon known not to be a far end. On others, a stop waits while the van might turn back.
+def road(turn):
     rng = random.Random(1)
     places, at, heading = [], 0j, 0
 
@@ -45,7 +34,29 @@ def write_route(turn):
             driveway = rng.randint(30, 150)
             drive(heading + math.pi / 2, driveway, 4, 25)
             drive(heading - math.pi / 2, driveway, 4, 0)
+    return places
 
+
+# A slow drive to a dead end, with mailboxes on the way back, so each way out retraces its way in.
+def dead_end():
+    places = [complex(east) for east in range(700)]
+    for east in range(700, 0, -1):
+        places += [complex(east)] * (15 if east % 50 == 0 else 1)
+    return places * (FIXES // len(places) + 1)
+
+
+# A lookahead of 1000 is 33 times the default. Each route may take this many times as long with it,
+# which is about three times what was measured.
+ROUTES = [
+    ("straight", road(lambda rng: 0), 50),
+    ("grid", road(lambda rng: rng.choice([-1, 0, 0, 0, 0, 0, 0, 1]) * math.pi / 2), 120),
+    ("winding", road(lambda rng: rng.gauss(0, 0.6)), 120),
+    ("ring", road(lambda rng: math.tau / 40), 300),
+    ("dead end", dead_end(), 60),
+]
+
+
+def write_route(places):
     with open("route.csv", "w") as route:
         route.write("time,lat,lon\n")
         for second, place in enumerate(places[:FIXES]):
@@ -68,10 +79,10 @@ def clean(lookahead, runs):
     return seconds, [line.split(",")[:3] for line in run.stdout.splitlines()]
 
 
-for name, turn in ROADS.items():
-    write_route(turn)
+for name, places, max_slowdown in ROUTES:
+    write_route(places)
     usual, usual_points = clean(30, runs=10)
     larger, larger_points = clean(1000, runs=1)
     print(f"{name}: {usual:.3f} s by default, {larger:.3f} s with --lookahead 1000")
     assert larger_points == usual_points, f"{name}: the lookahead changed what's a stop"
-    assert larger <= usual * MAX_SLOWDOWN, f"{name}: {larger / usual:.0f} times as slow"
+    assert larger <= usual * max_slowdown, f"{name}: {larger / usual:.0f} times as slow"
