@@ -6,6 +6,7 @@
   at the road, and their far ends differ. So a stop that may be a far end waits for up to ten
   lookaheads. A smaller `patience` in src/stays.stet gives a shorter delay, and has more loops on
   the open road measured from the stop before. Trips from a stop keep their farthest fix either way.
+  The claims in src/stops.stet and src/trips.stet say ten too, and would change with it.
 - **Has a van come back if a neighbor's scribble crosses the last stop's radius?** A mailbox on a
   straight road should stay at its center, so we say no for a fix that's within half the radius of
   the neighbor's center, or comes before the van gets that far. It does count if it's within half

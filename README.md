@@ -33,7 +33,9 @@ that leap adds no distance. Rejections and a summary go to standard error:
 
 It exits with 0 if every row was readable, with 1 if some weren't and the rest were cleaned, and
 with 2 for a wrong option, file or header. With the defaults, a million fixes take one to four
-seconds, in memory that doesn't grow with the track. NOTES.md has the finer rules.
+seconds, in memory that doesn't grow with the track. Each fix costs in proportion to `--lookahead`,
+and a stop on a bending road up to its square. So a day's 20,000 fixes take 0.3 to 2 seconds with
+`--lookahead 1000`, and up to about 6 with 3000. NOTES.md has the finer rules.
 
 ## Where a stop is drawn
 A stop is drawn at its center, unless it holds the far end of a trip. When the van leaves a stop,
@@ -57,25 +59,51 @@ Any other trip is measured from where its way out comes closest to its way in. T
 In those cases the track still passes within twice the radius of the far end.
 
 ## What's proved
-- The counts of travel, stop and rejected fixes add up to the fixes that were read. Each fix gets
-  one verdict, and each accepted one is in exactly one point.
+These hold for any input and options, unless the program panics or its input or output fails.
+
+Counting
+- Each fix gets one verdict, and each accepted one is in exactly one point, in order.
+- Each point is printed once. The summary's total is the number of rows, readable or not, and its
+  travel, stop and rejected counts add up to that. They agree with the points and the rejections
+  that were printed.
+- The distance at each point is the length of the straight lines from point to point up to there,
+  leaving out those between segments.
+
+Stops
 - No two points overlap in time, so no two stops do.
 - A stop lasts at least `--min-stop`, and holds no fix from beyond `--radius` of its center. Every
   other accepted fix comes out as travel, where it was.
-- If a stop reaches beyond the radius of the stop before, and farther from it than the travel
-  between them, and the vehicle leaves and gets back inside that radius without going farther or
-  starting a segment, the stop is drawn at its farthest fix from there. The way back can have any
-  shape or length.
+- A stop's center is one of its own fixes, and so is the place where it's drawn.
 - A stop comes out by the time that ten lookaheads of accepted fixes have followed it.
-- Within a segment, each accepted fix is a believable step from the one before. A fix is never
-  rejected if every step up to it and through its lookahead is believable.
-- The distance changes only when a point comes out, by the one leg that leads to it.
+
+Trips
+- **From a stop, over the whole track.** Take any accepted fix beyond the radius of the last stop
+  before it. If the van gets back inside that radius without going farther or starting a segment,
+  then by that fix's point the track has been at least as far from the stop. The fix may be travel,
+  in a stop of its own, or in the stop that ends the trip. A return within the fix's own stop
+  doesn't count if it may be jitter (see NOTES.md), or if the van had already parked at the first
+  stop again. If the fix is in a stop and is the farthest yet, and the van leaves that stop to get
+  back, the stop is drawn at its farthest fix. The way back can have any shape or length.
+- **From the open road, for each stop as it's drawn.** Say that one of the segment's last
+  `--lookahead` points is outside the stop's circle, and the van gets back within the radius of that
+  point in `--lookahead` fixes. If nothing in between is farther than the stop or starts a segment,
+  the stop is drawn at its farthest fix from a point on the way in, and the way out comes at least
+  as close to that one. This doesn't hold where the stop before comes first.
+
+Jumps
+- Within a segment, each accepted fix is a believable step from the one before.
+- A fix starts a segment only if nothing in its lookahead can be reached, and it begins a believable
+  run of at least three fixes, and over a third of the lookahead.
+- A fix is never rejected if every step up to it and through its lookahead is believable.
 
 ## What's only tested
-- The arithmetic that those proofs rest on: distances on the earth, speeds and the length of a leg.
-- That a whole out-and-back trip keeps its farthest point, on generated driveways of many shapes and
-  speeds. That includes trips from the open road, and those that get back without leaving a stop.
+- The distance between two places, which every proof above measures with. It's compared with another
+  formula. That no detour is shorter is tested too, and "within twice the radius" rests on it.
+- Trips from the open road that turn inside one stop's circle, or whose fixes are too sparse to come
+  within the radius of the way in. Whole trips of many shapes and speeds are also generated.
 - That a mailbox on a straight road stays at its center.
-- That real stops are found, that the bad end of a jump is the one rejected, and when a new segment
-  starts.
-- Reading the CSV, counting unreadable rows, and printing.
+- That real stops are found, and that the bad end of a jump is the one rejected.
+- Reading the options and a row's cells, how numbers and times are spelled in the output, and the
+  exit code.
+- That a million fixes go through, and what a larger `--lookahead` costs. The times above and the
+  memory were measured by hand.

@@ -14,8 +14,8 @@ START = datetime.datetime(2027, 1, 7)
 FIXES = 20_000
 
 
-# Mailboxes and driveways along a road, which turns by `turn` at each. A straight one is cheap, since
-# each stop is soon known not to be a far end. On others, a stop waits while the van might turn back.
+# Mailboxes and driveways along a road, which turns by `turn` at each. A straight one is cheap,
+# since no stop on it looks like a far end for long. On others, the van might yet turn back.
 def road(turn):
     rng = random.Random(1)
     places, at, heading = [], 0j, 0
