@@ -64,6 +64,17 @@ test "a leap that lasts is rejected whole, and nothing else is" {
   expect rejections(track) == List.filled_by(seconds, second => (start + second, Reason.jump))
 }
 
+test "a leap doesn't condemn the few good fixes before it" {
+  expect rejections(along([0, 10, 500, 510, 520, 50, 60, 70]))
+    == [(2, :jump), (3, :jump), (4, :jump)]
+
+  // These two come between one leap and the next.
+  track = along([0, 20, 900, 900, 900, 100, 120, -60, -60, -60, 200, 220, 240])
+  expect verdicts(track).filter_map(verdict => {
+    if verdict is :accepted(fix) { fix.line } else { none }
+  }) == [0, 1, 5, 6, 10, 11, 12]
+}
+
 test "a small glitch on the road doesn't condemn the fixes after a gap" {
   track = timed([(0, 0), (20, 500), (21, 525), (22, 565), (23, 575), (24, 600), (25, 625)])
   expect rejections(track) == [(3, :jump)]

@@ -256,6 +256,21 @@ test "short trips that a stop's circle once hid" {
   }.keeps_porch()
 }
 
+test "a porch is kept if the signal is lost on the way there, and the tracker then leaps" {
+  var van = Van {}, rng = random.new(0)
+  van.park(20, 0.0, edit rng)
+  van.second += 30
+  van.north = 200.0
+  van.park(2, 0.0, edit rng)
+  for _ in 0..3 { van.tick(off_east: 700.0) }
+  van.north = 180.0
+  van.drive_to(0.0, 0.0, 5.0)
+
+  cleaned = clean(van.log)
+  expect cleaned.points.any(point => point.place == place(0.0, 200.0))
+  expect cleaned.rejected == [22, 23, 24]
+}
+
 test "an hour of parked jitter is one stop, and adds no distance" (seed: u8) {
   var van = Van {}, rng = random.new(seed)
   van.park(3600, 7.0, edit rng)
