@@ -1,4 +1,4 @@
-import ./drives { along, timed }
+import ./drives { along, place, timed }
 
 // Screens a whole track at up to 120 km/h, or 33.3 m/s.
 fn verdicts(track: [Fix], lookahead: Lookahead = 30) -> List<Verdict> {
@@ -73,6 +73,39 @@ test "a leap doesn't condemn the few good fixes before it" {
   expect verdicts(track).filter_map(verdict => {
     if verdict is :accepted(fix) { fix.line } else { none }
   }) == [0, 1, 5, 6, 10, 11, 12]
+}
+
+type Pace = Int where 0 <= it <= 25  // In meters a second.
+type Gap = Int where 0 <= it <= 120  // In seconds.
+type Lead = Int where 1 <= it <= 20
+type Span = Int where 1 <= it <= 15
+type Offset = Int where 150 <= it <= 3000
+
+// The signal is lost for a while. Then `lead` good fixes come, and `span` that are off the road.
+data Leap { gap: Gap, lead: Lead, span: Span, offset: Offset }
+type Leaps = List<Leap> where it.size <= 4
+
+test "a leap of up to half the lookahead costs just its own fixes, wherever it comes" (
+  leaps: Leaps,
+  pace: Pace,
+) {
+  var track = List<Fix>(), expected = List<(Int, Reason)>(), second = 0
+  for leap in leaps {
+    second += leap.gap
+    for tick in 0..leap.lead + leap.span + 31 {
+      is_out = leap.lead <= tick < leap.lead + leap.span
+      if is_out { expected.push((track.size, :jump)) }
+      track.push(Fix {
+        line: track.size,
+        time: Moment.from_seconds(second),
+        place: place(F64(pace * second), if is_out { F64(leap.offset) } else { 0.0 }),
+      })
+
+      second += 1
+    }
+  }
+
+  expect rejections(track) == expected
 }
 
 test "a small glitch on the road doesn't condemn the fixes after a gap" {
