@@ -34,7 +34,8 @@ Bad readings
 - Fixes aren't sorted. One that's no later than the last accepted fix is rejected, and so is one
   whose time is so far ahead that believing it would cost more fixes than it saves.
 - A fix that can be reached is still rejected if it starts the track, follows a gap or continues a
-  leap, and a longer run of fixes in the lookahead contradicts it.
+  leap, and a longer run of fixes in the lookahead contradicts it. That run doesn't count if as many
+  of the lookahead's fixes fit the track without it, as they do when it's a leap that comes back.
 - So part of a leap can be believed, at the cost of the good fixes just after it, if it lasts over
   half the lookahead or another leap follows within a few fixes.
 - A new segment starts when nothing in the lookahead can be reached, and a run of more than a third

@@ -221,21 +221,51 @@ fn without_late_fixes(fixes: [Fix]) -> List<Fix> {
 
 // Whether the first fix is off the track, although it can be reached. That happens at a cold start,
 // and when a gap in the accepted fixes gives a leap time to look believable. It takes a longer run
-// that contradicts the fix's own to show it.
+// that contradicts the fix's own to show it. That run may be a leap itself, so it also has to lead
+// on to more fixes than the fix's own does.
 fn Screen.is_stray(self, ahead: [Fix]) -> Bool {
   own_size = run_size(ahead, @max_speed)
   if own_size == ahead.size { return false }
   own_end = ahead[own_size - 1]
   if not @is_in_doubt(ahead[0], ahead[own_size].time - own_end.time) { return false }
 
-  var start = own_size
-  while start < ahead.size {
-    run = ahead[start..start + run_size(ahead[start..], @max_speed)]
-    if run.size > own_size and contradicts(@last, own_end, run, @max_speed) { return true }
-    start += run.size
+  runs = split_into_runs(ahead, @max_speed)
+  sizes = longest_tracks(runs, @max_speed)
+  for i, run in runs {
+    is_longer = run.size > own_size and sizes[i] > sizes[0]
+    if is_longer and contradicts(@last, own_end, run, @max_speed) { return true }
   }
 
   false
+}
+
+fn split_into_runs(fixes: [Fix], max_speed: Speed) -> List<[Fix]> {
+  var runs = List<[Fix]>(), start = 0
+  while start < fixes.size {
+    end = start + run_size(fixes[start..], max_speed)
+    runs.push(fixes[start..end])
+    start = end
+  }
+
+  runs
+}
+
+// For each run, the most fixes in a believable track that starts with it and takes whole runs.
+fn longest_tracks(runs: [[Fix]], max_speed: Speed) -> List<Int> {
+  var sizes = List.filled(runs.size, 0)
+  var largest_from = List.filled(runs.size + 1, 0)  // This spares trying every pair of runs.
+  for i, run in reverse runs {
+    var onward = 0
+    for j in i + 1..runs.size {
+      if largest_from[j] <= onward { break }
+      if is_believable(run[run.size - 1], runs[j][0], max_speed) { onward = max(onward, sizes[j]) }
+    }
+
+    sizes[i] = run.size + onward
+    largest_from[i] = max(sizes[i], largest_from[i + 1])
+  }
+
+  sizes
 }
 
 // A fix that follows closely on the track is trusted, whatever comes after it. It's in doubt if it
