@@ -49,6 +49,15 @@ test "a fix that's dated in the future doesn't condemn the good ones" {
   expect rejections(timed([(9999, 0), (1, 5), (2, 10)])) == [(0, :out_of_order)]
 }
 
+test "nor do sixteen of them, which is over half the lookahead" {
+  is_wrong = List.filled_by(200, second => 50 <= second < 66)
+  track = timed(List.filled_by(200, second => {
+    (second + if is_wrong[second] { 86_400 } else { 0 }, 10 * second)
+  }))
+
+  expect rejections(track) == List.filled_by(16, i => (50 + i, Reason.out_of_order))
+}
+
 test "a leap can't hide in a gap" {
   expect rejections(timed([(0, 0), (1, 0), (31, 500), (32, 0), (33, 0)])) == [(2, :jump)]
 }
