@@ -58,6 +58,33 @@ test "nor do sixteen of them, which is over half the lookahead" {
   expect rejections(track) == List.filled_by(16, i => (50 + i, Reason.out_of_order))
 }
 
+type Start = Int where 0 <= it <= 40
+type Spell = Int where 1 <= it <= 29
+type Interval = Int where 1 <= it <= 10  // In seconds.
+type Skew = Int where -100 <= it <= 100  // In fixes.
+
+test "a clock that's wrong for under a lookahead puts at most twice as many fixes out of order" (
+  start: Start,
+  spell: Spell,
+  interval: Interval,
+  skew: Skew,
+) {
+  error = skew * each(1, 1000)
+  track = timed(List.filled_by(200, line => {
+    (interval * (line + if start <= line < start + spell { error } else { 0 }), 10 * line)
+  }))
+
+  // A small error can also make a step look too fast, which is judged like any other jump.
+  lost = rejections(track)
+  misdated = lost.filter(((_, reason)) => reason is :out_of_order)
+  expect misdated.size <= 2 * spell
+
+  // If it's far ahead, there's no doubt which fixes are wrong.
+  wrong = List.filled_by(spell, i => (start + i, Reason.out_of_order))
+  if error > 2 * spell { expect misdated == wrong }
+  if error > 2 * spell + 30 { expect lost == wrong }
+}
+
 test "a leap can't hide in a gap" {
   expect rejections(timed([(0, 0), (1, 0), (31, 500), (32, 0), (33, 0)])) == [(2, :jump)]
 }
