@@ -32,7 +32,8 @@ Input
 
 Bad readings
 - Fixes aren't sorted. One that's no later than the last accepted fix is rejected, and so is one
-  whose time is so far ahead that believing it would cost more fixes than it saves.
+  whose time is so far ahead that believing it would cost more fixes than it saves. If those that it
+  would cost haven't caught up by the end of the lookahead, they're taken to go on at their pace.
 - A fix that can be reached is still rejected if it starts the track, follows a gap or continues a
   leap, and a longer run of fixes in the lookahead contradicts it. That run doesn't count if as many
   of the lookahead's fixes fit the track without it, as they do when it's a leap that comes back.

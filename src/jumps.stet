@@ -122,7 +122,7 @@ pub fn Screen.next(edit self, has_ended: Bool) -> Verdict? {
       }
   }
 
-  // So one long stretch of bad fixes can't condemn the rest of the day.
+  // So one long stretch of bad places can't condemn the rest of the day.
   claim if result is some(verdict) and old @last is some(last) {
     if last.time < verdict.fix().time
         and is_smooth(none, old @ahead, @max_speed)
@@ -165,7 +165,7 @@ fn Screen.objection(self) -> Reason? {
   }
 
   if run_size(@ahead, @max_speed) == @ahead.size { return none }
-  if has_fast_clock(@last, @ahead) { return :out_of_order }
+  if @has_fast_clock() { return :out_of_order }
   if @is_stray(without_late_fixes(@ahead)) { :jump } else { none }
 }
 
@@ -193,14 +193,26 @@ fn run_size(fixes: [Fix], max_speed: Speed) -> Size {
 
 // Whether the first fix is dated in the future: believing it would put more fixes out of order than
 // there are in its own series of rising times.
-fn has_fast_clock(last: Fix?, ahead: [Fix]) -> Bool {
+fn Screen.has_fast_clock(self) -> Bool {
+  time = @ahead[0].time
   var rising = 1
-  while rising < ahead.size and ahead[rising - 1].time < ahead[rising].time { rising += 1 }
-  overtaken = ahead.count(fix => {
-    fix.time < ahead[0].time and (last is not some(accepted) or accepted.time < fix.time)
-  })
+  while rising < @ahead.size and @ahead[rising - 1].time < @ahead[rising].time { rising += 1 }
+  usable = @ahead.filter(fix => @last is not some(accepted) or accepted.time < fix.time)
+  overtaken = usable.filter(fix => fix.time < time)
+  if overtaken.size > rising { return true }
 
-  overtaken > rising
+  // If they haven't caught up by the end of a full lookahead, those still to come count too.
+  @ahead.size > @lookahead
+    and usable.last() == overtaken.last()
+    and would_exceed(without_late_fixes(overtaken), rising, time)
+}
+
+// Whether a series of fixes would have more than `count` before `end`, if it kept up its pace.
+fn would_exceed(series: [Fix], count: Int, end: Moment) -> Bool {
+  if series.size < 2 { return false }
+  start = series[0].time
+  so_far = series[series.size - 1].time - start
+  i128(series.size - 1) * i128((end - start).micros()) > i128(count) * i128(so_far.micros())
 }
 
 // Repeated rows mustn't cut a run short, since they say nothing about where the vehicle was.
