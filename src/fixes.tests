@@ -16,6 +16,16 @@ test "columns are found by name, in any order and case" {
     == [first_second(2, 45.25, -93.5)]
 }
 
+test "other columns needn't be UTF-8" {
+  odd_byte = [each(u8(0xb0), 0xc3, 0xf1, 0xff)]  // These are °, Ã, ñ and ÿ in Latin-1.
+  var parser = Parser.new()
+  expect parser.parse(concat(["time,temp ", odd_byte, ",lat,lon"])) is none
+  expect parser.parse(concat(["1970-01-01T00:00:01Z,Pe", odd_byte, ",1,2"]))
+    == first_second(2, 1, 2)
+  expect parser.parse(concat(["1970-01-01T00:00:01Z,,1", odd_byte, ",2"]))
+    == :unreadable(3, :latitude)
+}
+
 test "blank lines are skipped, an offset is applied and extra places are rounded" {
   expect rows("\ntime,lat,lon\n \n1969-12-31T18:00:01-06:00,45.123456789012345,-180")
     == [first_second(4, 45.1234568, -180)]
