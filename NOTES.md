@@ -24,7 +24,8 @@
 ## Other rules
 Input
 - Column names may be in any order and case. `timestamp`, `latitude`, `longitude` and `lng` also
-  work, and other columns are ignored.
+  work. Other columns are ignored and needn't be UTF-8, but they have to be valid CSV, so a quote in
+  an unquoted cell makes its row unreadable.
 - A row is one line. Blank lines are skipped, and an empty input is an empty track.
 - A row that can't be read counts as a rejected fix. It's reported at once, and so ahead of
   rejections that are still waiting for their lookahead.

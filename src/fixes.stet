@@ -50,8 +50,10 @@ pub fn Parser.parse(edit self, line: [u8]) -> Row? {
   @line += 1
   if line.trim().is_empty() { return none }
 
+  // The columns that are read are ASCII, so the others may be in any encoding that extends it.
+  var outcome = @cells.add_line(line.utf8_lossy())
+
   // A row ends with its line, so that a quote that's never closed can't swallow later fixes.
-  var outcome = @cells.add_line(line)
   if outcome is :need_input { outcome = @cells.end() }
 
   columns = @columns else {
