@@ -149,6 +149,15 @@ test "a small glitch on the road doesn't condemn the fixes after a gap" {
   expect rejections(track) == [(3, :jump)]
 }
 
+test "nor those before it, if it can be reached and only the step after it is too fast" {
+  lagging = along([0, 25, 50, 55, 100, 125, 150, 175, 200])
+  expect rejections(lagging) == [(4, :jump), (5, :jump)]
+
+  misdated =
+    timed(List.filled_by(30, second => (if second == 3 { 8 } else { second }, 10 * second)))
+  expect rejections(misdated) == [(3, :out_of_order)]
+}
+
 test "fixes that are sent again cost only the copies" {
   track = timed([(0, 0), (1, 5), (2, 10), (0, 0), (1, 5), (2, 10), (3, 15)])
   expect rejections(track) == [(3, :out_of_order), (4, :out_of_order), (5, :out_of_order)]
