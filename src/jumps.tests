@@ -158,6 +158,27 @@ test "nor those before it, if it can be reached and only the step after it is to
   expect rejections(misdated) == [(3, :out_of_order)]
 }
 
+type Slip = Int where -100 <= it <= 100
+
+test "one fix that's off by any amount costs none of those before it on a straight road" (
+  gap: Gap?,
+  lead: Lead,
+  east: Slip,
+  north: Slip,
+) {
+  pace = each(0, 5, 15, 25, 30)
+  var track = along(List.filled_by(60, second => pace * second))
+  if gap is some(seconds) {
+    track = timed([(-1 - seconds, pace * (-1 - seconds))]) + track
+  }
+
+  for line, edit fix in track { fix.line = line }
+
+  glitch = track.size - 60 + lead
+  track[glitch].place = place(F64(pace * lead + east), F64(north))
+  expect rejections(track).all(((line, _)) => line >= glitch)
+}
+
 test "fixes that are sent again cost only the copies" {
   track = timed([(0, 0), (1, 5), (2, 10), (0, 0), (1, 5), (2, 10), (3, 15)])
   expect rejections(track) == [(3, :out_of_order), (4, :out_of_order), (5, :out_of_order)]
