@@ -245,7 +245,7 @@ fn Screen.is_stray(self, ahead: [Fix]) -> Bool {
   sizes = longest_tracks(runs, @max_speed)
   for i, run in runs {
     is_longer = run.size > own_size and sizes[i] > sizes[0]
-    if is_longer and contradicts(@last, own_end, run, @max_speed) { return true }
+    if is_longer and contradicts(@last, runs[0], run, @max_speed) { return true }
   }
 
   false
@@ -288,12 +288,14 @@ fn Screen.is_in_doubt(self, fix: Fix, interval: Duration) -> Bool {
     or not can_cover(geo.distance(last.place, fix.place), interval, @max_speed)
 }
 
-// Whether a run of two or more fixes can follow the last accepted one, but not the suspect.
-fn contradicts(last: Fix?, suspect: Fix, run: [Fix], max_speed: Speed) -> Bool {
+// Whether a run of two or more fixes can follow the last accepted one, but not the doubted run.
+fn contradicts(last: Fix?, doubted: [Fix], run: [Fix], max_speed: Speed) -> Bool {
+  suspect = doubted[doubted.size - 1]
   if is_believable(suspect, run[0], max_speed) { return false }
 
-  // If the second fix can be reached, the first may just be a small glitch on the way ahead.
+  // If the step is believable without one of its ends, that end may just be a small glitch.
   is_far = not is_believable(suspect, run[1], max_speed)
+    and not (doubted.size > 1 and is_believable(doubted[doubted.size - 2], run[0], max_speed))
   accepted = last else return is_far
   comes_back =
     geo.distance(accepted.place, run[0].place) < geo.distance(accepted.place, suspect.place)
