@@ -12,13 +12,32 @@
   the neighbor's center, or comes before the van gets that far. It does count if it's within half
   the radius of the last stop. So wide jitter can move a mailbox whose circle overlaps the last
   one's.
+- **What should a clock that's ahead for a whole lookahead cost?** It looks like a gap, so it's
+  believed, and since the track only runs forward, every fix is then rejected until that time comes.
+  30 fixes dated tomorrow lose the rest of the day. Each is reported, but the exit code is 0. A
+  larger `--lookahead` outlasts a longer spell. The alternative is a new segment that goes back in
+  time, whose stops could overlap earlier ones.
+- **Should a very long gap start a segment?** A cold start that's dated 1980 at 0°N 0°E is a
+  believable drive from there, and adds thousands of kilometers with no warning. The alternative is
+  a limit on a gap, past which its leg adds no distance, even for a real drive.
+- **May the tail of a leap be believed?** Only speed makes a jump impossible, and a place that the
+  tracker sticks at soon comes within reach. So 19 fixes that are 100 m from a parked van make a
+  false stop and add 200 m, and 5 add as much if a gap follows. The alternative is to go on
+  rejecting that place, which loses a real drive whenever the fix before it was the wrong one.
+- **Is a short, slow trip from the open road a trip?** A 20 m driveway at a walking pace can fit in
+  the circle of a stop that's noticed 5 m along it, and is then drawn there. The alternative is to
+  draw such a stop at its farthest fix, which would also move mailboxes and count their jitter.
+- **Which start should a trip with several be measured from?** A stop is one point, so it can only
+  be the farthest from one of them, and README.md says which. On driveways with a gate, a bend or a
+  long loop, and 3 m of jitter, the track fell up to 4.3 m short as seen from the road. The
+  alternative is a second point for such a stop.
 
 ## Rules that must always hold
 1. Every fix is counted exactly once: as travel, as part of a stop, or as rejected.
 2. Stops never overlap in time, and the track only runs forward.
 3. A drive out and back at a believable speed, beyond the stop radius, keeps its farthest point,
    whatever the driveway's shape. Where the fixes don't settle that point, README.md has the limits.
-4. An impossible jump is never part of the track.
+4. An impossible jump is never part of the track. The tail of a leap can be, as below.
 5. A stop is one point, and the scribble inside it adds nothing to the distance.
 
 ## Other rules
@@ -39,7 +58,10 @@ Bad readings
   leap, and a longer run of fixes in the lookahead contradicts it. That run doesn't count if as many
   of the lookahead's fixes fit the track without it, as they do when it's a leap that comes back.
 - So part of a leap can be believed, at the cost of the good fixes just after it, if it lasts over
-  half the lookahead or another leap follows within a few fixes.
+  half the lookahead, or if another leap, a gap or the end of the input follows within a few fixes.
+- And the good fixes since a start or a gap can be lost, if they're under half the lookahead and end
+  in bad ones that can be reached. That takes several that are off or dated a little ahead, or one
+  that strays outward as the van heads back to where the gap began. It looks like a leap that ends.
 - A new segment starts when nothing in the lookahead can be reached, and a run of more than a third
   of it, and at least three fixes, agree on the new place.
 

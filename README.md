@@ -32,10 +32,15 @@ that leap adds no distance. Rejections and a summary go to standard error:
 | `--lookahead N` | 30 | How many later fixes help to judge each one. |
 
 It exits with 0 if every row was readable, with 1 if some weren't and the rest were cleaned, and
-with 2 for a wrong option, file or header. With the defaults, a million fixes take one to four
-seconds, in memory that doesn't grow with the track. Each fix costs in proportion to `--lookahead`,
-and a stop on a bending road up to its square. So a day's 20,000 fixes take 0.3 to 2 seconds with
-`--lookahead 1000`, and up to about 6 with 3000. NOTES.md has the finer rules.
+with 2 for a wrong option, file or header. It exits with 101 if the output couldn't be written.
+
+With the defaults, a million fixes take one to four seconds, in memory that doesn't grow with the
+track. Each fix costs in proportion to `--lookahead`, and a stop on a bending road up to its square.
+So a day's 20,000 fixes take 0.3 to 2 seconds with `--lookahead 1000`, and up to about 6 with 3000.
+
+Bad readings can outlast the lookahead. A leap of over half of it can be partly believed, and a
+clock that's ahead for all of it gets the fixes after it rejected. If the summary shows many
+rejections, try a larger one. NOTES.md has the finer rules.
 
 ## Where a stop is drawn
 A stop is drawn at its center, unless it holds the far end of a trip. When the van leaves a stop,
@@ -59,7 +64,9 @@ Any other trip is measured from where its way out comes closest to its way in. T
 In those cases the track still passes within twice the radius of the far end.
 
 ## What's proved
-These hold for any input and options, unless the program panics or its input or output fails.
+These hold for any input and options, unless the program panics or its input or output fails. Those
+about stops and trips cover the fixes that were accepted, so a porch whose fixes are wrongly
+rejected is lost.
 
 Counting
 - Each fix gets one verdict, and each accepted one is in exactly one point, in order.
@@ -102,8 +109,9 @@ Jumps
 - Trips from the open road that turn inside one stop's circle, or whose fixes are too sparse to come
   within the radius of the way in. Whole trips of many shapes and speeds are also generated.
 - That a mailbox on a straight road stays at its center.
-- That real stops are found, and that the bad end of a jump is the one rejected.
-- Reading the options and a row's cells, how numbers and times are spelled in the output, and the
-  exit code.
+- That real stops are found.
+- That the bad end of a jump, or of a step back in time, is the one rejected. Leaps, glitches and
+  spells of a wrong clock are generated.
+- Reading the options and a row's cells, writing a point or the summary as text, and the exit code.
 - That a million fixes go through, and what a larger `--lookahead` costs. The times above and the
   memory were measured by hand.
