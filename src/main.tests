@@ -331,3 +331,47 @@ test "a byte-order mark before the header is skipped" with scenarios {
     expect run_command("", input: "\u{feff}{two_fixes}") == run_command("in")
   })
 }
+
+// Cleans these rows, and expects these points and these lines on standard error.
+fn expect_cleaned(rows: Str, points: Str, messages: Str, options: Str = "", exit_code: Int = 0) {
+  with_tool(() => {
+    expect run_command(options, input: "time,lat,lon\n{rows}\n") == CommandResult {
+      exit_code,
+      stdout: "kind,arrival,departure,lat,lon,fixes,distance_m,segment\n{points}\n",
+      stderr: "{messages}\n",
+    }
+  })
+}
+
+test "a cold start that's dated 1980 adds no distance" with scenarios {
+  rows = """
+    1980-01-06T00:00:00Z,0.00000,0.00000
+    2027-01-07T09:00:00Z,45.00000,-93.00000
+    2027-01-07T09:00:05Z,45.00000,-92.99900
+    2027-01-07T09:00:10Z,45.00000,-92.99800
+    """
+  points = """
+    travel,1980-01-06T00:00:00Z,1980-01-06T00:00:00Z,0.0000000,0.0000000,1,0.0,1
+    travel,2027-01-07T09:00:00Z,2027-01-07T09:00:00Z,45.0000000,-93.0000000,1,0.0,2
+    travel,2027-01-07T09:00:05Z,2027-01-07T09:00:05Z,45.0000000,-92.9990000,1,78.8,2
+    travel,2027-01-07T09:00:10Z,2027-01-07T09:00:10Z,45.0000000,-92.9980000,1,157.7,2
+    """
+  expect_cleaned(rows, points, "4 fixes: 4 travel, 0 in 0 stops, 0 rejected; 157.7 m")
+}
+
+test "a stop spans a gap of 24 hours, but not a second more" with scenarios {
+  rows = """
+    2027-01-07T09:00:00Z,45.00000,-93.00000
+    2027-01-07T09:00:10Z,45.00000,-93.00000
+    2027-01-08T09:00:10Z,45.00000,-93.00000
+    2027-01-09T09:00:11Z,45.00000,-93.00000
+    2027-01-09T09:00:21Z,45.00000,-93.00000
+    2027-01-09T09:00:26Z,45.00000,-92.99900
+    """
+  points = """
+    stop,2027-01-07T09:00:00Z,2027-01-08T09:00:10Z,45.0000000,-93.0000000,3,0.0,1
+    stop,2027-01-09T09:00:11Z,2027-01-09T09:00:21Z,45.0000000,-93.0000000,2,0.0,2
+    travel,2027-01-09T09:00:26Z,2027-01-09T09:00:26Z,45.0000000,-92.9990000,1,78.8,2
+    """
+  expect_cleaned(rows, points, "6 fixes: 1 travel, 5 in 2 stops, 0 rejected; 78.8 m")
+}
