@@ -46,11 +46,17 @@ spec fn is_rising(fixes: [Fix]) -> Bool {
   }
 }
 
-// A stop lasts long enough, and holds no fix from beyond its radius. Its center is one of its
-// fixes, and so is the place where it's drawn.
+// Whether no fix is more than 24 hours after the one before it.
+spec fn is_unbroken(fixes: [Fix]) -> Bool {
+  every i in 1..fixes.size { fixes[i].time - fixes[i - 1].time <= 24h }
+}
+
+// A stop lasts long enough, spans no long gap, and holds no fix from beyond its radius. Its center
+// is one of its fixes, and so is the place where it's drawn.
 pub spec fn is_stop(point: Point, rule: StopRule) -> Bool {
   point.kind is :stop
     and point.departure - point.arrival >= rule.min_stop
+    and is_unbroken(point.fixes)
     and is_reported(point.center, point.fixes)
     and is_reported(point.place, point.fixes)
     and every fix in point.fixes { distance(point.center, fix.place) <= rule.radius }

@@ -54,6 +54,13 @@ pub type Track {
   // The distance is measured from point to point, so a stop's scribble is no part of it.
   claim @distance.units == millimeters_along(@points)
 
+  // Nor is a leg that spans more than 24 hours, since it's between segments.
+  claim every i in 1..@points.size {
+    if @points[i].arrival - @points[i - 1].departure > 24h {
+      @points[i - 1].segment < @points[i].segment
+    }
+  }
+
   // A fix that's later than the last accepted one is later than all that the finder has seen.
   claim every time: Moment {
     if @screen.last is not some(last) or last.time < time { @finder.is_before(time) }

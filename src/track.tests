@@ -136,6 +136,45 @@ test "whatever the tracker does, each fix is counted once and nothing overlaps" 
   }
 }
 
+table Pause       | seconds: Int {
+  minute          | 60
+  day             | 86_400
+  just_over_a_day | 86_401
+  years           | 1_500_000_000
+}
+
+// The tracker is silent, and then the van parks where it has got to, and drives on.
+data Shift { pause: Pause, moved: Small?, parked: Ticks, driven: Small? }
+type Shifts = List<Shift> where it.size <= 6
+
+test "gaps of over 24 hours cost no fix, and split the track into days that add up" (
+  shifts: Shifts,
+) {
+  var van = Van {}, rng = random.new(0), days: List<List<Fix>> = [[]]
+  for i, shift in shifts {
+    van.second += shift.pause.seconds - van.interval
+    van.east += F64(shift.moved else 0)
+    if i > 0 and shift.pause.seconds > 86_400 { days.push([]) }
+    first = van.log.size
+    van.park(1 + shift.parked, 0.0, edit rng)
+    van.drive_to(van.east + F64(shift.driven else 0), 0.0, 6.0)
+    days[days.size - 1].extend(van.log[first..])
+  }
+
+  cleaned = clean(van.log, each(2, 30))
+  expect cleaned.rejected == []
+
+  var total: Meters = 0
+  for i, day in days {
+    points = cleaned.points.filter(point => point.segment == i + 1)
+    expect points.sum(point => point.fix_count) == day.size
+    expect points.first()?.arrival == day.first()?.time
+    for j in 1..points.size { total += distance(points[j - 1].place, points[j].place) }
+  }
+
+  expect cleaned.distance == total
+}
+
 type Length = Int where 16 <= it <= 70
 type Bearing = Int where 0 <= it < 360
 
