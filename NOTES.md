@@ -17,9 +17,6 @@
   30 fixes dated tomorrow lose the rest of the day. Each is reported, but the exit code is 0. A
   larger `--lookahead` outlasts a longer spell. The alternative is a new segment that goes back in
   time, whose stops could overlap earlier ones.
-- **Should a very long gap start a segment?** A cold start that's dated 1980 at 0°N 0°E is a
-  believable drive from there, and adds thousands of kilometers with no warning. The alternative is
-  a limit on a gap, past which its leg adds no distance, even for a real drive.
 - **May the tail of a leap be believed?** Only speed makes a jump impossible, and a place that the
   tracker sticks at soon comes within reach. So 19 fixes that are 100 m from a parked van make a
   false stop and add 200 m, and 5 add as much if a gap follows. The alternative is to go on
@@ -39,6 +36,7 @@
    whatever the driveway's shape. Where the fixes don't settle that point, README.md has the limits.
 4. An impossible jump is never part of the track. The tail of a leap can be, as below.
 5. A stop is one point, and the scribble inside it adds nothing to the distance.
+6. No stop, and no leg that adds distance, spans a gap of more than 24 hours.
 
 ## Other rules
 Input
@@ -64,6 +62,8 @@ Bad readings
   that strays outward as the van heads back to where the gap began. It looks like a leap that ends.
 - A new segment starts when nothing in the lookahead can be reached, and a run of more than a third
   of it, and at least three fixes, agree on the new place.
+- A gap of over 24 hours is measured between accepted fixes. The fix after it is judged like any
+  other, so it's still a jump if it's too far off to reach in that time.
 
 Stops
 - A stop needs the vehicle to stand still: on average it may drift half the radius in each
@@ -77,7 +77,7 @@ Stops
   trip, and splits its stop in two. A larger `--radius` absorbs it.
 - A porch is also drawn at its farthest fix if the van turns there for the stop before, although a
   stray fix on the way in was farther, or if the fixes end on the way back.
-- A gap in the fixes, of any length, is a stop if the vehicle is at the same place after it.
+- A gap in the fixes, of up to 24 hours, is a stop if the vehicle is at the same place after it.
 
 Distance
 - Travel isn't smoothed, so jitter while moving, or in a pause too short to be a stop, is counted.

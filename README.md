@@ -18,8 +18,9 @@ behind the input, so it also works on a live feed:
     ...
 
 `fixes` is how many fixes the point stands for, and `distance_m` is the running distance from point
-to point. `segment` goes up if the tracker settles somewhere that it couldn't have driven to, and
-that leap adds no distance. Rejections and a summary go to standard error:
+to point. `segment` goes up if the tracker settles somewhere that it couldn't have driven to, or
+if an accepted fix is more than 24 hours after the one before. That leg adds no distance, and no
+stop spans such a gap. Rejections and a summary go to standard error:
 
     line 7 rejected: an impossible jump
     12 fixes: 7 travel, 4 in 1 stop, 1 rejected; 284.6 m

@@ -7,8 +7,11 @@ pub data Fix {
   line: Int,
   time: Moment,
   place: Place,
-  segment: Int = 1,  // A new one starts wherever the track was lost and found somewhere else.
+  segment: Int = 1,  // A new one starts after a long gap, or if the tracker settles somewhere else.
 }
+
+// Whether the tracker was silent for too long to say what the vehicle did in between.
+pub fn is_long_gap(from: Moment, to: Moment) -> Bool { to - from > 24h }
 
 // What's wrong with a row that holds no fix.
 pub type Damage = csv(csv.ErrorKind) | time | latitude | longitude

@@ -2,7 +2,7 @@
 //
 // An impossible step shows that one of its ends is wrong, but not which. Always blaming the later
 // end would let one bad fix condemn the good ones after it, so each fix waits for a few more.
-import ./fixes { Fix }
+import ./fixes { Fix, is_long_gap }
 import ./geo { Meters }
 
 pub type Speed = Int where it >= 1      // In kilometers an hour.
@@ -82,12 +82,18 @@ pub type Screen {
 }
   claim @last == @accepted.last()
 
-  // Within a segment, every accepted fix is a believable step from the one before.
+  // Within a segment, every accepted fix is a believable step from the one before, and at most 24
+  // hours after it.
   claim every i in 1..@accepted.size {
     from = @accepted[i - 1]
     to = @accepted[i]
     to.segment == from.segment + 1
-      or (to.segment == from.segment and could_drive(from, to, @max_speed))
+      or (to.segment == from.segment
+        and could_drive(from, to, @max_speed)
+        and to.time - from.time <= 24h)
+  }
+  claim every j in 0..@accepted.size {
+    every i in 0..j { @accepted[i].segment <= @accepted[j].segment }
   }
 
 pub fn Screen.new(max_speed: Speed, lookahead: Lookahead) -> Screen {
@@ -106,7 +112,8 @@ pub fn Screen.next(edit self, has_ended: Bool) -> Verdict? {
   }
 
   // What's accepted is later than what was accepted before it, and can be reached from there. The
-  // only exception is a tracker that has settled somewhere else, which starts the next segment.
+  // only exception is a tracker that has settled somewhere else, which starts the next segment. So
+  // does a gap of over 24 hours, and nothing else.
   claim if result is some(:accepted(fix)) {
     @accepted == old @accepted + [fix]
   } else {
@@ -118,7 +125,8 @@ pub fn Screen.next(edit self, has_ended: Bool) -> Verdict? {
       and if has_settled_away(last, old @ahead, @lookahead, @max_speed) {
         fix.segment == last.segment + 1
       } else {
-        fix.segment == last.segment and could_drive(last, fix, @max_speed)
+        could_drive(last, fix, @max_speed)
+          and fix.segment == last.segment + if fix.time - last.time > 24h { 1 } else { 0 }
       }
   }
 
@@ -131,9 +139,10 @@ pub fn Screen.next(edit self, has_ended: Bool) -> Verdict? {
     }
   }
 
-  // A drive at a believable speed loses no fix.
+  // A drive at a believable speed loses no fix, whatever its gaps.
   claim if result is some(verdict) and is_smooth(old @last, old @ahead, @max_speed) {
-    verdict is :accepted(fix) and (old @last is not some(last) or fix.segment == last.segment)
+    verdict is :accepted(fix)
+      and (old @last is not some(last) or fix.segment == last.segment or fix.time - last.time > 24h)
   }
 
   if @ahead.size <= if has_ended { 0 } else { @lookahead } { return none }
@@ -145,7 +154,8 @@ pub fn Screen.next(edit self, has_ended: Bool) -> Verdict? {
   }
 
   if @last is some(last) {
-    fix.segment = if is_believable(last, fix, @max_speed) { last.segment } else { last.segment + 1 }
+    is_joined = is_believable(last, fix, @max_speed) and not is_long_gap(last.time, fix.time)
+    fix.segment = if is_joined { last.segment } else { last.segment + 1 }
   }
 
   @last = fix

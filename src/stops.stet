@@ -1,5 +1,5 @@
 // Sorts good fixes into travel and stops.
-import ./fixes { Fix }
+import ./fixes { Fix, is_long_gap }
 import ./geo { Place, distance }
 import ./jumps { Lookahead }
 import ./points { Point, is_reported }
@@ -25,7 +25,7 @@ pub type Finder {
   claim if @stay is some(stay) {
     @waiting.size == 0 and every fix in @ahead { stay.point.departure < fix.time }
   }
-  claim is_rising(@waiting + @ahead)
+  claim is_rising(@waiting + @ahead) and is_unbroken(@waiting)
 
   claim if @stay is some(stay) {
     is_stop(stay.point, @rule) and stay.radius == @rule.radius and stay.trip == @trip
@@ -97,7 +97,7 @@ pub fn Finder.push(edit self, fix: Fix) {
 }
 
 // Moves the next fix from `ahead` to the stop or to `waiting`. Returns false if there's none, or if
-// it has left the stop.
+// it has left the stop or follows a long gap.
 fn Finder.admit(edit self) -> Bool {
   claim @held() == (old self).held()
   claim every time: Moment {
@@ -105,6 +105,7 @@ fn Finder.admit(edit self) -> Bool {
   }
 
   fix = @ahead.first() else return false
+  if @is_at_long_gap() { return false }
   if edit @stay is some(stay) {
     if not @rule.covers(stay.point.center, fix.place) { return false }
     stay.add(fix)
@@ -114,6 +115,12 @@ fn Finder.admit(edit self) -> Bool {
 
   @ahead.remove(0)
   true
+}
+
+// Whether the stop, or the waiting fixes, have to go out without the next fix.
+fn Finder.is_at_long_gap(self) -> Bool {
+  latest = @stay?.point.departure else @waiting.last()?.time else return false
+  @ahead.first() is some(fix) and is_long_gap(latest, fix.time)
 }
 
 // Returns the track's next point, if it's settled.
@@ -135,7 +142,7 @@ pub fn Finder.next(edit self, has_ended: Bool) -> Point? {
 
   claim if result is some(point) and point.kind is :stop { is_stop(point, @rule) }
   claim if result is some(point) and point.kind is :stop and @ahead.first() is some(exit) {
-    distance(point.center, exit.place) > @rule.radius
+    distance(point.center, exit.place) > @rule.radius or exit.time - point.departure > 24h
   }
 
   // The drive since the last stop is remembered, and a trip from there keeps its far end.
@@ -173,16 +180,17 @@ pub fn Finder.next(edit self, has_ended: Bool) -> Point? {
     invariant @held() == (old self).held() and @previous == old @previous and @trip == old @trip
     invariant @trail == old @trail
 
-    if @sort_waiting(has_ended and @ahead.is_empty()) is some(point) { return point }
+    is_cut_off = (has_ended and @ahead.is_empty()) or @is_at_long_gap()
+    if @sort_waiting(is_cut_off) is some(point) { return point }
     if not @admit() { return @finish_stay(has_ended) }
   }
 }
 
 // Makes a stop of the waiting fixes, or gives out the first as travel, once it's clear which.
-fn Finder.sort_waiting(edit self, has_ended: Bool) -> Point? {
+fn Finder.sort_waiting(edit self, is_cut_off: Bool) -> Point? {
   if @waiting.is_empty() { return none }
   center = @rule.resting_place(@waiting)
-  if center is none and not has_ended and not @rule.is_left_behind(@waiting) { return none }
+  if center is none and not is_cut_off and not @rule.is_left_behind(@waiting) { return none }
   if center is some(place) and @waiting.all(fix => @may_collapse(fix, place)) {
     @stay = gather(@trip, @way_in(), place, @waiting, @rule.radius)
     @waiting.clear()

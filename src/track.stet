@@ -133,6 +133,7 @@ pub fn Track.next(edit self, has_ended: Bool) -> Event? {
         has_ended and @screen.ahead.size == 0,
         @finder.rule.radius,
       )
+      proof gap_ends_segment(@screen, @points, point, @finder.held())
       @points = proof_only(@points + [point])
       return :point(point, @distance)
     }

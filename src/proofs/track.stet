@@ -1,4 +1,5 @@
-// Why the whole track keeps every trip's far end, given that each stop does as it's drawn.
+// Why the whole track keeps every trip's far end, given that each stop does as it's drawn, and why
+// a long gap is between segments.
 part of track
 
 // Whether `trip` starts at the last stop, and reaches as far as the points since then.
@@ -82,4 +83,20 @@ proof fn add_point(
   prove every end in 0..points.size {
     fixes_of(all[end + 1..]) + held == fixes_of(points[end + 1..]) + (point.fixes + held)
   }
+}
+
+// A point is in its first fix's segment, and the screen starts a new one after a long gap.
+proof fn gap_ends_segment(screen: Screen, points: [Point], point: Point, held: [Fix]) {
+  require screen.accepted == fixes_of(points) + point.fixes + held
+  claim if points.last() is some(before) and point.arrival - before.departure > 24h {
+    before.segment < point.segment
+  }
+
+  before = points.last() else return
+  start = fixes_of(points[..points.size - 1]).size
+  end = start + before.fixes.size
+  prove fixes_of(points) == fixes_of(points[..points.size - 1]) + before.fixes
+  prove screen.accepted[start] == before.fixes[0]
+  prove screen.accepted[end - 1] == before.fixes[before.fixes.size - 1]
+  prove screen.accepted[end] == point.fixes[0]
 }
