@@ -375,3 +375,56 @@ test "a stop spans a gap of 24 hours, but not a second more" with scenarios {
     """
   expect_cleaned(rows, points, "6 fixes: 1 travel, 5 in 2 stops, 0 rejected; 78.8 m")
 }
+
+// A row every second from 09:00:00. Each place comes with how many rows are there.
+fn rows_at(places: [(Str, Int)]) -> Text {
+  var rows = List<Text>()
+  for (place, count) in places {
+    for _ in 0..count {
+      rows.push(
+        "2027-01-07T09:{(rows.size / 60).zero_pad(2)}:{(rows.size % 60).zero_pad(2)}Z,{place}"
+      )
+    }
+  }
+
+  rows.join("\n")
+}
+
+fn rejected(first_line: Int, count: Size, reason: Str) -> Text {
+  List.filled_by(count, i => "line {first_line + i} rejected: {reason}\n").join("")
+}
+
+test "a tracker that sticks in a field for 19 fixes leaves the van parked" with scenarios {
+  expect_cleaned(
+    rows_at([("45.00000,-93.00000", 30), ("45.00090,-93.00000", 19), ("45.00000,-93.00000", 30)]),
+    "stop,2027-01-07T09:00:00Z,2027-01-07T09:01:18Z,45.0000000,-93.0000000,60,0.0,1",
+    rejected(32, 19, "an impossible jump") + "79 fixes: 0 travel, 60 in 1 stop, 19 rejected; 0.0 m",
+  )
+}
+
+test "so does one that sticks for a whole lookahead, but a leap and a drive back is a trip"
+    with scenarios {
+  rows = rows_at([
+    ("45.00000,-93.00000", 12),
+    ("45.00045,-93.00000", 6),
+    ("45.00000,-93.00000", 6),
+    ("45.00000,-92.99950", 1),
+    ("45.00000,-92.99940", 1),
+    ("45.00000,-92.99930", 1),
+    ("45.00000,-92.99950", 1),
+    ("45.00000,-92.99970", 1),
+    ("45.00000,-93.00000", 12),
+  ])
+  points = """
+    stop,2027-01-07T09:00:00Z,2027-01-07T09:00:23Z,45.0000000,-93.0000000,18,0.0,1
+    travel,2027-01-07T09:00:25Z,2027-01-07T09:00:25Z,45.0000000,-92.9994000,1,47.3,1
+    travel,2027-01-07T09:00:26Z,2027-01-07T09:00:26Z,45.0000000,-92.9993000,1,55.2,1
+    travel,2027-01-07T09:00:27Z,2027-01-07T09:00:27Z,45.0000000,-92.9995000,1,71.0,1
+    travel,2027-01-07T09:00:28Z,2027-01-07T09:00:28Z,45.0000000,-92.9997000,1,86.7,1
+    stop,2027-01-07T09:00:29Z,2027-01-07T09:00:40Z,45.0000000,-93.0000000,12,110.4,1
+    """
+  messages = rejected(14, 6, "an impossible jump")
+    + rejected(26, 1, "an impossible jump")
+    + "41 fixes: 4 travel, 30 in 2 stops, 7 rejected; 110.4 m"
+  expect_cleaned(rows, points, messages, options: "--lookahead 6")
+}
