@@ -4,6 +4,7 @@
 // end would let one bad fix condemn the good ones after it, so each fix waits for a few more.
 import ./fixes { Fix, is_long_gap }
 import ./geo { Meters }
+import ./rest { Radius }
 
 pub type Speed = Int where it >= 1      // In kilometers an hour.
 pub type Lookahead = Int where it >= 2  // In fixes.
@@ -72,15 +73,46 @@ spec fn has_settled_away(last: Fix, ahead: [Fix], lookahead: Lookahead, max_spee
     and is_smooth(none, witnesses[..needed], max_speed)
 }
 
+// Whether a step is believable, or is just the same row sent twice.
+spec fn carries_on(from: Fix, to: Fix, max_speed: Speed) -> Bool {
+  could_drive(from, to, max_speed) or (from.time == to.time and from.place == to.place)
+}
+
+// Whether the tracker leaves `home` by an impossible step, doesn't drive back, and comes back by
+// another impossible step, to the last of these fixes.
+spec fn is_leap_and_back(home: Fix, fixes: [Fix], radius: Radius, max_speed: Speed) -> Bool {
+  if fixes.size < 2 { return false }
+  back = fixes[fixes.size - 1]
+  home.time < fixes[0].time
+    and not could_drive(home, fixes[0], max_speed)
+    and (every i in 1..fixes.size - 1 {
+      carries_on(fixes[i - 1], fixes[i], max_speed)
+        and not geo.distance(home.place, fixes[i].place)
+          <= radius
+          < geo.distance(home.place, fixes[i - 1].place)
+    })
+    and not carries_on(fixes[fixes.size - 2], back, max_speed)
+    and home.time < back.time
+    and geo.distance(home.place, back.place) <= radius
+}
+
 pub type Screen {
+  pub readonly radius: Radius,
   pub readonly max_speed: Speed,
   pub readonly lookahead: Lookahead,
   pub readonly last: Fix? = none,      // The latest fix that was accepted.
   pub readonly ahead: List<Fix> = [],  // The fixes that have no verdict yet.
   leap: Fix? = none,                   // The latest jump since `last`.
   pub readonly accepted: ProofOnly<List<Fix>> = proof_only([]),
+  pub readonly pushed: ProofOnly<List<Fix>> = proof_only([]),
+  pub readonly verdicts: ProofOnly<List<Verdict>> = proof_only([]),
+  pub readonly has_ended: ProofOnly<Bool> = proof_only(false),
 }
   claim @last == @accepted.last()
+
+  // Until the input ends, no fix is judged without a full lookahead.
+  claim @verdicts.size <= @pushed.size and @ahead == @pushed[@verdicts.size..]
+  claim @has_ended or @verdicts.size == 0 or @ahead.size >= @lookahead
 
   // Within a segment, every accepted fix is a believable step from the one before, and at most 24
   // hours after it.
@@ -96,11 +128,29 @@ pub type Screen {
     every i in 0..j { @accepted[i].segment <= @accepted[j].segment }
   }
 
-pub fn Screen.new(max_speed: Speed, lookahead: Lookahead) -> Screen {
-  Screen { max_speed, lookahead }
+  // Every fix of a leap out and back is rejected as a jump. The one that comes back isn't, if it
+  // can be reached from where the leap began.
+  claim every from in 0..@verdicts.size {
+    every back in from + 2..min(from + 2 + @lookahead, @pushed.size) {
+      if @verdicts[from] is :accepted(home)
+          and is_leap_and_back(home, @pushed[from + 1..back + 1], @radius, @max_speed) {
+        (every i in from + 1..min(back, @verdicts.size) { @verdicts[i] is :rejected(_, :jump) })
+          and not (@verdicts.get(back) is some(:rejected(_, :jump))
+            and could_drive(home, @pushed[back], @max_speed))
+      }
+    }
+  }
+
+pub fn Screen.new(radius: Radius, max_speed: Speed, lookahead: Lookahead) -> Screen {
+  Screen { radius, max_speed, lookahead }
 }
 
-pub fn Screen.push(edit self, fix: Fix) { @ahead.push(fix) }
+pub fn Screen.push(edit self, fix: Fix) {
+  proved require not @has_ended
+
+  @ahead.push(fix)
+  @pushed = proof_only(@pushed + [fix])
+}
 
 // Judges the oldest fix, once its lookahead is full or the input has ended.
 pub fn Screen.next(edit self, has_ended: Bool) -> Verdict? {
@@ -110,6 +160,9 @@ pub fn Screen.next(edit self, has_ended: Bool) -> Verdict? {
   claim if result is some(verdict) {
     Fix { ..(old @ahead)[0], segment: verdict.fix().segment } == verdict.fix()
   }
+
+  claim @verdicts == if result is some(verdict) { old @verdicts + [verdict] } else { old @verdicts }
+  claim @has_ended == (old @has_ended or has_ended)
 
   // What's accepted is later than what was accepted before it, and can be reached from there. The
   // only exception is a tracker that has settled somewhere else, which starts the next segment. So
@@ -145,11 +198,13 @@ pub fn Screen.next(edit self, has_ended: Bool) -> Verdict? {
       and (old @last is not some(last) or fix.segment == last.segment or fix.time - last.time > 24h)
   }
 
+  @has_ended = proof_only(@has_ended or has_ended)
   if @ahead.size <= if has_ended { 0 } else { @lookahead } { return none }
   objection = @objection()
   var fix = @ahead.remove(0)
   if objection is some(reason) {
     if reason is :jump { @leap = fix }
+    @verdicts = proof_only(@verdicts + [Verdict.rejected(fix, reason)])
     return :rejected(fix, reason)
   }
 
@@ -160,6 +215,7 @@ pub fn Screen.next(edit self, has_ended: Bool) -> Verdict? {
 
   @last = fix
   @accepted = proof_only(@accepted + [fix])
+  @verdicts = proof_only(@verdicts + [Verdict.accepted(fix)])
   @leap = none
   :accepted(fix)
 }

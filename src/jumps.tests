@@ -1,8 +1,8 @@
 import ./drives { along, place, timed }
 
 // Screens a whole track at up to 120 km/h, or 33.3 m/s.
-fn verdicts(track: [Fix], lookahead: Lookahead = 30) -> List<Verdict> {
-  var screen = Screen.new(120, lookahead), found = List<Verdict>()
+fn verdicts(track: [Fix], lookahead: Lookahead = 30, radius: Radius = 15) -> List<Verdict> {
+  var screen = Screen.new(radius, 120, lookahead), found = List<Verdict>()
   for fix in track {
     screen.push(fix)
     if screen.next(has_ended: false) is some(verdict) { found.push(verdict) }
@@ -13,8 +13,8 @@ fn verdicts(track: [Fix], lookahead: Lookahead = 30) -> List<Verdict> {
 }
 
 // The index of each fix that's rejected, and why.
-fn rejections(track: [Fix]) -> List<(Int, Reason)> {
-  verdicts(track).filter_map(verdict => {
+fn rejections(track: [Fix], lookahead: Lookahead = 30, radius: Radius = 15) -> List<(Int, Reason)> {
+  verdicts(track, lookahead, radius).filter_map(verdict => {
     if verdict is :rejected(fix, reason) { (fix.line, reason) } else { none }
   })
 }
@@ -142,6 +142,59 @@ test "a leap of up to half the lookahead costs just its own fixes, wherever it c
   }
 
   expect rejections(track) == expected
+}
+
+type Stuck = Int where 1 <= it <= 30
+type Field = Int where 50 <= it <= 3000
+type Drift = Int where 0 <= it <= 20  // In meters a second.
+type Creep = Int where -14 <= it <= 14
+
+// The tracker leaps north and drifts on from there. It comes back `creep` meters from where it
+// left.
+data Excursion {
+  stuck: Stuck,
+  field: Field,
+  drift: Drift,
+  is_repeated: Bool,
+  creep: Creep,
+  rest: Lead,
+}
+
+type Excursions = List<Excursion> where it.size <= 4
+
+test "a leap out and back costs just its own fixes, however much of the lookahead it takes" (
+  excursions: Excursions,
+) {
+  lookahead = each(2, 6, 30)
+  var track = along(List.filled(31, 0)), expected = List<(Int, Reason)>(), second = 31, east = 0
+  for excursion in excursions {
+    for tick in 0..min(excursion.stuck, lookahead) {
+      if excursion.is_repeated and tick % 2 == 1 { second -= 1 }
+      north = excursion.field
+        + excursion.drift * if excursion.is_repeated { tick / 2 } else { tick }
+      expected.push((track.size, :jump))
+      track.push(Fix {
+        line: track.size,
+        time: Moment.from_seconds(second),
+        place: place(F64(east), F64(north)),
+      })
+
+      second += 1
+    }
+
+    east += excursion.creep
+    for _ in 0..excursion.rest {
+      track.push(Fix {
+        line: track.size,
+        time: Moment.from_seconds(second),
+        place: place(F64(east)),
+      })
+
+      second += 1
+    }
+  }
+
+  expect rejections(track, lookahead) == expected
 }
 
 test "a small glitch on the road doesn't condemn the fixes after a gap" {

@@ -31,6 +31,7 @@ pub type Track {
   claim @stop_count == @points.count(point => point.kind is :stop)
   claim @tally.travel + @tally.in_stops == @points.sum(point => point.fix_count)
   claim @points.size == @tally.travel + @stop_count
+  claim @has_ended or not @screen.has_ended
 
   // The points stand for just the fixes that were accepted, each once and in order.
   claim @screen.accepted == fixes_of(@points) + @finder.held()
@@ -78,8 +79,12 @@ pub spec fn millimeters_along(points: [Point]) -> Int {
 pub fn Track.new(rule: StopRule, max_speed: Speed, lookahead: Lookahead) -> Track {
   claim result.finder.rule == rule and result.finder.lookahead == lookahead
   claim result.screen.max_speed == max_speed and result.screen.lookahead == lookahead
+  claim result.screen.radius == rule.radius
 
-  Track { screen: Screen.new(max_speed, lookahead), finder: Finder.new(rule, lookahead) }
+  Track {
+    screen: Screen.new(rule.radius, max_speed, lookahead),
+    finder: Finder.new(rule, lookahead),
+  }
 }
 
 // Call `next` until it returns none, before pushing again. Nothing can follow the end.
