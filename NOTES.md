@@ -17,10 +17,6 @@
   30 fixes dated tomorrow lose the rest of the day. Each is reported, but the exit code is 0. A
   larger `--lookahead` outlasts a longer spell. The alternative is a new segment that goes back in
   time, whose stops could overlap earlier ones.
-- **May the tail of a leap be believed?** Only speed makes a jump impossible, and a place that the
-  tracker sticks at soon comes within reach. So 19 fixes that are 100 m from a parked van make a
-  false stop and add 200 m, and 5 add as much if a gap follows. The alternative is to go on
-  rejecting that place, which loses a real drive whenever the fix before it was the wrong one.
 - **Is a short, slow trip from the open road a trip?** A 20 m driveway at a walking pace can fit in
   the circle of a stop that's noticed 5 m along it, and is then drawn there. The alternative is to
   draw such a stop at its farthest fix, which would also move mailboxes and count their jitter.
@@ -34,7 +30,8 @@
 2. Stops never overlap in time, and the track only runs forward.
 3. A drive out and back at a believable speed, beyond the stop radius, keeps its farthest point,
    whatever the driveway's shape. Where the fixes don't settle that point, README.md has the limits.
-4. An impossible jump is never part of the track. The tail of a leap can be, as below.
+4. An impossible jump is never part of the track, and nor is any fix of a leap out and back, as
+   README.md defines it. Only the tail of another kind of leap can be, as below.
 5. A stop is one point, and the scribble inside it adds nothing to the distance.
 6. No stop, and no leg that adds distance, spans a gap of more than 24 hours.
 
@@ -55,11 +52,18 @@ Bad readings
 - A fix that can be reached is still rejected if it starts the track, follows a gap or continues a
   leap, and a longer run of fixes in the lookahead contradicts it. That run doesn't count if as many
   of the lookahead's fixes fit the track without it, as they do when it's a leap that comes back.
-- So part of a leap can be believed, at the cost of the good fixes just after it, if it lasts over
-  half the lookahead, or if another leap, a gap or the end of the input follows within a few fixes.
+- So part of a leap that isn't out and back can be believed, at the cost of the good fixes just
+  after it, if it lasts over half the lookahead, or if another leap, a gap or the end of the input
+  follows within a few fixes.
 - And the good fixes since a start or a gap can be lost, if they're under half the lookahead and end
   in bad ones that can be reached. That takes several that are off or dated a little ahead, or one
   that strays outward as the van heads back to where the gap began. It looks like a leap that ends.
+- A row that's sent twice in a row doesn't end a leap out and back. It counts toward its length, and
+  is rejected with it. Any other step back in time makes it another kind of leap, unless it's to a
+  fix that's inside the radius and later than the one that the leap left. So does driving back
+  inside the radius.
+- The fix that comes back from such a leap is still a jump if it can't be reached from the one that
+  the leap left.
 - A new segment starts when nothing in the lookahead can be reached, and a run of more than a third
   of it, and at least three fixes, agree on the new place.
 - A gap of over 24 hours is measured between accepted fixes. The fix after it is judged like any

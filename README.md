@@ -39,9 +39,16 @@ With the defaults, a million fixes take one to four seconds, in memory that does
 track. Each fix costs in proportion to `--lookahead`, and a stop on a bending road up to its square.
 So a day's 20,000 fixes take 0.3 to 2 seconds with `--lookahead 1000`, and up to about 6 with 3000.
 
-Bad readings can outlast the lookahead. A leap of over half of it can be partly believed, and a
-clock that's ahead for all of it gets the fixes after it rejected. If the summary shows many
-rejections, try a larger one. NOTES.md has the finer rules.
+## Bad readings
+In a *leap out and back*, the tracker leaves an accepted fix by an impossible step, stays away for
+at most `--lookahead` fixes with only believable steps among them, and comes back within `--radius`
+of that fix by another impossible step. Every fix in between is rejected as a jump, and the one that
+comes back isn't blamed for them.
+
+Any other leap can be partly believed, and add distance: one that's longer, ends in a gap, or comes
+back beyond the radius, as it does if the van has driven on. A clock that's ahead for a whole
+lookahead gets the fixes after it rejected. If the summary shows many rejections, try a larger
+`--lookahead`. NOTES.md has the finer rules.
 
 ## Where a stop is drawn
 A stop is drawn at its center, unless it holds the far end of a trip. When the van leaves a stop,

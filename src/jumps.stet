@@ -78,6 +78,10 @@ spec fn carries_on(from: Fix, to: Fix, max_speed: Speed) -> Bool {
   could_drive(from, to, max_speed) or (from.time == to.time and from.place == to.place)
 }
 
+spec fn is_away(home: Fix, fix: Fix, radius: Radius) -> Bool {
+  geo.distance(home.place, fix.place) > radius
+}
+
 // Whether the tracker leaves `home` by an impossible step, doesn't drive back, and comes back by
 // another impossible step, to the last of these fixes.
 spec fn is_leap_and_back(home: Fix, fixes: [Fix], radius: Radius, max_speed: Speed) -> Bool {
@@ -87,13 +91,11 @@ spec fn is_leap_and_back(home: Fix, fixes: [Fix], radius: Radius, max_speed: Spe
     and not could_drive(home, fixes[0], max_speed)
     and (every i in 1..fixes.size - 1 {
       carries_on(fixes[i - 1], fixes[i], max_speed)
-        and not geo.distance(home.place, fixes[i].place)
-          <= radius
-          < geo.distance(home.place, fixes[i - 1].place)
+        and (is_away(home, fixes[i], radius) or not is_away(home, fixes[i - 1], radius))
     })
     and not carries_on(fixes[fixes.size - 2], back, max_speed)
     and home.time < back.time
-    and geo.distance(home.place, back.place) <= radius
+    and not is_away(home, back, radius)
 }
 
 pub type Screen {
@@ -103,12 +105,16 @@ pub type Screen {
   pub readonly last: Fix? = none,      // The latest fix that was accepted.
   pub readonly ahead: List<Fix> = [],  // The fixes that have no verdict yet.
   leap: Fix? = none,                   // The latest jump since `last`.
+  way_back: Size? = none,              // Where in `ahead` a leap from `last` comes back.
   pub readonly accepted: ProofOnly<List<Fix>> = proof_only([]),
   pub readonly pushed: ProofOnly<List<Fix>> = proof_only([]),
   pub readonly verdicts: ProofOnly<List<Verdict>> = proof_only([]),
   pub readonly has_ended: ProofOnly<Bool> = proof_only(false),
 }
   claim @last == @accepted.last()
+  claim if @verdicts.last() is some(:accepted(fix)) {
+    @last == fix and @leap is none and @way_back is none
+  }
 
   // Until the input ends, no fix is judged without a full lookahead.
   claim @verdicts.size <= @pushed.size and @ahead == @pushed[@verdicts.size..]
@@ -139,6 +145,19 @@ pub type Screen {
             and could_drive(home, @pushed[back], @max_speed))
       }
     }
+  }
+
+  // Until that one is judged, `way_back` counts down to it, and so to an impossible step.
+  claim every from in 0..@verdicts.size - 1 {
+    every back in @verdicts.size..min(from + 2 + @lookahead, @pushed.size) {
+      if @verdicts[from] is :accepted(home)
+          and is_leap_and_back(home, @pushed[from + 1..back + 1], @radius, @max_speed) {
+        @last == home and @way_back == back - @verdicts.size
+      }
+    }
+  }
+  claim if @way_back is some(index) and index > 0 {
+    index < @ahead.size and not could_drive(@ahead[index - 1], @ahead[index], @max_speed)
   }
 
 pub fn Screen.new(radius: Radius, max_speed: Speed, lookahead: Lookahead) -> Screen {
@@ -200,8 +219,10 @@ pub fn Screen.next(edit self, has_ended: Bool) -> Verdict? {
 
   @has_ended = proof_only(@has_ended or has_ended)
   if @ahead.size <= if has_ended { 0 } else { @lookahead } { return none }
-  objection = @objection()
+  way_back = @way_back else @find_way_back()
+  objection = @objection(way_back)
   var fix = @ahead.remove(0)
+  @way_back = if way_back is some(index) and index > 0 { index - 1 } else { none }
   if objection is some(reason) {
     if reason is :jump { @leap = fix }
     @verdicts = proof_only(@verdicts + [Verdict.rejected(fix, reason)])
@@ -220,10 +241,45 @@ pub fn Screen.next(edit self, has_ended: Bool) -> Verdict? {
   :accepted(fix)
 }
 
+// If the oldest fix begins a leap out and back, returns the index of the fix that comes back. This
+// is only asked as the tracker leaves, since the tail of a longer leap would look the same.
+fn Screen.find_way_back(self) -> Size? {
+  require @ahead.size > 0
+  claim if result is some(back) { 0 < back < @ahead.size }
+  claim every back in 0..@ahead.size {
+    (result == back)
+      == (@leap is none
+        and @last is some(home)
+        and is_leap_and_back(home, @ahead[..back + 1], @radius, @max_speed))
+  }
+
+  home = try @last
+  first = @ahead[0]
+  if @leap is not none or first.time <= home.time or is_believable(home, first, @max_speed) {
+    return none
+  }
+
+  for i in 1..@ahead.size {
+    from = @ahead[i - 1]
+    to = @ahead[i]
+    is_home = geo.distance(home.place, to.place) <= @radius
+    is_repeated = from.time == to.time and from.place == to.place
+    if not is_repeated and not is_believable(from, to, @max_speed) {
+      return if is_home and home.time < to.time { i } else { none }
+    }
+
+    has_driven_back = is_home and geo.distance(home.place, from.place) > @radius
+    if has_driven_back { return none }
+  }
+
+  none
+}
+
 // The reason to reject the oldest fix, if there is one.
-fn Screen.objection(self) -> Reason? {
+fn Screen.objection(self, way_back: Size?) -> Reason? {
   require @ahead.size > 0
 
+  if way_back is some(index) and index > 0 { return :jump }
   fix = @ahead[0]
   if @last is some(last) {
     if fix.time <= last.time { return :out_of_order }
@@ -232,7 +288,9 @@ fn Screen.objection(self) -> Reason? {
 
   if run_size(@ahead, @max_speed) == @ahead.size { return none }
   if @has_fast_clock() { return :out_of_order }
-  if @is_stray(without_late_fixes(@ahead)) { :jump } else { none }
+
+  // The gap that a leap leaves mustn't put the fix that comes back from it in doubt.
+  if way_back is none and @is_stray(without_late_fixes(@ahead)) { :jump } else { none }
 }
 
 // Whether the tracker has settled somewhere else, with no way back in sight. Without this, one long

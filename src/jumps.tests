@@ -197,6 +197,46 @@ test "a leap out and back costs just its own fixes, however much of the lookahea
   expect rejections(track, lookahead) == expected
 }
 
+fn jumps_at(first: Int, count: Size) -> List<(Int, Reason)> {
+  List.filled_by(count, i => (first + i, Reason.jump))
+}
+
+test "a leap that outlasts the lookahead, or doesn't leap back inside the radius, is partly believed" {
+  home = List.filled(40, 0)
+  expect rejections(along(home + List.filled(30, 290) + home)) == jumps_at(40, 30)
+  expect rejections(along(home + List.filled(31, 290) + home)) == jumps_at(40, 8) + jumps_at(71, 8)
+
+  beside = along(home + List.filled(19, 90) + List.filled(40, 16))
+  expect rejections(beside, radius: 17) == jumps_at(40, 19)
+  expect rejections(beside, radius: 15) == jumps_at(40, 2) + jumps_at(59, 2)
+
+  var after_gap = along(home + List.filled(19, 90) + home)
+  for edit fix in after_gap[59..] { fix.time += 1m }
+  expect rejections(after_gap) == jumps_at(40, 2)
+}
+
+test "a long trip between two glitches is no leap, if the van drove back in between" {
+  home = List.filled(40, 0)
+  trip = [40, 20, 0, -30] + List.filled(15, -60) + [-30, 0, 20, 40]
+  expect rejections(along(home + trip + home)) == [(40, :jump), (63, :jump)]
+}
+
+test "an old row that's sent again doesn't hide a leap out, and is no leap back" {
+  home = List.filled(40, 0)
+  track = along(home + List.filled(19, 90) + home)
+  expect rejections(track[..40] + [track[39]] + track[40..])
+    == [(39, Reason.out_of_order)] + jumps_at(40, 19)
+
+  moved = along(home + List.filled(60, 90))
+  expect rejections(moved[..65] + [moved[39]] + moved[65..])
+    == jumps_at(40, 2) + [(39, Reason.out_of_order)]
+}
+
+test "the fix that comes back isn't doubted for the gap, so the next leap is rejected too" {
+  track = along(List.filled(40, 0) + [200, 200, 40] + List.filled(25, 100) + List.filled(40, 40))
+  expect rejections(track, radius: 50) == jumps_at(40, 2) + jumps_at(43, 25)
+}
+
 test "a small glitch on the road doesn't condemn the fixes after a gap" {
   track = timed([(0, 0), (20, 500), (21, 525), (22, 565), (23, 575), (24, 600), (25, 625)])
   expect rejections(track) == [(3, :jump)]
