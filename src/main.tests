@@ -459,3 +459,56 @@ test "a clock that's ahead for a whole lookahead gets a warning, and exits with 
     + "12 fixes: 8 travel, 0 in 0 stops, 4 rejected; 551.9 m"
   expect_cleaned(rows, points, messages, options: "--lookahead 3", exit_code: 1)
 }
+
+type Few = Int where 1 <= it <= 6
+type Sending = onward | twice(Few) | backdated(Few) | leap | damaged | blank
+type Sendings = List<Sending> where it.size <= 12
+
+// The lines of a CSV file from a parked van.
+fn lines_of(sendings: [Sending]) -> List<Text> {
+  var lines: List<Text> = ["time,lat,lon"], second = 1000
+  for sending in sendings {
+    if sending is :onward | :leap { second += 1 }
+    count = if sending is :twice(n) | :backdated(n) { n } else { 1 }
+    for i in 0..count {
+      time = Moment.from_seconds(if sending is :backdated(_) { i } else { second })
+      lines.push(match sending {
+        :onward | :twice(_) | :backdated(_) => "{time},45,-93"
+        :leap => "{time},46,-93"
+        :damaged => "{time},north,-93"
+        :blank => ""
+      })
+    }
+  }
+
+  lines
+}
+
+test "it warns and exits with 1 just when over a lookahead of fixes in a row are out of order" (
+  sendings: Sendings,
+) with scenarios {
+  lookahead = each(2, 5)
+  lines = lines_of(sendings)
+  with_tool(() => {
+    run = run_command("--lookahead {lookahead}", input: lines.join("\n"))
+    messages = run.stderr.lines()
+    fix_lines =
+      List.filled_by(lines.size, i => i + 1).filter(line => lines[line - 1].contains("Z,4"))
+    is_late = fix_lines.map(line => messages.has("line {line} rejected: its time is out of order"))
+    start = List
+      .filled_by(is_late.size, i => is_late[i..].first_items(lookahead + 1))
+      .find(List.filled(lookahead + 1, true))
+
+    warnings = messages.filter(message => message.starts_with("warning"))
+    if start is some(i) {
+      expect warnings == [
+        "warning: the clock went back at line {fix_lines[i]}, so part of the track may be missing",
+      ]
+      expect messages[messages.size - 2] == warnings[0]
+      expect run.exit_code == 1
+    } else {
+      expect warnings == []
+      expect run.exit_code == if sendings.has(:damaged) { 1 } else { 0 }
+    }
+  })
+}
