@@ -12,11 +12,6 @@
   the neighbor's center, or comes before the van gets that far. It does count if it's within half
   the radius of the last stop. So wide jitter can move a mailbox whose circle overlaps the last
   one's.
-- **What should a clock that's ahead for a whole lookahead cost?** It looks like a gap, so it's
-  believed, and since the track only runs forward, every fix is then rejected until that time comes.
-  30 fixes dated tomorrow lose the rest of the day. Each is reported, but the exit code is 0. A
-  larger `--lookahead` outlasts a longer spell. The alternative is a new segment that goes back in
-  time, whose stops could overlap earlier ones.
 - **Is a short, slow trip from the open road a trip?** A 20 m driveway at a walking pace can fit in
   the circle of a stop that's noticed 5 m along it, and is then drawn there. The alternative is to
   draw such a stop at its farthest fix, which would also move mailboxes and count their jitter.
@@ -49,6 +44,8 @@ Bad readings
 - Fixes aren't sorted. One that's no later than the last accepted fix is rejected, and so is one
   whose time is so far ahead that believing it would cost more fixes than it saves. If those that it
   would cost haven't caught up by the end of the lookahead, they're taken to go on at their pace.
+- Rows that were sent twice count toward the warning that the clock went back. Blank and unreadable
+  rows neither count nor end a run, and a fix that's accepted or rejected as a jump ends it.
 - A fix that can be reached is still rejected if it starts the track, follows a gap or continues a
   leap, and a longer run of fixes in the lookahead contradicts it. That run doesn't count if as many
   of the lookahead's fixes fit the track without it, as they do when it's a leap that comes back.

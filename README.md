@@ -32,8 +32,9 @@ stop spans such a gap. Rejections and a summary go to standard error:
 | `--max-speed KMH` | 120 | A faster step is a jump. |
 | `--lookahead N` | 30 | How many later fixes help to judge each one. |
 
-It exits with 0 if every row was readable, with 1 if some weren't and the rest were cleaned, and
-with 2 for a wrong option, file or header. It exits with 101 if the output couldn't be written.
+It exits with 1 if some rows were unreadable or the clock went back (see below), and the rest were
+cleaned. It exits with 2 for a wrong option, file or header, with 101 if the output couldn't be
+written, and otherwise with 0.
 
 With the defaults, a million fixes take one to four seconds, in memory that doesn't grow with the
 track. Each fix costs in proportion to `--lookahead`, and a stop on a bending road up to its square.
@@ -46,9 +47,15 @@ of that fix by another impossible step. Every fix in between is rejected as a ju
 comes back isn't blamed for them.
 
 Any other leap can be partly believed, and add distance: one that's longer, ends in a gap, or comes
-back beyond the radius, as it does if the van has driven on. A clock that's ahead for a whole
-lookahead gets the fixes after it rejected. If the summary shows many rejections, try a larger
-`--lookahead`. NOTES.md has the finer rules.
+back beyond the radius, as it does if the van has driven on.
+
+The track only runs forward, so a clock that's ahead for a whole lookahead gets the fixes after it
+rejected. If more than `--lookahead` fixes in a row are out of order, the exit code is 1, and one
+line before the summary says where the first such run began:
+
+    warning: the clock went back at line 10, so part of the track may be missing
+
+If you see that, or many rejections, try a larger `--lookahead`. NOTES.md has the finer rules.
 
 ## Where a stop is drawn
 A stop is drawn at its center, unless it holds the far end of a trip. When the van leaves a stop,

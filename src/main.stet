@@ -25,6 +25,10 @@ Options is cli.Cli {
 
 fn print_rejection(line: Int, reason: Str) { io.print_error("line {line} rejected: {reason}") }
 
+fn print_warning(line: Int) {
+  io.print_error("warning: the clock went back at line {line}, so part of the track may be missing")
+}
+
 fn print_summary(summary: report.Summary) { io.print_error(summary.text()) }
 
 fn print_settled(edit cleaned: Track, has_ended: Bool) {
@@ -74,10 +78,16 @@ spec fn unreadable_rows() -> Int {
   Parser.parse.calls.count(call => call.result is some(some(:unreadable(_, _))))
 }
 
-// Returns how many rows were unreadable.
-fn tidy(options: Options) -> Int {
+// What may have cost part of the track.
+data Losses { unreadable: Int, has_clock_gone_back: Bool }
+
+fn tidy(options: Options) -> Losses {
   claim if succeeds {
-    result == unreadable_rows() and print_summary.calls.size == 1
+    result.unreadable == unreadable_rows() and print_summary.calls.size == 1
+  }
+
+  claim if succeeds {
+    print_warning.calls.size == if result.has_clock_gone_back { 1 } else { 0 }
   }
 
   claim before Track.push(_, fix) {
@@ -122,13 +132,15 @@ fn tidy(options: Options) -> Int {
   }
 
   print_settled(edit cleaned, has_ended: true)
+  went_back_at = cleaned.watch.went_back_at
+  if went_back_at is some(line) { print_warning(line) }
   print_summary(report.summarize(cleaned, unreadable))
-  unreadable
+  Losses { unreadable, has_clock_gone_back: went_back_at is not none }
 }
 
 fn main() -> u8 {
   options = cli.read<Options>("tidy-track") catch e { return cli.report(e) }
-  unreadable = tidy(options) catch e {
+  losses = tidy(options) catch e {
     io.print_error(match e {
       fixes.BadHeader(header) => "tidy-track: can't use the header: {header.message}"
       io.Error(reason) => "tidy-track: {reason}"
@@ -137,5 +149,5 @@ fn main() -> u8 {
     return 2
   }
 
-  if unreadable > 0 { 1 } else { 0 }
+  if losses.unreadable > 0 or losses.has_clock_gone_back { 1 } else { 0 }
 }

@@ -1,6 +1,7 @@
 // The whole filter: fixes go in, and points and rejections come out, a short way behind.
 part proofs/track
 
+import ./clock { Watch }
 import ./fixes { Fix }
 import ./geo { Meters, Place }
 import ./jumps { Lookahead, Reason, Screen, Speed }
@@ -18,6 +19,7 @@ pub data Tally { pushed: Int = 0, travel: Int = 0, in_stops: Int = 0, rejected: 
 pub type Track {
   screen: Screen,
   finder: Finder,
+  pub readonly watch: Watch,
   pub readonly tally: Tally = Tally {},
   pub readonly stop_count: Int = 0,
   pub readonly distance: Meters = 0,
@@ -32,6 +34,9 @@ pub type Track {
   claim @tally.travel + @tally.in_stops == @points.sum(point => point.fix_count)
   claim @points.size == @tally.travel + @stop_count
   claim @has_ended or not @screen.has_ended
+
+  // The watch sees every verdict.
+  claim @watch.verdicts == @screen.verdicts and @watch.lookahead == @screen.lookahead
 
   // The points stand for just the fixes that were accepted, each once and in order.
   claim @screen.accepted == fixes_of(@points) + @finder.held()
@@ -84,6 +89,7 @@ pub fn Track.new(rule: StopRule, max_speed: Speed, lookahead: Lookahead) -> Trac
   Track {
     screen: Screen.new(rule.radius, max_speed, lookahead),
     finder: Finder.new(rule, lookahead),
+    watch: Watch.new(lookahead),
   }
 }
 
@@ -143,7 +149,9 @@ pub fn Track.next(edit self, has_ended: Bool) -> Event? {
       return :point(point, @distance)
     }
 
-    match try @screen.next(has_ended) {
+    verdict = try @screen.next(has_ended)
+    @watch.note(verdict)
+    match verdict {
       :accepted(fix) => {
         proof add_fix(@points, @finder.held(), fix, @finder.rule.radius)
         @finder.push(fix)
