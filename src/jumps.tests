@@ -85,6 +85,24 @@ test "a clock that's wrong for under a lookahead puts at most twice as many fixe
   if error > 2 * spell + 30 { expect lost == wrong }
 }
 
+test "a few misdated rows at the end don't cost more good ones before them" (
+  good: Start,
+  misdated: Span,
+  interval: Interval,
+  skew: Skew,
+) {
+  error = skew * each(1, 1000)
+  track = timed(List.filled_by(good + misdated, line => {
+    (interval * (line + if line >= good { error } else { 0 }), 10 * line)
+  }))
+
+  lost = rejections(track).count(((line, _)) => line < good)
+  expect lost <= misdated
+
+  // If the whole track is in sight, and they don't outnumber the good ones, they cost none.
+  if track.size <= 30 and misdated <= good { expect lost == 0 }
+}
+
 test "a leap can't hide in a gap" {
   expect rejections(timed([(0, 0), (1, 0), (31, 500), (32, 0), (33, 0)])) == [(2, :jump)]
 }

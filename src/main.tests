@@ -512,3 +512,21 @@ test "it warns and exits with 1 just when over a lookahead of fixes in a row are
     }
   })
 }
+
+test "two misdated rows at the end don't cost the three good ones before them" with scenarios {
+  rows = """
+    2027-01-07T09:00:00Z,45.00000,-93.00000
+    2027-01-07T09:00:05Z,45.00000,-92.99900
+    2027-01-07T09:00:10Z,45.00000,-92.99800
+    2027-01-07T08:00:15Z,45.00000,-92.99700
+    2027-01-07T08:00:20Z,45.00000,-92.99600
+    """
+  points = """
+    travel,2027-01-07T09:00:00Z,2027-01-07T09:00:00Z,45.0000000,-93.0000000,1,0.0,1
+    travel,2027-01-07T09:00:05Z,2027-01-07T09:00:05Z,45.0000000,-92.9990000,1,78.8,1
+    travel,2027-01-07T09:00:10Z,2027-01-07T09:00:10Z,45.0000000,-92.9980000,1,157.7,1
+    """
+  messages = rejected(5, 2, "its time is out of order")
+    + "5 fixes: 3 travel, 0 in 0 stops, 2 rejected; 157.7 m"
+  expect_cleaned(rows, points, messages)
+}
