@@ -255,6 +255,28 @@ test "the fix that comes back isn't doubted for the gap, so the next leap is rej
   expect rejections(track, radius: 50) == jumps_at(40, 2) + jumps_at(43, 25)
 }
 
+type Remote = Int where 6000 <= it <= 50_000  // Too far for the longest gap, lead and run.
+
+test "a run that the van couldn't have reached is no witness against the fixes after a gap" (
+  gap: Gap,
+  lead: Lead,
+  run: Stuck,
+  remote: Remote,
+  after: Start,
+  pace: Pace,
+) {
+  // Reach is measured from an accepted fix, so the track begins with a lookahead of good ones.
+  first = 31 + lead
+  var track = timed(List.filled_by(first + run + after, line => {
+    second = if line < 31 { line } else { line + gap }
+    (second, pace * second)
+  }))
+
+  for edit fix in track[first..first + run] { fix.place = place(0.0, F64(remote)) }
+
+  expect rejections(track).all(((line, _)) => line >= first)
+}
+
 test "a small glitch on the road doesn't condemn the fixes after a gap" {
   track = timed([(0, 0), (20, 500), (21, 525), (22, 565), (23, 575), (24, 600), (25, 625)])
   expect rejections(track) == [(3, :jump)]

@@ -530,3 +530,21 @@ test "two misdated rows at the end don't cost the three good ones before them" w
     + "5 fixes: 3 travel, 0 in 0 stops, 2 rejected; 157.7 m"
   expect_cleaned(rows, points, messages)
 }
+
+test "two fixes that the van couldn't have reached don't cost the one after a gap" with scenarios {
+  rows = """
+    2027-01-07T09:00:00Z,45.00000,-93.00000
+    2027-01-07T09:00:05Z,45.00000,-92.99940
+    2027-01-07T09:01:05Z,45.00000,-92.99200
+    2027-01-07T09:01:10Z,45.04500,-92.99140
+    2027-01-07T09:01:15Z,45.04500,-92.99080
+    """
+  points = """
+    travel,2027-01-07T09:00:00Z,2027-01-07T09:00:00Z,45.0000000,-93.0000000,1,0.0,1
+    travel,2027-01-07T09:00:05Z,2027-01-07T09:00:05Z,45.0000000,-92.9994000,1,47.3,1
+    travel,2027-01-07T09:01:05Z,2027-01-07T09:01:05Z,45.0000000,-92.9920000,1,630.8,1
+    """
+  messages =
+    rejected(5, 2, "an impossible jump") + "5 fixes: 3 travel, 0 in 0 stops, 2 rejected; 630.8 m"
+  expect_cleaned(rows, points, messages)
+}
