@@ -277,6 +277,30 @@ test "a run that the van couldn't have reached is no witness against the fixes a
   expect rejections(track).all(((line, _)) => line >= first)
 }
 
+type Side = Int where 1 <= it <= 7
+type Wide = Int where 500 <= it <= 3000  // Too far to reach before the leap ends.
+
+test "a leap that only ties with the good fixes around it doesn't win" (
+  gap: Gap?,
+  before: Side,
+  after: Side,
+  wide: Wide,
+  pace: Pace,
+) {
+  size = before + after
+  start: List<(Int, Int)> = if gap is some(seconds) {
+    [(-1 - seconds, pace * (-1 - seconds))]
+  } else {
+    []
+  }
+
+  var track = timed(start + List.filled_by(2 * size, second => (second, pace * second)))
+  first = start.size + before
+  for edit fix in track[first..first + size] { fix.place = place(0.0, F64(wide)) }
+
+  expect rejections(track) == jumps_at(first, size)
+}
+
 test "a small glitch on the road doesn't condemn the fixes after a gap" {
   track = timed([(0, 0), (20, 500), (21, 525), (22, 565), (23, 575), (24, 600), (25, 625)])
   expect rejections(track) == [(3, :jump)]

@@ -548,3 +548,21 @@ test "two fixes that the van couldn't have reached don't cost the one after a ga
     rejected(5, 2, "an impossible jump") + "5 fixes: 3 travel, 0 in 0 stops, 2 rejected; 630.8 m"
   expect_cleaned(rows, points, messages)
 }
+
+test "a leap of two fixes doesn't outvote the two good ones around it" with scenarios {
+  rows = """
+    2027-01-07T09:00:00Z,45.00000,-93.00000
+    2027-01-07T09:01:00Z,45.00000,-92.98900
+    2027-01-07T09:01:01Z,45.00900,-92.98880
+    2027-01-07T09:01:02Z,45.00900,-92.98860
+    2027-01-07T09:01:03Z,45.00000,-92.98840
+    """
+  points = """
+    travel,2027-01-07T09:00:00Z,2027-01-07T09:00:00Z,45.0000000,-93.0000000,1,0.0,1
+    travel,2027-01-07T09:01:00Z,2027-01-07T09:01:00Z,45.0000000,-92.9890000,1,867.3,1
+    travel,2027-01-07T09:01:03Z,2027-01-07T09:01:03Z,45.0000000,-92.9884000,1,914.6,1
+    """
+  messages =
+    rejected(4, 2, "an impossible jump") + "5 fixes: 3 travel, 0 in 0 stops, 2 rejected; 914.6 m"
+  expect_cleaned(rows, points, messages)
+}
