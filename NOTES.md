@@ -1,24 +1,15 @@
 # Notes
 
 ## Open questions
-- **May a porch come out later on a live feed?** The spec wants a short lookahead. But a bent
-  driveway from a stop, and a loop off the road beyond that stop, look alike until the van is back
-  at the road, and their far ends differ. So a stop that may be a far end waits for up to ten
-  lookaheads. A smaller `patience` in src/stays.stet gives a shorter delay, and has more loops on
-  the open road measured from the stop before. Trips from a stop keep their farthest fix either way.
-  The claims in src/stops.stet and src/trips.stet say ten too, and would change with it.
-- **Has a van come back if a neighbor's scribble crosses the last stop's radius?** A mailbox on a
-  straight road should stay at its center, so we say no for a fix that's within half the radius of
-  the neighbor's center, or comes before the van gets that far. It does count if it's within half
-  the radius of the last stop. So wide jitter can move a mailbox whose circle overlaps the last
-  one's.
-- **Is a short, slow trip from the open road a trip?** A 20 m driveway at a walking pace can fit in
-  the circle of a stop that's noticed 5 m along it, and is then drawn there. The alternative is to
-  draw such a stop at its farthest fix, which would also move mailboxes and count their jitter.
-- **Which start should a trip with several be measured from?** A stop is one point, so it can only
-  be the farthest from one of them, and README.md says which. On driveways with a gate, a bend or a
-  long loop, and 3 m of jitter, the track fell up to 4.3 m short as seen from the road. The
-  alternative is a second point for such a stop.
+- **Should a leap out and back win just after a start or a gap?** It has to leave an accepted fix,
+  and the first few fixes can still be outvoted by a longer run. So a track that begins with 15
+  parked fixes, and then sticks 100 m away for 19, loses those 15 and gets a stop in the field and
+  100 m. With 16 or more before it, the leap is rejected. The alternative is to believe the first
+  fixes whenever the tracker leaps back to them, even at a cold start that was wrong twice.
+- **Is it still a trip if the tracker is silent for over 24 hours on the way?** We say no, as for any
+  new segment, since nothing is known to have been driven. So a porch where the van stays for two
+  days is two stops, and the first is drawn at its center, up to the radius from its farthest fix.
+  The alternative is to follow a trip across the gap, which would add that fix's jitter.
 
 ## Rules that must always hold
 1. Every fix is counted exactly once: as travel, as part of a stop, or as rejected.

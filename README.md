@@ -61,7 +61,12 @@ If you see that, or many rejections, try a larger `--lookahead`. NOTES.md has th
 A stop is drawn at its center, unless it holds the far end of a trip. When the van leaves a stop,
 goes beyond its radius and comes back inside it, the fix that's farthest from that stop's center is
 a point of the track, whether the driveway is straight, bent or a loop. If that fix is in a stop,
-the stop is drawn there, even if the van waited a little to one side.
+the stop is drawn there, even if the van waited a little to one side. A new segment ends the trip.
+
+A neighbor's scribble is no return. Where two stops' circles overlap, a fix of the later one isn't
+back at the earlier one if it's within half the radius of the later one's center, or comes before
+the van gets that far. It does count if it's within half the radius of the earlier one, so wide
+jitter can still move such a mailbox.
 
 Only the way back shows that, so such a stop, and the points behind it, can come out up to ten
 lookaheads (300 fixes) later than usual. If the van hasn't come back or gone farther by then, the
@@ -74,7 +79,7 @@ Any other trip is measured from where its way out comes closest to its way in. T
 - **The stop before comes first.** If the van goes back to it, or gets no farther from it in those
   300 fixes, a loop down the road is drawn at its farthest fix from that stop.
 - **In a trip that holds several stops,** each is measured from the one before it, and not from the
-  first.
+  first. A stop is one point, so it can fall a few meters short as seen from another start.
 
 In those cases the track still passes within twice the radius of the far end.
 
@@ -90,11 +95,14 @@ Counting
   that were printed.
 - The distance at each point is the length of the straight lines from point to point up to there,
   leaving out those between segments.
+- Two points that are more than 24 hours apart, with none between, are in different segments. So
+  that leg adds no distance.
 
 Stops
 - No two points overlap in time, so no two stops do.
 - A stop lasts at least `--min-stop`, and holds no fix from beyond `--radius` of its center. Every
   other accepted fix comes out as travel, where it was.
+- No stop spans a gap of more than 24 hours.
 - A stop's center is one of its own fixes, and so is the place where it's drawn.
 - A stop comes out by the time that ten lookaheads of accepted fixes have followed it.
 
@@ -103,7 +111,7 @@ Trips
   before it. If the van gets back inside that radius without going farther or starting a segment,
   then by that fix's point the track has been at least as far from the stop. The fix may be travel,
   in a stop of its own, or in the stop that ends the trip. A return within the fix's own stop
-  doesn't count if it may be jitter (see NOTES.md), or if the van had already parked at the first
+  doesn't count if it may be jitter (as above), or if the van had already parked at the first
   stop again. If the fix is in a stop and is the farthest yet, and the van leaves that stop to get
   back, the stop is drawn at its farthest fix. The way back can have any shape or length.
 - **From the open road, for each stop as it's drawn.** Say that one of the segment's last
@@ -114,9 +122,15 @@ Trips
 
 Jumps
 - Within a segment, each accepted fix is a believable step from the one before.
-- A fix starts a segment only if nothing in its lookahead can be reached, and it begins a believable
-  run of at least three fixes, and over a third of the lookahead.
-- A fix is never rejected if every step up to it and through its lookahead is believable.
+- An accepted fix starts a segment if it's more than 24 hours after the last one. Otherwise it does
+  only if nothing in its lookahead can be reached, and it begins a believable run of at least three
+  fixes, and over a third of the lookahead.
+- A fix is never rejected if every step up to it and through its lookahead is believable, however
+  long the gaps.
+- Every fix of a leap out and back is rejected as a jump, if its first comes right after the
+  accepted one. The fix that comes back isn't, if it can be reached from that one.
+- The first run of more than `--lookahead` fixes that are out of order is found, with its first
+  line, and none is found if there's none. Warning of it is only tested.
 
 ## What's only tested
 - The distance between two places, which every proof above measures with. It's compared with another
@@ -126,7 +140,10 @@ Jumps
 - That a mailbox on a straight road stays at its center.
 - That real stops are found.
 - That the bad end of a jump, or of a step back in time, is the one rejected. Leaps, glitches and
-  spells of a wrong clock are generated.
-- Reading the options and a row's cells, writing a point or the summary as text, and the exit code.
+  spells of a wrong clock are generated. So are misdated rows at the end, runs that the van couldn't
+  have reached, and leaps that tie with the good fixes.
+- That a leap out and back is still found if a row that's out of order comes just before it.
+- Reading the options and a row's cells, writing a point, the warning or the summary as text, and
+  the exit code.
 - That a million fixes go through, and what a larger `--lookahead` costs. The times above and the
   memory were measured by hand.
