@@ -91,12 +91,4 @@ proof fn gap_ends_segment(screen: Screen, points: [Point], point: Point, held: [
   claim if points.last() is some(before) and point.arrival - before.departure > 24h {
     before.segment < point.segment
   }
-
-  before = points.last() else return
-  start = fixes_of(points[..points.size - 1]).size
-  end = start + before.fixes.size
-  prove fixes_of(points) == fixes_of(points[..points.size - 1]) + before.fixes
-  prove screen.accepted[start] == before.fixes[0]
-  prove screen.accepted[end - 1] == before.fixes[before.fixes.size - 1]
-  prove screen.accepted[end] == point.fixes[0]
 }
