@@ -6,7 +6,7 @@
   parked fixes, and then sticks 100 m away for 19, loses those 15 and gets a stop in the field and
   100 m. With 16 or more before it, the leap is rejected. The alternative is to believe the first
   fixes whenever the tracker leaps back to them, even at a cold start that was wrong twice.
-- **Is it still a trip if the tracker is silent for over 24 hours on the way?** We say no, as for any
+- **Is it still a trip if the tracker is silent for over 24 hours midway?** We say no, as for any
   new segment, since nothing is known to have been driven. So a porch where the van stays for two
   days is two stops, and the first is drawn at its center, up to the radius from its farthest fix.
   The alternative is to follow a trip across the gap, which would add that fix's jitter.
