@@ -1,15 +1,7 @@
 # Notes
 
 ## Open questions
-- **Should a leap out and back win just after a start or a gap?** It has to leave an accepted fix,
-  and the first few fixes can still be outvoted by a longer run. So a track that begins with 15
-  parked fixes, and then sticks 100 m away for 19, loses those 15 and gets a stop in the field and
-  100 m. With 16 or more before it, the leap is rejected. The alternative is to believe the first
-  fixes whenever the tracker leaps back to them, even at a cold start that was wrong twice.
-- **Is it still a trip if the tracker is silent for over 24 hours midway?** We say no, as for any
-  new segment, since nothing is known to have been driven. So a porch where the van stays for two
-  days is two stops, and the first is drawn at its center, up to the radius from its farthest fix.
-  The alternative is to follow a trip across the gap, which would add that fix's jitter.
+None.
 
 ## Rules that must always hold
 1. Every fix is counted exactly once: as travel, as part of a stop, or as rejected.
@@ -20,6 +12,10 @@
    README.md defines it. Only the tail of another kind of leap can be, as below.
 5. A stop is one point, and the scribble inside it adds nothing to the distance.
 6. No stop, and no leg that adds distance, spans a gap of more than 24 hours.
+7. With `--boxes`, every box has exactly one row, and the report's seconds add up to exactly the
+   lengths of the track's stops.
+8. Only the cleaned track serves or passes a box, never a rejected fix or a leg between segments.
+9. The list has no effect on how the track is cleaned.
 
 ## Other rules
 Input
@@ -75,3 +71,13 @@ Distance
 - Travel isn't smoothed, so jitter while moving, or in a pause too short to be a stop, is counted.
 - A porch is drawn at one fix of its scribble, so that fix's error is counted, in and out.
 - A leg is the straight line between two points on the WGS 84 ellipsoid. Heights are ignored.
+
+Boxes
+- The list is read first, and a row of it is one line, so a name can't hold a line break. Lines are
+  counted from the top of the file, with the header and the blank ones.
+- A name loses any Unicode white space at its ends, such as a no-break space. Its column has no
+  other name than `box`. A list with no lines, or only blank ones, has no header.
+- `--reach` is given to the millimeter, like `--radius`, and distances are rounded to that.
+- A box is measured from a leg over the ground. The straight line of a 40 km leg runs 31 m below
+  the road, and still passes the boxes on it.
+- The report comes out when the fixes end. If they can't be read, none of it is printed.

@@ -49,6 +49,10 @@ comes back isn't blamed for them.
 Any other leap can be partly believed, and add distance: one that's longer, ends in a gap, or comes
 back beyond the radius, as it does if the van has driven on.
 
+The first fixes after a start or a gap can be outvoted by a longer run. So a track that begins with
+15 parked fixes, and then sticks 100 m away for 19, loses those 15 and gets a stop in the field.
+With 16 or more before it, the leap is rejected.
+
 The track only runs forward, so a clock that's ahead for a whole lookahead gets the fixes after it
 rejected. If more than `--lookahead` fixes in a row are out of order, the exit code is 1, and one
 line before the summary says where the first such run began:
@@ -61,7 +65,11 @@ If you see that, or many rejections, try a larger `--lookahead`. NOTES.md has th
 A stop is drawn at its center, unless it holds the far end of a trip. When the van leaves a stop,
 goes beyond its radius and comes back inside it, the fix that's farthest from that stop's center is
 a point of the track, whether the driveway is straight, bent or a loop. If that fix is in a stop,
-the stop is drawn there, even if the van waited a little to one side. A new segment ends the trip.
+the stop is drawn there, even if the van waited a little to one side.
+
+A new segment ends the trip, and so a gap of over 24 hours does. A porch where the tracker is silent
+for two days is two stops, and the first is drawn at its center, up to the radius from its farthest
+fix.
 
 A neighbor's scribble is no return. Where two stops' circles overlap, a fix of the later one isn't
 back at the earlier one if it's within half the radius of the later one's center, or comes before
