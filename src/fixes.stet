@@ -30,7 +30,8 @@ pub type Row = fix(Fix) | unreadable(line: Int, damage: Damage)
 // The first line doesn't say which columns to read.
 pub data BadHeader { message: Text }
 
-data Columns { time: Size, latitude: Size, longitude: Size, count: Size }
+data Columns { time: Size, place: PlaceColumns, count: Size }
+pub type PlaceColumns { latitude: Size, longitude: Size }
 
 pub unique type Parser {
   cells: csv.LineReader = csv.line_reader(','),
@@ -53,12 +54,7 @@ pub fn Parser.parse(edit self, line: [u8]) -> Row? {
   @line += 1
   if line.trim().is_empty() { return none }
 
-  // The columns that are read are ASCII, so the others may be in any encoding that extends it.
-  var outcome = @cells.add_line(line.utf8_lossy())
-
-  // A row ends with its line, so that a quote that's never closed can't swallow later fixes.
-  if outcome is :need_input { outcome = @cells.end() }
-
+  outcome = split_row(edit @cells, line)
   columns = @columns else {
     if outcome is :invalid(kind) { fail BadHeader { message: "{kind.message()}" } }
     @columns = find_columns(@cells.row)
@@ -69,16 +65,30 @@ pub fn Parser.parse(edit self, line: [u8]) -> Row? {
   :fix(columns.read(@cells.row, @line) catch damage { return :unreadable(@line, damage) })
 }
 
+pub fn split_row(edit cells: csv.LineReader, line: [u8]) -> csv.LineResult {
+  // The columns that aren't read may be in any encoding that extends ASCII.
+  outcome = cells.add_line(line.utf8_lossy())
+
+  // A row ends with its line, so that a quote that's never closed can't swallow later rows.
+  if outcome is :need_input { cells.end() } else { outcome }
+}
+
 fn find_columns(header: [Text]) -> Columns {
   Columns {
     time: find_column(header, ["time", "timestamp"]),
-    latitude: find_column(header, ["lat", "latitude"]),
-    longitude: find_column(header, ["lon", "lng", "longitude"]),
+    place: PlaceColumns.find(header),
     count: header.size,
   }
 }
 
-fn find_column(header: [Text], names: [Str]) -> Size {
+pub fn PlaceColumns.find(header: [Text]) -> PlaceColumns {
+  PlaceColumns {
+    latitude: find_column(header, ["lat", "latitude"]),
+    longitude: find_column(header, ["lon", "lng", "longitude"]),
+  }
+}
+
+pub fn find_column(header: [Text], names: [Str]) -> Size {
   matches = header.map(cell => names.has(cell.trim().lower_ascii()))
   choices = names.join(" or ")
   if matches.count(is_match => is_match) > 1 {
@@ -91,12 +101,16 @@ fn find_column(header: [Text], names: [Str]) -> Size {
 fn Columns.read(self, cells: [Text], line: Int) -> Fix {
   if cells.size != @count { fail Damage.csv(:wrong_cell_count) }
   moment = time.parse(cells[@time].trim()) else fail Damage.time
+  Fix { line, time: moment, place: @place.read(cells) }
+}
+
+pub fn PlaceColumns.read(self, cells: [Text]) -> Place {
   latitude =
     Latitude.of(degrees(cells[@latitude]) else fail Damage.latitude) else fail Damage.latitude
   longitude =
     Longitude.of(degrees(cells[@longitude]) else fail Damage.longitude) else fail Damage.longitude
 
-  Fix { line, time: moment, place: Place(latitude, longitude) }
+  Place(latitude, longitude)
 }
 
 // Trackers often print more places than they can measure, so the extra ones are rounded away.
