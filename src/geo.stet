@@ -1,4 +1,5 @@
 // Places on the earth, and the distances between them.
+import vectors { Vec3, vec3 }
 
 pub type Meters = Decimal(3)
 pub type Degrees = Decimal(7)  // The last place is about a centimeter.
@@ -54,6 +55,28 @@ fn Position.distance_to(self, other: Position) -> Meters {
   millimeters = squared.sqrt().round().to_int(0, 1 << 40) else panic("both are on the earth")
   Meters.units(millimeters)
 }
+
+// The way over the ground from one place to another. It's in the plane through them and the
+// earth's center, so a long leg still meets the road that its straight line runs under.
+pub type Leg { start: Vec3<F64>, end: Vec3<F64>, left: Vec3<F64> }
+
+// Returns none if the leg has no direction, as from a place to itself.
+pub fn Leg.between(from: Place, to: Place) -> Leg? {
+  start = from.position.vector()
+  end = to.position.vector()
+  Leg { start, end, left: try start.cross(end - start).normalize() }
+}
+
+// Whether a place is between the leg's ends, and at most `reach` to one side of it, to the nearest
+// millimeter.
+pub fn Leg.runs_by(self, place: Place, reach: Meters) -> Bool {
+  at = place.position.vector()
+  (at - @start).dot(@left).abs() < F64(reach.units) + 0.5
+    and (at - @start).dot(@left.cross(@start)) >= 0.0
+    and (at - @end).dot(@left.cross(@end)) <= 0.0
+}
+
+fn Position.vector(self) -> Vec3<F64> { vec3(F64(@x), F64(@y), F64(@z)) }
 
 // How far apart the averages of two groups of places are.
 pub fn distance_between_means(first: [Place], second: [Place]) -> Meters {

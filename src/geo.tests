@@ -79,3 +79,59 @@ test "no detour is shorter than the straight line, to within a millimeter" (
   to = center.moved(second.0, second.1) else return
   expect distance(from, to) <= distance(from, center) + distance(center, to) + 0.001
 }
+
+fn leg(from: Place, to: Place) -> Leg { Leg.between(from, to) else panic("the ends differ") }
+
+test "a leg runs by a place that's exactly its reach to one side, and no farther" {
+  road = leg(Place(0, -0.001), Place(0, 0.001))
+  place = Place(each(0.0001, -0.0001), 0)
+  expect distance(Place(0, 0), place) == 11.057
+  expect road.runs_by(place, 11.057) and not road.runs_by(place, 11.056)
+}
+
+test "a leg doesn't go on past its ends, or around the earth" {
+  road = leg(Place(0, -0.001), Place(0, 0.001))
+  expect not road.runs_by(Place(0, each(-0.0010001, 0.0010001, 90, 180)), 20)
+  expect Leg.between(Place(45, -93), Place(45, -93)) is none
+  expect Leg.between(Place(-84.9999991, 9.0000001), Place(-84.9999991, 9)) is none  // Under 1 mm.
+}
+
+test "a leg runs by the places on it, even if it's long or crosses an edge of the map" {
+  expect leg(Place(44.5, -93), Place(45.5, -93)).runs_by(Place(45.1, -93), 0.002)
+  expect leg(Place(0, 179.5), Place(0, -179.5)).runs_by(Place(0, 180), 0.002)
+  expect leg(Place(89.999, 10), Place(89.999, -170)).runs_by(Place(90, 0), 0.002)
+}
+
+// A triangle's height follows from its sides, by Heron's formula.
+test "a leg's distance from a place agrees with their triangle's height" (
+  latitude: Parallel,
+  longitude: Meridian,
+  first: (Offset, Offset),
+  second: (Offset, Offset),
+) {
+  place = Place(Degrees.units(latitude * 10_000_000), Degrees.units(longitude * 10_000_000))
+  from = place.moved(first.0, first.1) else panic("it's far from the edges")
+  to = place.moved(second.0, second.1) else panic("it's far from the edges")
+  road = Leg.between(from, to) else {
+    expect distance(from, to) == 0
+    return
+  }
+
+  (base, a, b) = (length(from, to), length(from, place), length(to, place))
+  half = (base + a + b) / 2.0
+  height = 2.0 * (half * (half - base) * (half - a) * (half - b)).abs().sqrt() / base
+  along = (base * base + a * a - b * b) / (2.0 * base)
+
+  // The straight line sags by up to 8 mm, and a very short leg's ends may differ in height.
+  slack = 10.0 + 2.0 * max(a, b) / base
+  wide = Meters.units((height + slack).to_int() else panic("it's finite"))
+  narrow = Meters.units((height - slack).to_int() else panic("it's finite"))
+  expect not road.runs_by(place, narrow)
+  if slack < along < base - slack { expect road.runs_by(place, wide) }
+  if along < -slack or along > base + slack { expect not road.runs_by(place, wide) }
+}
+
+// In millimeters, unrounded.
+fn length(from: Place, to: Place) -> F64 {
+  (to.position.vector() - from.position.vector()).length()
+}
