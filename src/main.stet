@@ -1,26 +1,37 @@
 // tidy-track [FILE]
 //
 // Reads a tracker's fixes as CSV, and writes the cleaned track to standard output as it goes.
-// Rejected fixes and a summary go to standard error.
+// With --boxes, it writes a report on those mailboxes instead, at the end. Rejected fixes and a
+// summary go to standard error.
 import cli
 import io
+import ./boxes
 import ./fixes { Parser }
 import ./jumps
 import ./report
 import ./rest
+import ./rounds { Round }
 import ./track { Track }
 
 // Cleans a mail carrier's track. Reads CSV with the columns time, lat and lon.
 data Options {
-  file: cli.FileOrDash?,            // the fixes, or standard input if left out
-  radius: rest.Radius = 15,         // how many meters a parked tracker may wander
-  min_stop: rest.MinStop = 10s,     // the shortest wait that counts as a stop
-  max_speed: jumps.Speed = 120,     // a step that's faster than this many km/h is a jump
+  file: cli.FileOrDash?,  // the fixes, or standard input if left out
+  radius: rest.Radius = 15,  // how many meters a parked tracker may wander
+  min_stop: rest.MinStop = 10s,  // the shortest wait that counts as a stop
+  max_speed: jumps.Speed = 120,  // a step that's faster than this many km/h is a jump
   lookahead: jumps.Lookahead = 30,  // how many later fixes help to judge each one
-}
+  boxes: cli.File?,  // report on these mailboxes instead: CSV with the columns box, lat and lon
+  reach: rounds.Reach?,  // how many meters from a box the van may be, 20 if left out
+} where reach is none or boxes is not none, "--reach needs --boxes"
+
+const default_reach: rounds.Reach = 20
 
 Options is cli.Cli {
-  file as "FILE", radius as "--radius METERS", max_speed as "--max-speed KMH"
+  file as "FILE",
+  radius as "--radius METERS",
+  max_speed as "--max-speed KMH",
+  boxes as "--boxes FILE",
+  reach as "--reach METERS"
 }
 
 fn print_rejection(line: Int, reason: Str) { io.print_error("line {line} rejected: {reason}") }
@@ -31,7 +42,14 @@ fn print_warning(line: Int) {
 
 fn print_summary(summary: report.Summary) { io.print_error(summary.text()) }
 
-fn print_settled(edit cleaned: Track, has_ended: Bool) {
+fn print_round(round: Round) {
+  Console.print(report.boxes_header)
+  for entry in round.entries { Console.print(report.box_row(entry)) }
+  for stop in round.unlisted { Console.print(report.unlisted_row(stop)) }
+}
+
+// If there's a round, it takes the points in place of standard output.
+fn print_settled(edit cleaned: Track, edit round: Round?, has_ended: Bool) {
   // Each point is printed once, as it comes out.
   claim Console.print.calls.size == cleaned.points.size - old cleaned.points.size
   claim before Console.print(text) {
@@ -60,7 +78,11 @@ fn print_settled(edit cleaned: Track, has_ended: Bool) {
     invariant print_rejection.calls.size == cleaned.tally.rejected - old cleaned.tally.rejected
 
     match event {
-      :point(point, distance) => Console.print(report.row(point, distance))
+      :point(point, distance) => if edit round is some(followed) {
+        followed.add(point, distance)
+      } else {
+        Console.print(report.row(point, distance))
+      }
       :rejected(fix, reason) => print_rejection(fix.line, reason.message)
     }
   }
@@ -81,7 +103,7 @@ spec fn unreadable_rows() -> Int {
 // What may have cost part of the track.
 data Losses { unreadable: Int, has_clock_gone_back: Bool }
 
-fn tidy(options: Options) -> Losses {
+fn tidy(options: Options, take round: Round?) -> Losses {
   claim if succeeds {
     result.unreadable == unreadable_rows() and print_summary.calls.size == 1
   }
@@ -110,7 +132,7 @@ fn tidy(options: Options) -> Losses {
   rule = rest.StopRule { radius: options.radius, min_stop: options.min_stop }
   var cleaned = Track.new(rule, options.max_speed, options.lookahead)
   var parser = Parser.new(), unreadable = 0
-  Console.print(report.header)
+  if round is none { Console.print(report.header) }
   while input.read_line() is some(line) {
     invariant not cleaned.has_ended
     invariant Parser.parse.calls.size == io.Reader.read_line.calls.size
@@ -122,7 +144,7 @@ fn tidy(options: Options) -> Losses {
     match parser.parse(line) else continue {
       :fix(fix) => {
         cleaned.push(fix)
-        print_settled(edit cleaned, has_ended: false)
+        print_settled(edit cleaned, edit round, has_ended: false)
       }
       :unreadable(number, damage) => {
         unreadable += 1
@@ -131,16 +153,38 @@ fn tidy(options: Options) -> Losses {
     }
   }
 
-  print_settled(edit cleaned, has_ended: true)
+  print_settled(edit cleaned, edit round, has_ended: true)
+  if round is some(finished) { print_round(finished) }
   went_back_at = cleaned.watch.went_back_at
   if went_back_at is some(line) { print_warning(line) }
   print_summary(report.summarize(cleaned, unreadable))
+  if round is some(finished) { io.print_error(report.boxes_summary(finished)) }
   Losses { unreadable, has_clock_gone_back: went_back_at is not none }
+}
+
+fn read_boxes(file: cli.File) -> List<boxes.Mailbox> {
+  var input = io.reader(file.path()), lines = List<List<u8>>()
+  while input.read_line() is some(line) { lines.push(line) }
+  boxes.parse(lines)
 }
 
 fn main() -> u8 {
   options = cli.read<Options>("tidy-track") catch e { return cli.report(e) }
-  losses = tidy(options) catch e {
+  var round: Round? = none
+  if options.boxes is some(file) {
+    list = read_boxes(file) catch e {
+      io.print_error(match e {
+        boxes.BadList(bad) => "tidy-track: \"{file.text()}\": {bad.message()}"
+        io.Error(reason) => "tidy-track: {reason}"
+      })
+
+      return 2
+    }
+
+    round = Round.new(list, options.reach else default_reach)
+  }
+
+  losses = tidy(options, round) catch e {
     io.print_error(match e {
       fixes.BadHeader(header) => "tidy-track: can't use the header: {header.message}"
       io.Error(reason) => "tidy-track: {reason}"
