@@ -56,25 +56,55 @@ fn Position.distance_to(self, other: Position) -> Meters {
   Meters.units(millimeters)
 }
 
+// Whether two places are at most this many millimeters apart along each axis. It's a cheap way to
+// rule out most of those that are farther than that.
+pub inline fn may_be_within(from: Place, to: Place, millimeters: Int) -> Bool {
+  (from.position.x - to.position.x).abs() <= millimeters
+    and (from.position.y - to.position.y).abs() <= millimeters
+    and (from.position.z - to.position.z).abs() <= millimeters
+}
+
+// The same as `distance(from, to) <= reach`, but quicker.
+pub inline fn is_within(from: Place, to: Place, reach: Meters) -> Bool {
+  may_be_within(from, to, reach.units)
+    and rounds_to_within((to.position.vector() - from.position.vector()).length(), reach)
+}
+
+inline fn rounds_to_within(millimeters: F64, reach: Meters) -> Bool {
+  millimeters < F64(reach.units) + 0.5
+}
+
 // The way over the ground from one place to another. It's in the plane through them and the
 // earth's center, so a long leg still meets the road that its straight line runs under.
-pub type Leg { start: Vec3<F64>, end: Vec3<F64>, left: Vec3<F64> }
+pub type Leg {
+  pub readonly from: Place,
+  pub readonly to: Place,
+  pub readonly length: Meters,
+  left: Vec3<F64>,
+}
 
 // Returns none if the leg has no direction, as from a place to itself.
 pub fn Leg.between(from: Place, to: Place) -> Leg? {
   start = from.position.vector()
-  end = to.position.vector()
-  Leg { start, end, left: try start.cross(end - start).normalize() }
+  left = try start.cross(to.position.vector() - start).normalize()
+  Leg { from, to, length: distance(from, to), left }
 }
 
-// Whether a place is between the leg's ends, and at most `reach` to one side of it, to the nearest
-// millimeter.
-pub fn Leg.runs_by(self, place: Place, reach: Meters) -> Bool {
-  at = place.position.vector()
-  (at - @start).dot(@left).abs() < F64(reach.units) + 0.5
-    and (at - @start).dot(@left.cross(@start)) >= 0.0
-    and (at - @end).dot(@left.cross(@end)) <= 0.0
+// Whether a place is between the leg's ends, and at most `reach` to one side of it.
+pub inline fn Leg.runs_by(self, place: Place, reach: Meters) -> Bool {
+  // So a caller can skip the places that are farther off.
+  claim if result { may_be_within(@to, place, @span(reach)) }
+
+  (start, end, at) = (@from.position.vector(), @to.position.vector(), place.position.vector())
+  rounds_to_within((at - start).dot(@left).abs(), reach)
+    and (at - start).dot(@left.cross(start)) >= 0.0
+    and (at - end).dot(@left.cross(end)) <= 0.0
+    and may_be_within(@to, place, @span(reach))
 }
+
+// How far from its end, in millimeters, a leg can run by a place. A sum that's too large for an Int
+// covers the whole earth either way.
+pub fn Leg.span(self, reach: Meters) -> Int { reach.units.saturating_add(@length.units) }
 
 fn Position.vector(self) -> Vec3<F64> { vec3(F64(@x), F64(@y), F64(@z)) }
 

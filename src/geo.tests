@@ -80,6 +80,18 @@ test "no detour is shorter than the straight line, to within a millimeter" (
   expect distance(from, to) <= distance(from, center) + distance(center, to) + 0.001
 }
 
+test "a place is within its own distance, and not within a millimeter less" (
+  at: (Latitude, Longitude),
+  offset: (Offset, Offset),
+  elsewhere: (Latitude, Longitude),
+) {
+  from = Place(at.0, at.1)
+  for to in [from.moved(offset.0, offset.1) else from, Place(elsewhere.0, elsewhere.1)] {
+    expect is_within(from, to, distance(from, to))
+    expect not is_within(from, to, distance(from, to) - 0.001)
+  }
+}
+
 fn leg(from: Place, to: Place) -> Leg { Leg.between(from, to) else panic("the ends differ") }
 
 test "a leg runs by a place that's exactly its reach to one side, and no farther" {

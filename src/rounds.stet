@@ -1,6 +1,6 @@
 // Follows the cleaned track, and finds which mailboxes were served, passed or missed.
 import ./boxes { Mailbox }
-import ./geo { Leg, Meters, Place }
+import ./geo { Leg, Meters, Place, is_within }
 import ./points { Point }
 
 pub type Reach = Meters where it > 0
@@ -28,14 +28,17 @@ pub fn Round.new(boxes: [Mailbox], reach: Reach) -> Round {
 // Takes the track's next point, with the running distance up to it.
 pub fn Round.add(edit self, point: Point, distance: Meters) {
   arrival = Arrival { time: point.arrival, distance }
-  pass(edit @entries, leg_to(point, @previous), point.place, arrival, @reach)
+  leg = leg_to(point, @previous)
+  span = if leg is some(way) { way.span(@reach) } else { @reach.units }
+  nearby = find_nearby(@entries, point.place, span)
+  pass(edit @entries, nearby, leg, point.place, arrival, @reach)
   if point.kind is :stop {
     seconds = (point.departure - point.arrival).seconds()
-    sharers = @entries.count(entry => is_within(point.place, entry.box.place, @reach))
-    if sharers == 0 {
+    sharers = nearby.filter(at => is_within(point.place, @entries[at].box.place, @reach))
+    if sharers.is_empty() {
       @unlisted.push(Unlisted { place: point.place, arrival, seconds })
     } else {
-      serve(edit @entries, point.place, arrival, seconds, sharers, @reach)
+      serve(edit @entries, sharers, arrival, seconds)
     }
   }
 
@@ -48,11 +51,27 @@ fn leg_to(point: Point, previous: Point?) -> Leg? {
   if from.segment == point.segment { Leg.between(from.place, point.place) } else { none }
 }
 
-fn is_within(from: Place, to: Place, reach: Reach) -> Bool { geo.distance(from, to) <= reach }
+// This is the only loop that visits every box for every point, so keep it cheap.
+fn find_nearby(entries: [Entry], place: Place, span: Int) -> List<Size> {
+  var nearby = List<Size>()
+  for at, entry in entries {
+    if geo.may_be_within(place, entry.box.place, span) { nearby.push(at) }
+  }
+
+  nearby
+}
 
 // A box that's near the leg's start was passed at the point before.
-fn pass(edit entries: [Entry], leg: Leg?, place: Place, arrival: Arrival, reach: Reach) {
-  for edit entry in entries {
+fn pass(
+  edit entries: [Entry],
+  nearby: [Size],
+  leg: Leg?,
+  place: Place,
+  arrival: Arrival,
+  reach: Reach,
+) {
+  for at in nearby {
+    edit entry = entries[at]
     if entry.status is not :missed { continue }
     if is_within(place, entry.box.place, reach)
         or (leg is some(way) and way.runs_by(entry.box.place, reach)) {
@@ -61,25 +80,13 @@ fn pass(edit entries: [Entry], leg: Leg?, place: Place, arrival: Arrival, reach:
   }
 }
 
-// The boxes within reach share the stop's seconds, and the earliest ones get those left over.
-fn serve(
-  edit entries: [Entry],
-  place: Place,
-  arrival: Arrival,
-  seconds: Int,
-  sharers: Int,
-  reach: Reach,
-) {
-  each_share = seconds / sharers
-  var left_over = seconds % sharers
-  for edit entry in entries {
-    if not is_within(place, entry.box.place, reach) { continue }
+// The boxes share the stop's seconds equally, and the earliest ones get those left over.
+fn serve(edit entries: [Entry], sharers: [Size], arrival: Arrival, seconds: Int) {
+  (each_share, left_over) = (seconds / sharers.size, seconds % sharers.size)
+  for rank, at in sharers {
+    edit entry = entries[at]
     if entry.status is not :served(_) { entry.status = :served(arrival) }
     entry.visits += 1
-    entry.seconds += each_share
-    if left_over > 0 {
-      entry.seconds += 1
-      left_over -= 1
-    }
+    entry.seconds += if rank < left_over { each_share + 1 } else { each_share }
   }
 }

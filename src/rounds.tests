@@ -54,6 +54,17 @@ test "exactly the reach is within reach" {
   expect drive([mailbox], [(0.0, each(0s, 10s))], reach - 0.001).entries[0].status is :missed
 }
 
+test "a long leg passes a box that's far from both its ends" {
+  round = drive([box(150.0, 19.0), box(150.0, 21.0)], [(0.0, 0s), (900.0, 0s)])
+  expect round.entries.map(entry => entry.status) == [:passed(arrival(1)), :missed]
+}
+
+test "the largest reach covers the whole earth" {
+  antipode = Mailbox { name: "far", place: Place(-45, 87) }
+  round = drive([antipode], [(0.0, 0s), (100.0, 10s)], Meters.units(Int.max_value()))
+  expect round.entries[0].status == :served(arrival(1))
+}
+
 // The places of a small, flat town, on streets that are 10 m apart.
 type Street = Int where 0 <= it <= 6
 data Corner { east: Street, north: Street }
