@@ -85,6 +85,8 @@ pub type Leg {
 
 // Returns none if the leg has no direction, as from a place to itself.
 pub fn Leg.between(from: Place, to: Place) -> Leg? {
+  claim if result is some(leg) { leg.to == to and leg.length >= 0 }
+
   start = from.position.vector()
   left = try start.cross(to.position.vector() - start).normalize()
   Leg { from, to, length: distance(from, to), left }

@@ -43,6 +43,20 @@ fn print_warning(line: Int) {
 fn print_summary(summary: report.Summary) { io.print_error(summary.text()) }
 
 fn print_round(round: Round) {
+  // After the header, each box has one row, and then each unlisted stop has.
+  claim Console.print.calls.size == 1 + round.entries.size + round.unlisted.size
+  claim before Console.print(text) {
+    at = Console.print.calls.size - 1
+    text
+      == if at < 0 {
+        report.boxes_header
+      } else if at < round.entries.size {
+        report.box_row(round.entries[at])
+      } else {
+        report.unlisted_row(round.unlisted[at - round.entries.size])
+      }
+  }
+
   Console.print(report.boxes_header)
   for entry in round.entries { Console.print(report.box_row(entry)) }
   for stop in round.unlisted { Console.print(report.unlisted_row(stop)) }
@@ -50,8 +64,12 @@ fn print_round(round: Round) {
 
 // If there's a round, it takes the points in place of standard output.
 fn print_settled(edit cleaned: Track, edit round: Round?, has_ended: Bool) {
-  // Each point is printed once, as it comes out.
-  claim Console.print.calls.size == cleaned.points.size - old cleaned.points.size
+  proved require if round is some(followed) { followed.points == cleaned.points }
+  claim is_following(round, old round, cleaned)
+
+  // Otherwise each point is printed once, as it comes out.
+  claim Console.print.calls.size
+    == if round is none { cleaned.points.size - old cleaned.points.size } else { 0 }
   claim before Console.print(text) {
     last Track.next returned some(:point(point, distance))
       and text == report.row(point, distance)
@@ -73,8 +91,9 @@ fn print_settled(edit cleaned: Track, edit round: Round?, has_ended: Bool) {
   }
 
   while cleaned.next(has_ended) is some(event) {
-    invariant Console.print.calls.size == points_given()
-    invariant Console.print.calls.size == cleaned.points.size - old cleaned.points.size
+    invariant is_following(round, old round, cleaned)
+    invariant Console.print.calls.size == if round is none { points_given() } else { 0 }
+    invariant points_given() == cleaned.points.size - old cleaned.points.size
     invariant print_rejection.calls.size == cleaned.tally.rejected - old cleaned.tally.rejected
 
     match event {
@@ -86,6 +105,16 @@ fn print_settled(edit cleaned: Track, edit round: Round?, has_ended: Bool) {
       :rejected(fix, reason) => print_rejection(fix.line, reason.message)
     }
   }
+}
+
+// Whether `round` is still about the boxes that it was at the start, and has just the track's
+// points.
+spec fn is_following(round: Round?, start: Round?, cleaned: Track) -> Bool {
+  first = start else return round is none
+  round is some(now)
+    and now.boxes == first.boxes
+    and now.reach == first.reach
+    and now.points == cleaned.points
 }
 
 spec fn points_given() -> Int {
@@ -104,6 +133,7 @@ spec fn unreadable_rows() -> Int {
 data Losses { unreadable: Int, has_clock_gone_back: Bool }
 
 fn tidy(options: Options, take round: Round?) -> Losses {
+  proved require if round is some(fresh) { fresh.points.size == 0 }
   claim if succeeds {
     result.unreadable == unreadable_rows() and print_summary.calls.size == 1
   }
@@ -124,8 +154,20 @@ fn tidy(options: Options, take round: Round?) -> Losses {
       and last report.summarize returned summary
       and summary.fixes == rows_read()
       and summary.fixes == summary.travel + summary.in_stops + summary.rejected
-      and Console.print.calls.size == 1 + summary.travel + summary.stops
+      and (old round is not none or Console.print.calls.size == 1 + summary.travel + summary.stops)
       and print_rejection.calls.size == summary.rejected
+  }
+
+  // A report is all that's printed in the track's place, and it covers the whole cleaned track.
+  claim if succeeds {
+    print_round.calls.size == if old round is none { 0 } else { 1 }
+  }
+
+  claim before report.summarize(whole, _) {
+    every print_round(finished) returned _ {
+      is_following(finished, old round, whole)
+        and Console.print.calls.size == 1 + finished.entries.size + finished.unlisted.size
+    }
   }
 
   var input = io.reader_or_stdin(options.file?.path())
@@ -138,7 +180,8 @@ fn tidy(options: Options, take round: Round?) -> Losses {
     invariant Parser.parse.calls.size == io.Reader.read_line.calls.size
     invariant cleaned.tally.pushed + unreadable == rows_read()
     invariant unreadable == unreadable_rows()
-    invariant Console.print.calls.size == 1 + cleaned.points.size
+    invariant is_following(round, old round, cleaned)
+    invariant Console.print.calls.size == if round is none { 1 + cleaned.points.size } else { 0 }
     invariant print_rejection.calls.size == cleaned.tally.rejected + unreadable
 
     match parser.parse(line) else continue {
