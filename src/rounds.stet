@@ -163,6 +163,7 @@ pub fn Round.add(edit self, point: Point, distance: Meters) {
     keeps_status((old @entries)[at].status, @boxes[at].place, @points, point, arrival, @reach)
   }
 
+  proof keeps_unlisted(old @unlisted, @unlisted, @points, point, @boxes, @reach)
   @previous = point
   @points = proof_only(@points + [point])
 }

@@ -106,3 +106,32 @@ proof fn keeps_status(
     :served(_) => {}
   }
 }
+
+proof fn keeps_unlisted(
+  before: [Unlisted],
+  after: [Unlisted],
+  points: [Point],
+  point: Point,
+  boxes: [Mailbox],
+  reach: Reach,
+) {
+  require are_unlisted(before, points, boxes, reach)
+  require if point.kind is :travel or served_by(point, boxes, reach).size > 0 {
+    after == before
+  } else {
+    after.last() is some(stop)
+      and after == before + [stop]
+      and stop.place == point.place
+      and stop.seconds == stop_seconds(point)
+      and is_arrival(stop.arrival, points + [point], points.size)
+  }
+
+  claim are_unlisted(after, points + [point], boxes, reach)
+
+  prove every at in 0..boxes.size {
+    if serves(point, boxes[at].place, reach) { served_by(point, boxes, reach).has(at) }
+  }
+
+  prove (served_by(point, boxes, reach).size > 0)
+    == boxes.any(box => serves(point, box.place, reach))
+}
