@@ -93,7 +93,6 @@ fn print_settled(edit cleaned: Track, edit round: Round?, has_ended: Bool) {
   while cleaned.next(has_ended) is some(event) {
     invariant is_following(round, old round, cleaned)
     invariant Console.print.calls.size == if round is none { points_given() } else { 0 }
-    invariant points_given() == cleaned.points.size - old cleaned.points.size
     invariant print_rejection.calls.size == cleaned.tally.rejected - old cleaned.tally.rejected
 
     match event {

@@ -247,7 +247,6 @@ fn serve(edit entries: [Entry], sharers: [Size], arrival: Arrival, seconds: Int)
           + if sharers[..rank].has(other) { share(seconds, sharers, other) } else { 0 }
     }
 
-    prove sharers.find(at) == rank
     edit entry = entries[at]
     if entry.status is not :served(_) { entry.status = :served(arrival) }
     entry.visits += 1

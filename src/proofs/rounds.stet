@@ -84,24 +84,15 @@ proof fn keeps_status(
     passes(all, index, box, reach) == passes(points, index, box, reach)
   }
 
-  prove every index in 0..points.size { all[..index + 1] == points[..index + 1] }
-  prove every index in 0..points.size {
-    if serves(points[index], box, reach) { passes(points, index, box, reach) }
-  }
-
-  prove if serves(point, box, reach) { passes(all, points.size, box, reach) }
   match was {
     :missed => {
       prove every index in 0..points.size { not passes(all, index, box, reach) }
       prove every earlier in points { not serves(earlier, box, reach) }
-      prove is_status(next_status(was, box, points, point, arrival, reach), box, all, reach)
     }
     :passed(time) => {
       prove every index in 0..points.size {
         is_arrival(time, all, index) == is_arrival(time, points, index)
       }
-
-      prove is_status(next_status(was, box, points, point, arrival, reach), box, all, reach)
     }
     :served(_) => {}
   }
@@ -127,11 +118,4 @@ proof fn keeps_unlisted(
   }
 
   claim are_unlisted(after, points + [point], boxes, reach)
-
-  prove every at in 0..boxes.size {
-    if serves(point, boxes[at].place, reach) { served_by(point, boxes, reach).has(at) }
-  }
-
-  prove (served_by(point, boxes, reach).size > 0)
-    == boxes.any(box => serves(point, box.place, reach))
 }
