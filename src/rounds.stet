@@ -135,12 +135,7 @@ pub fn Round.add(edit self, point: Point, distance: Meters) {
   pass(edit @entries, nearby, leg, point.place, arrival, @reach)
   prove every at in 0..@entries.size {
     @entries[at].status
-      == if (old @entries)[at].status is :missed
-          and passes(@points + [point], @points.size, @boxes[at].place, @reach) {
-            :passed(arrival)
-          } else {
-            (old @entries)[at].status
-          }
+      == after_leg((old @entries)[at].status, @boxes[at].place, @points, point, arrival, @reach)
   }
 
   if point.kind is :stop {
@@ -159,7 +154,7 @@ pub fn Round.add(edit self, point: Point, distance: Meters) {
     is_status(@entries[at].status, @boxes[at].place, @points + [point], @reach)
   } by {
     prove @entries[at].status
-      == next_status((old @entries)[at].status, @boxes[at].place, @points, point, arrival, @reach)
+      == after_point((old @entries)[at].status, @boxes[at].place, @points, point, arrival, @reach)
     keeps_status((old @entries)[at].status, @boxes[at].place, @points, point, arrival, @reach)
   }
 
@@ -177,7 +172,7 @@ fn leg_to(point: Point, previous: Point?) -> Leg? {
 // This is the only loop that visits every box for every point, so keep it cheap.
 fn find_nearby(entries: [Entry], place: Place, span: Int) -> List<Size> {
   claim result == range_list(0, entries.size)
-    .filter(at => { geo.may_be_within(place, entries[at].box.place, span) })
+    .filter(at => geo.may_be_within(place, entries[at].box.place, span))
 
   var nearby = List<Size>()
   for at, entry in entries {

@@ -1,4 +1,5 @@
-// Why it's enough to measure the boxes that are nearby.
+// Why it's enough to measure the boxes that are nearby, and why a new point keeps each box's status
+// and the unlisted stops right.
 part of rounds
 
 spec fn is_rising(indexes: [Int]) -> Bool {
@@ -46,7 +47,24 @@ proof fn sharers_are_served(
   )
 }
 
-spec fn next_status(
+// A box's status once the van has driven to the next point.
+spec fn after_leg(
+  was: Status,
+  box: Place,
+  points: [Point],
+  point: Point,
+  arrival: Arrival,
+  reach: Reach,
+) -> Status {
+  if was is :missed and passes(points + [point], points.size, box, reach) {
+    :passed(arrival)
+  } else {
+    was
+  }
+}
+
+// And once it has made any stop there.
+spec fn after_point(
   was: Status,
   box: Place,
   points: [Point],
@@ -55,11 +73,7 @@ spec fn next_status(
   reach: Reach,
 ) -> Status {
   if was is not :served(_) and serves(point, box, reach) { return :served(arrival) }
-  if was is :missed and passes(points + [point], points.size, box, reach) {
-    :passed(arrival)
-  } else {
-    was
-  }
+  after_leg(was, box, points, point, arrival, reach)
 }
 
 // A new point changes nothing about the ones before it.
@@ -73,7 +87,7 @@ proof fn keeps_status(
 ) {
   require is_status(was, box, points, reach) and is_arrival(arrival, points + [point], points.size)
   claim is_status(
-    next_status(was, box, points, point, arrival, reach),
+    after_point(was, box, points, point, arrival, reach),
     box,
     points + [point],
     reach,
