@@ -1,4 +1,5 @@
 // These tests run the real main on a simulated machine.
+import time
 import server/scenarios { CommandResult, run_command, start_command, write_file }
 
 const two_fixes = "time,lat,lon\n2027-01-07T09:00:00Z,45,-93\n2027-01-07T09:00:10Z,45.001,-93\n"
@@ -814,4 +815,36 @@ test "an empty track misses its one box, in a list with a byte-order mark" with 
   summary = "1 box: 0 served, 0 passed, 1 missed; 0 unlisted stops"
   expected = "Peña =1,missed,0,0,,,45.0000000,-93.0000000"
   expect_report("\u{feff}box,lat,lon\nPeña =1,45,-93", "", expected, summary)
+}
+
+fn cells_of(output: Str) -> List<List<Text>> {
+  output.lines()[1..].map(row => row.split(',').map(cell => copy cell))
+}
+
+fn moment(cell: Str) -> Moment { time.parse(cell) else panic("it's a time") }
+
+// The boxes are on the road of `log_of`, or just beyond its end, and one is where it leaps to.
+test "the report has each box once, and its seconds add up to the printed track's stops" (
+  entries: Entries,
+  norths: List<u8>,
+) with scenarios {
+  var list = "box,lat,lon\nfield,46,-93\n"
+  for at, north in norths { list.add("{at},45.{Int(north).zero_pad(4)},-93\n") }
+  input = log_of(entries).join("\n")
+  with_tool(() => {
+    write_file("boxes.csv", list)
+    plain = run_command("", input: input)
+    run = run_command("--boxes boxes.csv", input: input)
+    expect run.exit_code == plain.exit_code
+    expect run.stderr.starts_with(plain.stderr)
+    expect run.stderr.lines().size == plain.stderr.lines().size + 1
+
+    (points, rows) = (cells_of(plain.stdout), cells_of(run.stdout))
+    names = cells_of(list).map(box => box[0])
+    expect rows[..names.size].map(row => row[0]) == names
+    expect rows[names.size..].all(row => row[0] == "" and row[1] == "unlisted")
+    expect rows.sum(row => row[3].to_int() else panic("it's a count"))
+      == points.sum(point => (moment(point[2]) - moment(point[1])).seconds())
+    expect (rows[0][1] == "missed") == points.all(point => point[3] != "46.0000000")
+  })
 }
