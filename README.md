@@ -1,7 +1,8 @@
 # tidy-track
 
 Cleans a rural mail carrier's position stream. The scribble at each mailbox becomes one stop, leaps
-across a field are thrown out, and a drive to a porch and back keeps its turnaround.
+across a field are thrown out, and a drive to a porch and back keeps its turnaround. Given a
+list of mailboxes, it reports which were served, passed or missed.
 
     stet build -o tmp/tidy-track
     tmp/tidy-track examples/mailbox.csv
@@ -31,6 +32,8 @@ stop spans such a gap. Rejections and a summary go to standard error:
 | `--min-stop TIME` | 10s | The shortest wait that counts as a stop. |
 | `--max-speed KMH` | 120 | A faster step is a jump. |
 | `--lookahead N` | 30 | How many later fixes help to judge each one. |
+| `--boxes FILE` | | A list of mailboxes to report on, in place of the track. |
+| `--reach METERS` | 20 | How far from a box the van may be. It needs `--boxes`. |
 
 It exits with 1 if some rows were unreadable or the clock went back (see below), and the rest were
 cleaned. It exits with 2 for a wrong option, file or header, with 101 if the output couldn't be
@@ -39,6 +42,48 @@ written, and otherwise with 0.
 With the defaults, a million fixes take one to four seconds, in memory that doesn't grow with the
 track. Each fix costs in proportion to `--lookahead`, and a stop on a bending road up to its square.
 So a day's 20,000 fixes take 0.3 to 2 seconds with `--lookahead 1000`, and up to about 6 with 3000.
+
+## Which boxes were served
+`--boxes` names a CSV list with the columns `box`, `lat` and `lon`, which is read as a track is.
+Names are trimmed, and then compared exactly. The track is cleaned as usual, and when it ends, a
+report is printed in its place:
+
+    tmp/tidy-track examples/mailbox.csv --boxes examples/boxes.csv
+
+    box,status,visits,seconds,arrival,distance_m,lat,lon
+    Oak 10,passed,0,0,2027-01-07T09:00:05Z,71.0,44.9999000,-93.0010000
+    Oak 12,served,1,10,2027-01-07T09:00:10Z,118.3,44.9999500,-93.0000000
+    Oak 14,served,1,10,2027-01-07T09:00:10Z,118.3,44.9999500,-92.9999000
+    Elm 1,missed,0,0,,,45.0030000,-93.0000000
+
+Standard error gets one more line:
+
+    4 boxes: 2 served, 1 passed, 1 missed; 0 unlisted stops
+
+| Status | Meaning | `arrival` and `distance_m` |
+|-|-|-|
+| `served` | `visits` stops are drawn within reach. | The first such stop's. |
+| `passed` | No stop is, but a point or part of a leg is. | The first point that is, or ends that leg. |
+| `missed` | Neither. That's no error. | Empty. |
+| `unlisted` | A stop that serves no box, such as a break. | Its own. |
+
+The boxes come in the list's order, and then the unlisted stops in time order, with no name. Exactly
+`--reach` away is within reach, and the leg between two segments passes nothing. A stop's length,
+rounded down to whole seconds, is shared equally by the boxes that it serves. Those earliest in the
+list get the seconds left over, so 20 among three is 7, 7 and 6.
+
+The report only knows where the van was. Its limits are:
+- **A neighbor within reach counts as served,** whichever box got the mail. A smaller `--reach`
+  tells more of them apart.
+- **A wait under `--min-stop` is only a pass.**
+- **A silent tracker can make boxes look missed,** since the leg across the gap is a straight line,
+  and there's none after 24 hours.
+
+A missing list, a bad header, an unreadable row, or a name that's empty, repeated or not UTF-8 exits
+with 2, and prints no report. The message names the list and its first bad line.
+
+A million fixes with 1,000 boxes take about two seconds, or up to about eight if every box is close
+to every leg. Memory grows with the list and the unlisted stops, but not with the fixes.
 
 ## Bad readings
 In a *leap out and back*, the tracker leaves an accepted fix by an impossible step, stays away for
@@ -98,9 +143,9 @@ rejected is lost.
 
 Counting
 - Each fix gets one verdict, and each accepted one is in exactly one point, in order.
-- Each point is printed once. The summary's total is the number of rows, readable or not, and its
-  travel, stop and rejected counts add up to that. They agree with the points and the rejections
-  that were printed.
+- Without `--boxes`, each point is printed once. The summary's total is the number of rows, readable
+  or not, and its travel, stop and rejected counts add up to that. They agree with the track's
+  points, and with the rejections that were printed.
 - The distance at each point is the length of the straight lines from point to point up to there,
   leaving out those between segments.
 - Two points that are more than 24 hours apart, with none between, are in different segments. So
@@ -140,9 +185,20 @@ Jumps
 - The first run of more than `--lookahead` fixes that are out of order is found, with its first
   line, and none is found if there's none. Warning of it is only tested.
 
+Boxes
+- The report has one row for each box that was read, in order, and then one for each stop that
+  serves none, in order. Nothing else goes to standard output.
+- Its seconds add up to exactly the lengths of the track's stops.
+- Each row's status, visits, seconds, arrival and distance follow the rules above. They come from
+  just the cleaned track's points and the legs within a segment, so a rejected fix serves and passes
+  nothing. Whether a box is within reach of a given point or leg is only tested.
+
 ## What's only tested
 - The distance between two places, which every proof above measures with. It's compared with another
   formula. That no detour is shorter is tested too, and "within twice the radius" rests on it.
+- Whether a box is within reach of a point or a leg. That's compared with the distance, with a
+  triangle's height, and with the plain rules on a flat map.
+- Reading the list, using `--reach`, and writing the report's rows and its summary as text.
 - Trips from the open road that turn inside one stop's circle, or whose fixes are too sparse to come
   within the radius of the way in. Whole trips of many shapes and speeds are also generated.
 - That a mailbox on a straight road stays at its center.
@@ -153,5 +209,5 @@ Jumps
 - That a leap out and back is still found if a row that's out of order comes just before it.
 - Reading the options and a row's cells, writing a point, the warning or the summary as text, and
   the exit code.
-- That a million fixes go through, and what a larger `--lookahead` costs. The times above and the
-  memory were measured by hand.
+- That a million fixes go through, in under ten seconds with 1,000 boxes, and what a larger
+  `--lookahead` costs. The other times above and the memory were measured by hand.

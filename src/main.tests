@@ -4,6 +4,7 @@ import server/scenarios { CommandResult, run_command, start_command, write_file 
 
 const two_fixes = "time,lat,lon\n2027-01-07T09:00:00Z,45,-93\n2027-01-07T09:00:10Z,45.001,-93\n"
 const mailbox: [u8] = embed "../examples/mailbox.csv"
+const example_boxes: [u8] = embed "../examples/boxes.csv"
 
 fn with_tool(scene: fn()) {
   scenarios.run(main, autostart: false, files: [("in", two_fixes)], scene)
@@ -846,5 +847,21 @@ test "the report has each box once, and its seconds add up to the printed track'
     expect rows.sum(row => row[3].to_int() else panic("it's a count"))
       == points.sum(point => (moment(point[2]) - moment(point[1])).seconds())
     expect (rows[0][1] == "missed") == points.all(point => point[3] != "46.0000000")
+  })
+}
+
+test "README.md's example of a report" with scenarios {
+  with_tool(() => {
+    write_file("mailbox.csv", mailbox)
+    write_file("boxes.csv", example_boxes)
+    run = run_command("mailbox.csv --boxes boxes.csv")
+    expect run.stdout == """
+      {boxes_header}Oak 10,passed,0,0,2027-01-07T09:00:05Z,71.0,44.9999000,-93.0010000
+      Oak 12,served,1,10,2027-01-07T09:00:10Z,118.3,44.9999500,-93.0000000
+      Oak 14,served,1,10,2027-01-07T09:00:10Z,118.3,44.9999500,-92.9999000
+      Elm 1,missed,0,0,,,45.0030000,-93.0000000
+
+      """
+    expect run.stderr.ends_with("\n4 boxes: 2 served, 1 passed, 1 missed; 0 unlisted stops\n")
   })
 }
