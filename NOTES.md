@@ -1,13 +1,16 @@
 # Notes
 
 ## Open questions
-None.
+- Should `--spacing` leave out the far end of a driveway? Its ticket makes no exception for one, but
+  SPEC.md says that an out-and-back trip always keeps its farthest point. That rule comes first, so
+  such a point is printed even if it's less than the spacing from the row before.
 
 ## Rules that must always hold
 1. Every fix is counted exactly once: as travel, as part of a stop, or as rejected.
 2. Stops never overlap in time, and the track only runs forward.
 3. A drive out and back at a believable speed, beyond the stop radius, keeps its farthest point,
-   whatever the driveway's shape. Where the fixes don't settle that point, README.md has the limits.
+   whatever the driveway's shape, and whatever the `--spacing`. Where the fixes don't settle that
+   point, README.md has the limits.
 4. An impossible jump is never part of the track, and nor is any fix of a leap out and back, as
    README.md defines it. Only the tail of another kind of leap can be, as below.
 5. A stop is one point, and the scribble inside it adds nothing to the distance.
@@ -16,6 +19,9 @@ None.
    lengths of the track's stops.
 8. Only the cleaned track serves or passes a box, never a rejected fix or a leg between segments.
 9. The list has no effect on how the track is cleaned.
+10. With `--spacing`, every printed row is a row of the full track, unchanged and in order. No stop
+    is left out, and nor is the first or last point of a segment.
+11. `--spacing` has no effect on how the track is cleaned, on standard error or on the exit code.
 
 ## Other rules
 Input
@@ -81,3 +87,7 @@ Boxes
 - A box is measured from a leg over the ground. The straight line of a 40 km leg runs 31 m below
   the road, and still passes the boxes on it.
 - The report comes out when the fixes end. If they can't be read, none of it is printed.
+
+Spacing
+- `--spacing` is given to the millimeter, like `--radius`, and distances are rounded to that.
+- The spacing is measured from a trip's far end once that's printed, as from any other row.
