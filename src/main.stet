@@ -1,8 +1,8 @@
 // tidy-track [FILE]
 //
 // Reads a tracker's fixes as CSV, and writes the cleaned track to standard output as it goes.
-// With --boxes, it writes a report on those mailboxes instead, at the end. Rejected fixes and a
-// summary go to standard error.
+// With --spacing, it leaves out some of the travel. With --boxes, it writes a report on those
+// mailboxes instead, at the end. Rejected fixes and a summary go to standard error.
 import cli
 import io
 import ./boxes
@@ -11,6 +11,7 @@ import ./jumps
 import ./report
 import ./rest
 import ./rounds { Round }
+import ./spacing { Spacing, Thinner }
 import ./track { Track }
 
 // Cleans a mail carrier's track. Reads CSV with the columns time, lat and lon.
@@ -20,9 +21,12 @@ data Options {
   min_stop: rest.MinStop = 10s,  // the shortest wait that counts as a stop
   max_speed: jumps.Speed = 120,  // a step that's faster than this many km/h is a jump
   lookahead: jumps.Lookahead = 30,  // how many later fixes help to judge each one
+  spacing: Spacing?,  // leave out travel that's less than this many meters from the last row
   boxes: cli.File?,  // report on these mailboxes instead: CSV with the columns box, lat and lon
   reach: rounds.Reach?,  // how many meters from a box the van may be, 20 if left out
-} where reach is none or boxes is not none, "--reach needs --boxes"
+}
+  where reach is none or boxes is not none, "--reach needs --boxes",
+    spacing is none or boxes is none, "--spacing can't be used with --boxes"
 
 const default_reach: rounds.Reach = 20
 
@@ -30,9 +34,13 @@ Options is cli.Cli {
   file as "FILE",
   radius as "--radius METERS",
   max_speed as "--max-speed KMH",
+  spacing as "--spacing METERS",
   boxes as "--boxes FILE",
   reach as "--reach METERS"
 }
+
+// Where the track's points go.
+type Output = full | thinned(Thinner) | report(Round)
 
 fn print_rejection(line: Int, reason: Str) { io.print_error("line {line} rejected: {reason}") }
 
@@ -62,18 +70,25 @@ fn print_round(round: Round) {
   for stop in round.unlisted { Console.print(report.unlisted_row(stop)) }
 }
 
-// If there's a round, it takes the points in place of standard output.
-fn print_settled(edit cleaned: Track, edit round: Round?, has_ended: Bool) {
-  proved require if round is some(followed) { followed.points == cleaned.points }
-  claim is_following(round, old round, cleaned)
+fn print_thinned(edit thinner: Thinner, has_ended: Bool) {
+  while thinner.next(has_ended) is some(row) { Console.print(report.row(row.point, row.distance)) }
+}
 
-  // Otherwise each point is printed once, as it comes out.
-  claim Console.print.calls.size
-    == if round is none { cleaned.points.size - old cleaned.points.size } else { 0 }
+fn print_settled(edit cleaned: Track, edit output: Output, has_ended: Bool) {
+  proved require is_following(output, output, cleaned)
+  claim is_following(output, old output, cleaned)
+
+  // In the full track, each point is printed once, as it comes out.
+  claim if output is :full {
+    Console.print.calls.size == cleaned.points.size - old cleaned.points.size
+  }
+
+  claim if output is :report(_) { Console.print never called }
   claim before Console.print(text) {
-    last Track.next returned some(:point(point, distance))
-      and text == report.row(point, distance)
-      and Console.print.calls.size == points_given() - 1
+    old output is :thinned(_)
+      or (last Track.next returned some(:point(point, distance))
+        and text == report.row(point, distance)
+        and Console.print.calls.size == points_given() - 1)
   }
 
   // Each rejection is reported.
@@ -91,29 +106,37 @@ fn print_settled(edit cleaned: Track, edit round: Round?, has_ended: Bool) {
   }
 
   while cleaned.next(has_ended) is some(event) {
-    invariant is_following(round, old round, cleaned)
-    invariant Console.print.calls.size == if round is none { points_given() } else { 0 }
+    invariant is_following(output, old output, cleaned)
+    invariant if output is :full { Console.print.calls.size == points_given() }
+    invariant if output is :report(_) { Console.print.calls.size == 0 }
     invariant print_rejection.calls.size == cleaned.tally.rejected - old cleaned.tally.rejected
 
     match event {
-      :point(point, distance) => if edit round is some(followed) {
-        followed.add(point, distance)
-      } else {
-        Console.print(report.row(point, distance))
+      :point(point, distance) => match edit output {
+        :full => Console.print(report.row(point, distance))
+        :thinned(thinner) => {
+          thinner.push(point, distance)
+          print_thinned(edit thinner, has_ended: false)
+        }
+        :report(round) => round.add(point, distance)
       }
       :rejected(fix, reason) => print_rejection(fix.line, reason.message)
     }
   }
+
+  if has_ended and edit output is :thinned(thinner) { print_thinned(edit thinner, has_ended) }
 }
 
-// Whether `round` is still about the boxes that it was at the start, and has just the track's
-// points.
-spec fn is_following(round: Round?, start: Round?, cleaned: Track) -> Bool {
-  first = start else return round is none
-  round is some(now)
-    and now.boxes == first.boxes
-    and now.reach == first.reach
-    and now.points == cleaned.points
+// Whether `output` still has the options that it had at the start, and just the track's points.
+spec fn is_following(output: Output, start: Output, cleaned: Track) -> Bool {
+  match start {
+    :full => output is :full
+    :thinned(first) => output is :thinned(now) and now.spacing == first.spacing
+    :report(first) => output is :report(now)
+      and now.boxes == first.boxes
+      and now.reach == first.reach
+      and now.points == cleaned.points
+  }
 }
 
 spec fn points_given() -> Int {
@@ -131,8 +154,8 @@ spec fn unreadable_rows() -> Int {
 // What may have cost part of the track.
 data Losses { unreadable: Int, has_clock_gone_back: Bool }
 
-fn tidy(options: Options, take round: Round?) -> Losses {
-  proved require if round is some(fresh) { fresh.points.size == 0 }
+fn tidy(options: Options, take output: Output) -> Losses {
+  proved require if output is :report(fresh) { fresh.points.size == 0 }
   claim if succeeds {
     result.unreadable == unreadable_rows() and print_summary.calls.size == 1
   }
@@ -153,18 +176,19 @@ fn tidy(options: Options, take round: Round?) -> Losses {
       and last report.summarize returned summary
       and summary.fixes == rows_read()
       and summary.fixes == summary.travel + summary.in_stops + summary.rejected
-      and (old round is not none or Console.print.calls.size == 1 + summary.travel + summary.stops)
+      and (old output is not :full
+        or Console.print.calls.size == 1 + summary.travel + summary.stops)
       and print_rejection.calls.size == summary.rejected
   }
 
   // A report is all that's printed in the track's place, and it covers the whole cleaned track.
   claim if succeeds {
-    print_round.calls.size == if old round is none { 0 } else { 1 }
+    print_round.calls.size == if old output is :report(_) { 1 } else { 0 }
   }
 
   claim before report.summarize(whole, _) {
     every print_round(finished) returned _ {
-      is_following(finished, old round, whole)
+      is_following(:report(finished), old output, whole)
         and Console.print.calls.size == 1 + finished.entries.size + finished.unlisted.size
     }
   }
@@ -173,20 +197,21 @@ fn tidy(options: Options, take round: Round?) -> Losses {
   rule = rest.StopRule { radius: options.radius, min_stop: options.min_stop }
   var cleaned = Track.new(rule, options.max_speed, options.lookahead)
   var parser = Parser.new(), unreadable = 0
-  if round is none { Console.print(report.header) }
+  if output is not :report(_) { Console.print(report.header) }
   while input.read_line() is some(line) {
     invariant not cleaned.has_ended
     invariant Parser.parse.calls.size == io.Reader.read_line.calls.size
     invariant cleaned.tally.pushed + unreadable == rows_read()
     invariant unreadable == unreadable_rows()
-    invariant is_following(round, old round, cleaned)
-    invariant Console.print.calls.size == if round is none { 1 + cleaned.points.size } else { 0 }
+    invariant is_following(output, old output, cleaned)
+    invariant if output is :full { Console.print.calls.size == 1 + cleaned.points.size }
+    invariant if output is :report(_) { Console.print.calls.size == 0 }
     invariant print_rejection.calls.size == cleaned.tally.rejected + unreadable
 
     match parser.parse(line) else continue {
       :fix(fix) => {
         cleaned.push(fix)
-        print_settled(edit cleaned, edit round, has_ended: false)
+        print_settled(edit cleaned, edit output, has_ended: false)
       }
       :unreadable(number, damage) => {
         unreadable += 1
@@ -195,12 +220,12 @@ fn tidy(options: Options, take round: Round?) -> Losses {
     }
   }
 
-  print_settled(edit cleaned, edit round, has_ended: true)
-  if round is some(finished) { print_round(finished) }
+  print_settled(edit cleaned, edit output, has_ended: true)
+  if output is :report(finished) { print_round(finished) }
   went_back_at = cleaned.watch.went_back_at
   if went_back_at is some(line) { print_warning(line) }
   print_summary(report.summarize(cleaned, unreadable))
-  if round is some(finished) { io.print_error(report.boxes_summary(finished)) }
+  if output is :report(finished) { io.print_error(report.boxes_summary(finished)) }
   Losses { unreadable, has_clock_gone_back: went_back_at is not none }
 }
 
@@ -212,7 +237,8 @@ fn read_boxes(file: cli.File) -> List<boxes.Mailbox> {
 
 fn main() -> u8 {
   options = cli.read<Options>("tidy-track") catch e { return cli.report(e) }
-  var round: Round? = none
+  var output = Output.full
+  if options.spacing is some(meters) { output = :thinned(Thinner.new(meters)) }
   if options.boxes is some(file) {
     list = read_boxes(file) catch e {
       io.print_error(match e {
@@ -223,10 +249,10 @@ fn main() -> u8 {
       return 2
     }
 
-    round = Round.new(list, options.reach else default_reach)
+    output = :report(Round.new(list, options.reach else default_reach))
   }
 
-  losses = tidy(options, round) catch e {
+  losses = tidy(options, output) catch e {
     io.print_error(match e {
       fixes.BadHeader(header) => "tidy-track: can't use the header: {header.message}"
       io.Error(reason) => "tidy-track: {reason}"

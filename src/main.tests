@@ -865,3 +865,149 @@ test "README.md's example of a report" with scenarios {
     expect run.stderr.ends_with("\n4 boxes: 2 served, 1 passed, 1 missed; 0 unlisted stops\n")
   })
 }
+
+test "--spacing leaves out travel that's too close to the last row" with scenarios {
+  rows = """
+    2027-01-07T09:00:00Z,45.0000000,-93.0000000
+    2027-01-07T09:00:02Z,45.0002000,-93.0000000
+    2027-01-07T09:00:04Z,45.0004000,-93.0000000
+    2027-01-07T09:00:06Z,45.0006000,-93.0000000
+    2027-01-07T09:00:08Z,45.0008000,-93.0000000
+    2027-01-07T09:00:10Z,45.0010000,-93.0000000
+    2027-01-07T09:00:12Z,45.0012000,-93.0000000
+    2027-01-07T09:00:14Z,45.0014000,-93.0000000
+    2027-01-07T09:00:16Z,45.0016000,-93.0000000
+    """
+  points = """
+    travel,2027-01-07T09:00:00Z,2027-01-07T09:00:00Z,45.0000000,-93.0000000,1,0.0,1
+    travel,2027-01-07T09:00:06Z,2027-01-07T09:00:06Z,45.0006000,-93.0000000,1,66.7,1
+    travel,2027-01-07T09:00:12Z,2027-01-07T09:00:12Z,45.0012000,-93.0000000,1,133.4,1
+    travel,2027-01-07T09:00:16Z,2027-01-07T09:00:16Z,45.0016000,-93.0000000,1,177.8,1
+    """
+  summary = "9 fixes: 9 travel, 0 in 0 stops, 0 rejected; 177.8 m"
+  expect_cleaned(rows, points, summary, "--spacing 50")
+}
+
+test "the spacing is measured from a stop too, which is printed however close it is"
+    with scenarios {
+  rows = """
+    2027-01-07T09:00:00Z,45.0000000,-93.0000000
+    2027-01-07T09:00:02Z,45.0002000,-93.0000000
+    2027-01-07T09:00:04Z,45.0004000,-93.0000000
+    2027-01-07T09:00:06Z,45.0006000,-93.0000000
+    2027-01-07T09:00:08Z,45.0008000,-93.0000000
+    2027-01-07T09:00:13Z,45.0008000,-93.0000000
+    2027-01-07T09:00:18Z,45.0008000,-93.0000000
+    2027-01-07T09:00:28Z,45.0008000,-93.0000000
+    2027-01-07T09:00:30Z,45.0010000,-93.0000000
+    2027-01-07T09:00:32Z,45.0012000,-93.0000000
+    2027-01-07T09:00:34Z,45.0014000,-93.0000000
+    2027-01-07T09:00:36Z,45.0016000,-93.0000000
+    2027-01-07T09:00:38Z,45.0018000,-93.0000000
+    """
+  points = """
+    travel,2027-01-07T09:00:00Z,2027-01-07T09:00:00Z,45.0000000,-93.0000000,1,0.0,1
+    travel,2027-01-07T09:00:06Z,2027-01-07T09:00:06Z,45.0006000,-93.0000000,1,66.7,1
+    stop,2027-01-07T09:00:08Z,2027-01-07T09:00:28Z,45.0008000,-93.0000000,4,88.9,1
+    travel,2027-01-07T09:00:34Z,2027-01-07T09:00:34Z,45.0014000,-93.0000000,1,155.6,1
+    travel,2027-01-07T09:00:38Z,2027-01-07T09:00:38Z,45.0018000,-93.0000000,1,200.0,1
+    """
+  summary = "13 fixes: 9 travel, 4 in 1 stop, 0 rejected; 200.0 m"
+  expect_cleaned(rows, points, summary, "--spacing 50")
+}
+
+test "the spacing is a straight line, and the distance is still the full track's" with scenarios {
+  rows = """
+    2027-01-07T09:00:00Z,45.0000000,-93.0000000
+    2027-01-07T09:00:02Z,45.0002000,-93.0000000
+    2027-01-07T09:00:04Z,45.0004000,-93.0000000
+    2027-01-07T09:00:06Z,45.0004000,-92.9997000
+    2027-01-07T09:00:08Z,45.0004000,-92.9994000
+    2027-01-07T09:00:10Z,45.0004000,-92.9991000
+    2027-01-07T09:00:12Z,45.0004000,-92.9988000
+    2027-01-07T09:00:14Z,45.0004000,-92.9985000
+    """
+  points = """
+    travel,2027-01-07T09:00:00Z,2027-01-07T09:00:00Z,45.0000000,-93.0000000,1,0.0,1
+    travel,2027-01-07T09:00:08Z,2027-01-07T09:00:08Z,45.0004000,-92.9994000,1,91.8,1
+    travel,2027-01-07T09:00:14Z,2027-01-07T09:00:14Z,45.0004000,-92.9985000,1,162.7,1
+    """
+  summary = "8 fixes: 8 travel, 0 in 0 stops, 0 rejected; 162.7 m"
+  expect_cleaned(rows, points, summary, "--spacing 60")
+}
+
+test "a point that's exactly the spacing away is printed" with scenarios {
+  rows = """
+    2027-01-07T09:00:00Z,45.0000000,-93.0000000
+    2027-01-07T09:00:02Z,45.0002000,-93.0000000
+    2027-01-07T09:00:04Z,45.0004000,-93.0000000
+    2027-01-07T09:00:06Z,45.0006000,-93.0000000
+    2027-01-07T09:00:08Z,45.0007000,-93.0000000
+    """
+  points = """
+    travel,2027-01-07T09:00:00Z,2027-01-07T09:00:00Z,45.0000000,-93.0000000,1,0.0,1
+    travel,2027-01-07T09:00:04Z,2027-01-07T09:00:04Z,45.0004000,-93.0000000,1,44.5,1
+    travel,2027-01-07T09:00:08Z,2027-01-07T09:00:08Z,45.0007000,-93.0000000,1,77.8,1
+    """
+  summary = "5 fixes: 5 travel, 0 in 0 stops, 0 rejected; 77.8 m"
+  expect_cleaned(rows, points, summary, "--spacing 44.453")
+}
+
+test "the ends of each segment are printed, and the rejections and exit code are as before"
+    with scenarios {
+  rows = """
+    2027-01-07T09:00:00Z,45.0000000,-93.0000000
+    2027-01-07T09:00:02Z,45.0002000,-93.0000000
+    2027-01-07T09:00:04Z,45.0004000,-93.0000000
+    2027-01-07T09:00:05Z,45.0300000,-93.0000000
+    2027-01-07T09:00:06Z,45.0006000,-93.0000000
+    2027-01-07T09:00:08Z,45.0008000,-93.0000000
+    2027-01-08T10:00:00Z,45.0010000,-93.0000000
+    2027-01-08T10:00:02Z,45.0012000,-93.0000000
+    oops,45,-93
+    2027-01-08T10:00:04Z,45.0014000,-93.0000000
+    2027-01-08T10:00:06Z,45.0016000,-93.0000000
+    """
+  points = """
+    travel,2027-01-07T09:00:00Z,2027-01-07T09:00:00Z,45.0000000,-93.0000000,1,0.0,1
+    travel,2027-01-07T09:00:08Z,2027-01-07T09:00:08Z,45.0008000,-93.0000000,1,88.9,1
+    travel,2027-01-08T10:00:00Z,2027-01-08T10:00:00Z,45.0010000,-93.0000000,1,88.9,2
+    travel,2027-01-08T10:00:06Z,2027-01-08T10:00:06Z,45.0016000,-93.0000000,1,155.6,2
+    """
+  messages = """
+    line 10 rejected: the time isn't like 2027-01-07T09:30:00Z
+    line 5 rejected: an impossible jump
+    11 fixes: 9 travel, 0 in 0 stops, 2 rejected; 155.6 m
+    """
+  expect_cleaned(rows, points, messages, "--spacing 1000", exit_code: 1)
+}
+
+test "--spacing has to be more than 0, and is given to the millimeter" with scenarios {
+  (wrong, message) = each(
+    ("0", "more than 0"),
+    ("-1", "more than 0"),
+    ("far", "a number"),
+    ("0.0001", "at most 3 decimal places"),
+  )
+  with_tool(() => {
+    run = run_command("--spacing {wrong}", input: two_fixes)
+    expect run.exit_code == 2 and run.stdout == ""
+    expect run.stderr.contains("--spacing") and run.stderr.contains(message)
+  })
+}
+
+test "--spacing can't be used with --boxes" with scenarios {
+  with_tool(() => {
+    write_file("boxes.csv", "box,lat,lon\nOak 10,45,-93\n")
+    expect run_command("--spacing 50 --boxes boxes.csv", input: two_fixes) == CommandResult {
+      exit_code: 2,
+      stderr: "tidy-track: --spacing can't be used with --boxes (see --help)\n",
+    }
+  })
+}
+
+test "the help describes --spacing" with scenarios {
+  with_tool(() => {
+    expect run_command("--help").stdout.contains("--spacing METERS")
+  })
+}
