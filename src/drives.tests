@@ -1,6 +1,7 @@
 // Builds tracks for the tests, in meters east and north of a mailbox at 45°N 93°W.
 import ./fixes { Fix }
 import ./geo { Degrees, Latitude, Longitude, Place }
+import ./points { Point }
 
 pub fn place(east: F64, north: F64 = 0.0) -> Place {
   latitude = Degrees.from_float(45.0 + north / 111_131.78, :half_even) else panic("it's finite")
@@ -22,4 +23,14 @@ pub fn timed(readings: [(Int, Int)]) -> List<Fix> {
 // One fix a second, at these meters east.
 pub fn along(meters: [Int]) -> List<Fix> {
   timed(List.filled_by(meters.size, second => (second, meters[second])))
+}
+
+// Points from pairs of the meters east and north. Those at the indexes in `stops` are stops.
+pub fn route(places: [(Int, Int)], stops: [Int] = [], segment: Int = 1) -> List<Point> {
+  List.filled_by(places.size, line => {
+    (east, north) = places[line]
+    at = place(F64(east), F64(north))
+    fix = Fix { line, time: Moment.from_seconds(line), place: at, segment }
+    if stops.has(line) { Point.stop(at, fix) } else { Point.travel(fix) }
+  })
 }

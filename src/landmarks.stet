@@ -1,16 +1,29 @@
-// Finds the points that a map needs whatever the spacing: the stops, and the ends of each segment.
-import ./geo { Meters }
+// Finds the points that a map needs whatever the spacing: the stops, the ends of each segment, and
+// the far end of each trip out and back.
+import ./geo { Meters, Place }
+import ./jumps { Lookahead }
 import ./points { Point }
+import ./rest { Radius }
+import ./stays { Outcome, Trip, patience }
+import ./stops { trip_after }
+
+// A small lookahead mustn't cost a slow driveway its far end.
+const least_window = 300
 
 // A point of the track, with the running distance up to it.
 pub data Row { point: Point, distance: Meters, is_landmark: Bool }
 
 pub type Landmarks {
-  held: List<Row> = [],  // The rows that haven't been given out.
-  segment: Int? = none,  // The latest point's.
+  pub readonly radius: Radius,
+  pub readonly window: Int,  // How many later points a row may wait for.
+  held: List<Row> = [],      // The rows that haven't been given out.
+  segment: Int? = none,      // The latest point's.
+  trip: Trip? = none,        // The drive from the last stop, up to the held rows.
 }
 
-pub fn Landmarks.new() -> Landmarks { Landmarks {} }
+pub fn Landmarks.new(radius: Radius, lookahead: Lookahead) -> Landmarks {
+  Landmarks { radius, window: max(lookahead.saturating_mul(patience), least_window) }
+}
 
 // Call `next` until it returns none, before pushing again.
 pub fn Landmarks.push(edit self, point: Point, distance: Meters) {
@@ -23,7 +36,9 @@ pub fn Landmarks.push(edit self, point: Point, distance: Meters) {
 // Returns the next row, or none if it takes more points to tell whether that's a landmark.
 pub fn Landmarks.next(edit self, has_ended: Bool) -> Row? {
   is_landmark = try @judge(has_ended)
-  Row { ..@held.remove(0), is_landmark }
+  row = @held.remove(0)
+  @trip = trip_after(@trip, row.point, @radius)
+  Row { ..row, is_landmark }
 }
 
 // Whether the first held row is a landmark, if that's settled.
@@ -34,5 +49,35 @@ fn Landmarks.judge(self, has_ended: Bool) -> Bool? {
     return if has_ended { true } else { none }
   }
 
-  false
+  match outcome(@trip, row.point, @held[1..], @radius) {
+    :came_back => true
+    :went_farther => false
+    :unsettled if has_ended => false
+    :unsettled => if @held.size > @window { true } else { none }
+  }
+}
+
+// Whether the vehicle gets back to the last stop with `point` as the trip's far end. A new segment
+// counts as going farther, since either one rules that out.
+fn outcome(trip: Trip?, point: Point, later: [Row], radius: Radius) -> Outcome {
+  Trip { start, reach } = trip else return :went_farther
+  length = geo.distance(start, point.place)
+  if length <= reach { return :went_farther }
+  for row in later {
+    if row.point.segment != point.segment or geo.distance(start, row.point.place) > length {
+      return :went_farther
+    }
+
+    if is_back(row.point, start, radius) { return :came_back }
+  }
+
+  :unsettled
+}
+
+// A stop's fixes are gone, so any of its circle may be where the vehicle got back.
+fn is_back(point: Point, home: Place, radius: Radius) -> Bool {
+  match point.kind {
+    :travel => geo.distance(home, point.place) <= radius
+    :stop => geo.distance(home, point.center) - radius <= radius
+  }
 }

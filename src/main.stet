@@ -238,7 +238,10 @@ fn read_boxes(file: cli.File) -> List<boxes.Mailbox> {
 fn main() -> u8 {
   options = cli.read<Options>("tidy-track") catch e { return cli.report(e) }
   var output = Output.full
-  if options.spacing is some(meters) { output = :thinned(Thinner.new(meters)) }
+  if options.spacing is some(meters) {
+    output = :thinned(Thinner.new(meters, options.radius, options.lookahead))
+  }
+
   if options.boxes is some(file) {
     list = read_boxes(file) catch e {
       io.print_error(match e {

@@ -1011,3 +1011,20 @@ test "the help describes --spacing" with scenarios {
     expect run_command("--help").stdout.contains("--spacing METERS")
   })
 }
+
+test "a driveway keeps its turnaround, however close that is to the last row" with scenarios {
+  with_tool(() => {
+    write_file("mailbox.csv", mailbox)
+    expect run_command("mailbox.csv --spacing 100") == CommandResult {
+      stdout: """
+        kind,arrival,departure,lat,lon,fixes,distance_m,segment
+        travel,2027-01-07T09:00:00Z,2027-01-07T09:00:00Z,45.0000000,-93.0015000,1,0.0,1
+        stop,2027-01-07T09:00:10Z,2027-01-07T09:00:30Z,45.0000000,-93.0000000,4,118.3,1
+        travel,2027-01-07T09:00:40Z,2027-01-07T09:00:40Z,45.0005000,-93.0000000,1,173.8,1
+        travel,2027-01-07T09:00:55Z,2027-01-07T09:00:55Z,45.0000000,-92.9993000,1,284.6,1
+
+        """,
+      stderr: run_command("mailbox.csv").stderr,
+    }
+  })
+}

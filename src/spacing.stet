@@ -1,7 +1,9 @@
 // Leaves out the travel points that are too close to the last row that was printed.
 import ./geo { Meters, Place }
+import ./jumps { Lookahead }
 import ./landmarks { Landmarks, Row }
 import ./points { Point }
+import ./rest { Radius }
 
 pub type Spacing = Meters where it > 0
 
@@ -11,7 +13,9 @@ pub type Thinner {
   last_drawn: Place? = none,
 }
 
-pub fn Thinner.new(spacing: Spacing) -> Thinner { Thinner { spacing, landmarks: Landmarks.new() } }
+pub fn Thinner.new(spacing: Spacing, radius: Radius, lookahead: Lookahead) -> Thinner {
+  Thinner { spacing, landmarks: Landmarks.new(radius, lookahead) }
+}
 
 // Takes the track's next point. Call `next` until it returns none, before pushing again.
 pub fn Thinner.push(edit self, point: Point, distance: Meters) { @landmarks.push(point, distance) }

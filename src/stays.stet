@@ -12,7 +12,7 @@ import ./trips {
 }
 
 // How many lookaheads a stop waits to see whether the vehicle gets back to the stop before.
-const patience = 10
+pub const patience = 10
 
 // The drive since the last stop. `reach` is how far from that stop's center the track has been
 // drawn, counting the stop itself as its whole radius.
@@ -32,7 +32,7 @@ fn Reach.extend(edit self, place: Place) {
 
 fn Reach.is_passed_by(self, place: Place) -> Bool { distance(@origin, place) > @length }
 
-type Outcome = came_back | went_farther | unsettled
+pub type Outcome = came_back | went_farther | unsettled
 
 // Which the vehicle did first after it left the stop.
 fn Reach.outcome(self, way_out: [Fix], radius: Radius) -> Outcome {

@@ -212,7 +212,7 @@ fn Finder.give_out(edit self, point: Point) -> Point {
   proved require @stay is none
   proved require every fix in @waiting + @ahead { point.departure < fix.time }
 
-  @trip = trip_after(@trip, point, @rule)
+  @trip = trip_after(@trip, point, @rule.radius)
   if @previous?.segment != point.segment { @trail.clear() }
   if @trail.size == @lookahead { @trail.remove(0) }
   @trail.push(point.place)
@@ -220,10 +220,10 @@ fn Finder.give_out(edit self, point: Point) -> Point {
   point
 }
 
-fn trip_after(trip: Trip?, point: Point, rule: StopRule) -> Trip? {
-  claim is_continued(trip, point, result, rule.radius)
+pub fn trip_after(trip: Trip?, point: Point, radius: Radius) -> Trip? {
+  claim is_continued(trip, point, result, radius)
 
-  if point.kind is :stop { return Trip { start: point.center, reach: rule.radius } }
+  if point.kind is :stop { return Trip { start: point.center, reach: radius } }
   Trip { start, reach } = try trip
   Trip { start, reach: max(reach, distance(start, point.place)) }
 }
