@@ -2,6 +2,7 @@
 import ./fixes { Fix }
 import ./geo { Degrees, Latitude, Longitude, Place }
 import ./points { Point }
+import ./spacing { Spacing, Thinner }
 
 pub fn place(east: F64, north: F64 = 0.0) -> Place {
   latitude = Degrees.from_float(45.0 + north / 111_131.78, :half_even) else panic("it's finite")
@@ -33,4 +34,15 @@ pub fn route(places: [(Int, Int)], stops: [Int] = [], segment: Int = 1) -> List<
     fix = Fix { line, time: Moment.from_seconds(line), place: at, segment }
     if stops.has(line) { Point.stop(at, fix) } else { Point.travel(fix) }
   })
+}
+
+// The points that are printed with this spacing, and the default radius and lookahead.
+pub fn thinned(points: [Point], spacing: Spacing) -> List<Point> {
+  var thinner = Thinner.new(spacing, 15, 30), printed = List<Point>()
+  for index, point in points {
+    thinner.push(point, 0)
+    while thinner.next(index == points.size - 1) is some(row) { printed.push(row.point) }
+  }
+
+  printed
 }

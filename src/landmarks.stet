@@ -6,6 +6,7 @@ import ./points { Point }
 import ./rest { Radius }
 import ./stays { Outcome, Trip, patience }
 import ./stops { trip_after }
+import ./turns { Turns }
 
 // A small lookahead mustn't cost a slow driveway its far end.
 const least_window = 300
@@ -17,12 +18,15 @@ pub type Landmarks {
   pub readonly radius: Radius,
   pub readonly window: Int,  // How many later points a row may wait for.
   held: List<Row> = [],      // The rows that haven't been given out.
-  segment: Int? = none,      // The latest point's.
-  trip: Trip? = none,        // The drive from the last stop, up to the held rows.
+  given_count: Int = 0,
+  segment: Int? = none,  // The latest point's.
+  trip: Trip? = none,    // The drive from the last stop, up to the held rows.
+  turns: Turns,
 }
 
 pub fn Landmarks.new(radius: Radius, lookahead: Lookahead) -> Landmarks {
-  Landmarks { radius, window: max(lookahead.saturating_mul(patience), least_window) }
+  window = max(lookahead.saturating_mul(patience), least_window)
+  Landmarks { radius, window, turns: Turns.new(radius, window) }
 }
 
 // Call `next` until it returns none, before pushing again.
@@ -31,12 +35,16 @@ pub fn Landmarks.push(edit self, point: Point, distance: Meters) {
   if starts_segment and edit @held.last() is some(row) { row.is_landmark = true }
   @held.push(Row { point, distance, is_landmark: starts_segment or point.kind is :stop })
   @segment = point.segment
+  for far in @turns.add(point) {
+    if far >= @given_count { @held[far - @given_count].is_landmark = true }
+  }
 }
 
 // Returns the next row, or none if it takes more points to tell whether that's a landmark.
 pub fn Landmarks.next(edit self, has_ended: Bool) -> Row? {
   is_landmark = try @judge(has_ended)
   row = @held.remove(0)
+  @given_count += 1
   @trip = trip_after(@trip, row.point, @radius)
   Row { ..row, is_landmark }
 }
@@ -49,6 +57,7 @@ fn Landmarks.judge(self, has_ended: Bool) -> Bool? {
     return if has_ended { true } else { none }
   }
 
+  if not has_ended and @turns.is_open(@given_count) { return none }
   match outcome(@trip, row.point, @held[1..], @radius) {
     :came_back => true
     :went_farther => false

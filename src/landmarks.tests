@@ -59,3 +59,72 @@ test "a far point waits for ten lookaheads, or at least 300 points, and is then 
   expect rows_of(points, false, lookahead)[1].is_landmark
   expect found(points[..window + 1], lookahead) == [0, window]
 }
+
+// The points from one place to the next, a meter apart, along one axis or a diagonal.
+fn crawl(corners: [(Int, Int)]) -> List<(Int, Int)> {
+  var places = [corners[0]] + List<(Int, Int)>()
+  for (east, north) in corners[1..] {
+    while places.last() is some((x, y)) and (x, y) != (east, north) {
+      places.push((x + (east - x).sign(), y + (north - y).sign()))
+    }
+  }
+
+  places
+}
+
+// The landmarks between the ends of a drive with no stop.
+fn turns_in(places: [(Int, Int)]) -> List<(Int, Int)> {
+  indexes = found(route(places))
+  indexes[1..indexes.size - 1].map(index => places[index])
+}
+
+test "a driveway from the open road keeps its far end, if that's beyond the radius" {
+  expect turns_in(crawl([(-50, 0), (0, 0), (0, 16), (0, 0), (50, 0)])) == [(0, 16)]
+  expect turns_in(crawl([(-50, 0), (0, 0), (0, 14), (0, 0), (50, 0)])) == []
+}
+
+test "a corner is no trip, and nor is backing up by less than the radius" {
+  expect turns_in(crawl([(-50, 0), (0, 0), (0, 50), (50, 100), (50, 150)])) == []
+  expect turns_in(crawl([(-50, 0), (0, 0), (-14, 0), (50, 0)])) == []
+  expect turns_in([(0, 0), (22, 0), (44, 0), (40, 0), (66, 0), (66, 22), (66, 44)]) == []
+}
+
+test "a hooked driveway keeps its farthest point and its tip" {
+  way_in = [(0, 0), (0, 50), (30, 50), (30, 20)]
+  expect turns_in(crawl(way_in + way_in.reversed())) == [(30, 50), (30, 20)]
+}
+
+test "a turning loop keeps one far end" {
+  way = [(-50, 0), (0, 0), (0, 40), (20, 60), (0, 80), (-20, 60), (0, 40), (0, 0), (50, 0)]
+  expect turns_in(crawl(way)) == [(0, 80)]
+}
+
+test "a second, shorter trip keeps its own" {
+  expect turns_in(crawl([(0, 0), (0, 60), (0, 0), (30, 0), (0, 0)])) == [(0, 60), (30, 0)]
+}
+
+test "a dead end keeps its far end, however long it is" {
+  expect turns_in(crawl([(0, 0), (900, 0), (0, 0)])) == [(900, 0)]
+}
+
+test "sparse fixes needn't come close, if a leg of either way does" {
+  way = [(0, 0), (0, 40), (0, 200), (0, 100), (60, 100)]
+  expect turns_in(way) == [(0, 200)]
+  expect turns_in(way.reversed()) == [(0, 200)]
+}
+
+test "laps of a block keep some corners, and not every point" {
+  lap = [(40, 0), (40, 40), (0, 40), (0, 0)]
+  expect turns_in(crawl([(0, 0)] + lap + lap + lap))
+    == [(40, 40), (0, 40), (40, 0), (40, 40), (0, 40), (40, 0), (40, 40)]
+}
+
+test "a loop from the open road has to get back within the window" {
+  points = route(crawl([(0, 0), (90, 0), (90, 90), (0, 90), (0, 0)]))
+  expect found(points) == [0, 360]
+  expect found(points, lookahead: 36) == [0, 180, 360]
+}
+
+test "on a straight road, each row only waits for the next point" {
+  expect rows_of(route(crawl([(0, 0), (400, 0)]), stops: [5]), has_ended: false).size == 400
+}

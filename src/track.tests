@@ -1,7 +1,7 @@
 // The spec's rules, checked on whole tracks from the outside.
 import math { tau }
 import random
-import ./drives { place }
+import ./drives { place, thinned }
 import ./geo { Place, distance }
 
 const rule = StopRule { radius: 15, min_stop: 10s }
@@ -248,6 +248,15 @@ test "so does a trip from the open road" (errand: Errand) {
   expect errand.keeps_porch() or errand.fits_in_one_stop()
 }
 
+// This leaves just the landmarks. What's among them is in the full track too.
+const wide_spacing = 5000
+
+test "and no spacing leaves it out" (errand: Errand) {
+  (cleaned, porch) = errand.run()
+  expect thinned(cleaned.points, wide_spacing).any(point => point.place == porch)
+    == cleaned.points.any(point => point.place == porch)
+}
+
 test "short trips that a stop's circle once hid" {
   errand = Errand {
     length: 17,
@@ -386,12 +395,15 @@ fn Ramble.keeps_farthest(self, seed: u8) -> Bool {
     point.kind is :stop and (point.departure < farthest.time or has_parked)
   })
 
-  length <= 15 or is_new_trip or cleaned.points.any(point => {
+  length <= 15 or is_new_trip or thinned(cleaned.points, wide_spacing).any(point => {
     point.arrival <= farthest.time <= point.departure and point.place == farthest.place
   })
 }
 
-test "a drive from a stop keeps its farthest fix, whatever its shape" (ramble: Ramble, seed: u8) {
+test "a drive from a stop keeps its farthest fix, whatever its shape or the spacing" (
+  ramble: Ramble,
+  seed: u8,
+) {
   expect ramble.keeps_farthest(seed)
 }
 
@@ -453,7 +465,8 @@ fn TurningLoop.run(self, take start: Van, jitter: F64, edit rng: random.Rng) -> 
   mouth = place(0.0)
   far_end = trip.max_by(fix => distance(mouth, fix.place))?.place else panic("it drove")
   longest = distance(mouth, far_end)
-  points = clean(van.log).points.filter(point => trip.any(fix => fix.place == point.place))
+  points = thinned(clean(van.log).points, wide_spacing)
+    .filter(point => trip.any(fix => fix.place == point.place))
   drawn = points.map(point => distance(mouth, point.place)).max() else 0
   FarEnd {
     shortfall: if longest <= 15 { 0 } else { longest - drawn },
@@ -529,6 +542,24 @@ test "a turning loop keeps its far end when it's entered from the open road" (
   // Two fixes on either side of the far end can tie, to within the rounding of their degrees.
   far_end = driveway.run(van, 0.0, edit rng)
   expect far_end.shortfall <= 0.02 or far_end.fits_in_one_stop
+}
+
+test "and when its way back is near the road before it's near the driveway's mouth" {
+  driveway = TurningLoop {
+    stem: 10,
+    slant: 0,
+    radius: 13,
+    is_clockwise: false,
+    speed: 3,
+    interval: 2,
+    aside: 0,
+    wait: 0,
+  }
+
+  var van = Van { east: -50.0, interval: 2 }, rng = random.new(0)
+  van.tick()
+  van.drive_to(0.0, 0.0, 15.0)
+  expect driveway.run(van, 0.0, edit rng).shortfall == 0
 }
 
 test "a loop that's too long for the lookahead keeps its far end with a larger one" {
