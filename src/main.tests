@@ -1028,3 +1028,18 @@ test "a driveway keeps its turnaround, however close that is to the last row" wi
     }
   })
 }
+
+test "--spacing prints some of the full track's rows, with every stop, and changes nothing else" (
+  entries: Entries,
+) with scenarios {
+  input = log_of(entries).join("\n")
+  with_tool(() => {
+    full = run_command("", input: input)
+    run = run_command("--spacing 40", input: input)
+    rows = run.stdout.lines()
+    expect run == CommandResult { ..full, stdout: run.stdout }
+    expect rows
+      == full.stdout.lines().filter(row => not row.starts_with("travel,") or rows.has(row))
+    expect rows.last() == full.stdout.lines().last()
+  })
+}

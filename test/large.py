@@ -38,16 +38,36 @@ assert sum(int(point[5]) for point in points) == 980_000
 assert all(before[2] < after[1] for before, after in zip(points, points[1:]))
 assert abs(float(points[-1][6]) / (MAILBOXES * 400) - 1) < 0.001, points[-1]
 
+# With a spacing, there's the header, the first point, and three travel rows before each stop.
+command = [PROGRAM, "fixes.csv", "--spacing", "110"]
+spaced = subprocess.run(command, capture_output=True, text=True, check=True)
+rows = spaced.stdout.splitlines()
+kept = set(rows)
+assert spaced.stderr == run.stderr
+assert rows == [line for line in run.stdout.splitlines() if line in kept or line[:7] != "travel,"]
+assert len(rows) == 2 + MAILBOXES * 4, len(rows)
+
+
 # Points come out while the tracker is still sending.
-with subprocess.Popen(
-    [PROGRAM], stdin=subprocess.PIPE, stdout=subprocess.PIPE, stderr=subprocess.DEVNULL, bufsize=0
-) as live:
-    live.stdin.write(("time,lat,lon\n" + "".join(row(s, s * 20, 0) for s in range(40))).encode())
-    printed = b""
-    while b"\ntravel," not in printed:
-        assert select.select([live.stdout], [], [], 60)[0], "no point came before the input ended"
-        piece = live.stdout.read(4096)
-        assert piece, "the program ended early"
-        printed += piece
-    live.communicate()
-assert live.returncode == 0
+def check_live(options, fixes, travel):
+    with subprocess.Popen(
+        [PROGRAM, *options],
+        stdin=subprocess.PIPE,
+        stdout=subprocess.PIPE,
+        stderr=subprocess.DEVNULL,
+        bufsize=0,
+    ) as live:
+        feed = "".join(row(second, second * 20, 0) for second in range(fixes))
+        live.stdin.write(f"time,lat,lon\n{feed}".encode())
+        printed = b""
+        while printed.count(b"\ntravel,") < travel:
+            assert select.select([live.stdout], [], [], 60)[0], "no point came before the end"
+            piece = live.stdout.read(4096)
+            assert piece, "the program ended early"
+            printed += piece
+        live.communicate()
+    assert live.returncode == 0
+
+
+check_live([], fixes=40, travel=1)
+check_live(["--spacing", "110"], fixes=60, travel=4)
