@@ -6,6 +6,7 @@ import ./points { Point }
 import ./rest { Radius }
 import ./stays { Outcome, Trip, patience }
 import ./stops { trip_after }
+import ./track { millimeters_along }
 import ./turns { Turns }
 
 // A small lookahead mustn't cost a slow driveway its far end.
@@ -22,19 +23,48 @@ pub type Landmarks {
   segment: Int? = none,  // The latest point's.
   trip: Trip? = none,    // The drive from the last stop, up to the held rows.
   turns: Turns,
+  pub readonly points: ProofOnly<List<Point>> = proof_only([]),  // All that have been pushed.
+  pub readonly given: ProofOnly<List<Row>> = proof_only([]),
+  pub readonly has_ended: ProofOnly<Bool> = proof_only(false),
+}
+  // Each point has one row, in order, with the full track's distance.
+  claim @given_count == @given.size and @given.size + @held.size == @points.size
+  claim every at, row in @given { is_row(row, @points, at) }
+  claim every at, row in @held { is_row(row, @points, @given.size + at) }
+
+  // The newest point may be its segment's last, so it's only given out as a landmark.
+  claim if @held.size == 0 and @given.last() is some(row) { row.is_landmark }
+  claim @segment == @points.last()?.segment
+
+// Whether this is the row of the point at an index, and is a landmark if that's a stop, or is next
+// to another segment or the track's start.
+pub spec fn is_row(row: Row, points: [Point], at: Int) -> Bool {
+  point = points.get(at) else return false
+  is_needed = point.kind is :stop
+    or points.get(at - 1)?.segment != point.segment
+    or (points.get(at + 1) is some(next) and next.segment != point.segment)
+  row.point == point
+    and row.distance.units == millimeters_along(points[..at + 1])
+    and (row.is_landmark or not is_needed)
 }
 
 pub fn Landmarks.new(radius: Radius, lookahead: Lookahead) -> Landmarks {
+  claim result.radius == radius and result.points.size == 0 and not result.has_ended
+
   window = max(lookahead.saturating_mul(patience), least_window)
   Landmarks { radius, window, turns: Turns.new(radius, window) }
 }
 
 // Call `next` until it returns none, before pushing again.
 pub fn Landmarks.push(edit self, point: Point, distance: Meters) {
+  proved require not @has_ended and distance.units == millimeters_along(@points + [point])
+  claim @points == old @points + [point]
+
   starts_segment = @segment != point.segment
   if starts_segment and edit @held.last() is some(row) { row.is_landmark = true }
   @held.push(Row { point, distance, is_landmark: starts_segment or point.kind is :stop })
   @segment = point.segment
+  @points = proof_only(@points + [point])
   for far in @turns.add(point) {
     if far >= @given_count { @held[far - @given_count].is_landmark = true }
   }
@@ -42,11 +72,17 @@ pub fn Landmarks.push(edit self, point: Point, distance: Meters) {
 
 // Returns the next row, or none if it takes more points to tell whether that's a landmark.
 pub fn Landmarks.next(edit self, has_ended: Bool) -> Row? {
+  claim @given == if result is some(row) { old @given + [row] } else { old @given }
+  claim if has_ended and result is none { @given.size == @points.size }
+  claim @has_ended == (old @has_ended or has_ended)
+
+  @has_ended = proof_only(@has_ended or has_ended)
   is_landmark = try @judge(has_ended)
-  row = @held.remove(0)
+  row = Row { ..@held.remove(0), is_landmark }
+  @given = proof_only(@given + [row])
   @given_count += 1
   @trip = trip_after(@trip, row.point, @radius)
-  Row { ..row, is_landmark }
+  row
 }
 
 // Whether the first held row is a landmark, if that's settled.

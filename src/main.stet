@@ -71,24 +71,37 @@ fn print_round(round: Round) {
 }
 
 fn print_thinned(edit thinner: Thinner, has_ended: Bool) {
+  // Each row that's kept is printed once, as it comes out.
+  claim Console.print.calls.size == thinner.printed.size - old thinner.printed.size
+  claim before Console.print(text) {
+    last Thinner.next returned some(row)
+      and text == report.row(row.point, row.distance)
+      and Console.print.calls.size == Thinner.next.calls.size - 1
+  }
+
+  claim thinner.landmarks.has_ended == (old thinner.landmarks.has_ended or has_ended)
+  claim if has_ended { thinner.is_finished() }
+
   while thinner.next(has_ended) is some(row) { Console.print(report.row(row.point, row.distance)) }
 }
 
 fn print_settled(edit cleaned: Track, edit output: Output, has_ended: Bool) {
-  proved require is_following(output, output, cleaned)
+  proved require is_following(output, output, cleaned) and not cleaned.has_ended
+  proved require not is_closed(output)
+  claim is_closed(output) == (has_ended and output is :thinned(_))
+  claim if has_ended and output is :thinned(thinner) { thinner.is_finished() }
   claim is_following(output, old output, cleaned)
 
   // In the full track, each point is printed once, as it comes out.
-  claim if output is :full {
-    Console.print.calls.size == cleaned.points.size - old cleaned.points.size
-  }
-
-  claim if output is :report(_) { Console.print never called }
+  claim Console.print.calls.size == row_count(output, cleaned) - row_count(old output, old cleaned)
   claim before Console.print(text) {
-    old output is :thinned(_)
-      or (last Track.next returned some(:point(point, distance))
+    if old output is :thinned(_) {
+      last Thinner.next returned some(row) and text == report.row(row.point, row.distance)
+    } else {
+      last Track.next returned some(:point(point, distance))
         and text == report.row(point, distance)
-        and Console.print.calls.size == points_given() - 1)
+        and Console.print.calls.size == points_given() - 1
+    }
   }
 
   // Each rejection is reported.
@@ -106,9 +119,10 @@ fn print_settled(edit cleaned: Track, edit output: Output, has_ended: Bool) {
   }
 
   while cleaned.next(has_ended) is some(event) {
-    invariant is_following(output, old output, cleaned)
+    invariant is_following(output, old output, cleaned) and not is_closed(output)
     invariant if output is :full { Console.print.calls.size == points_given() }
-    invariant if output is :report(_) { Console.print.calls.size == 0 }
+    invariant Console.print.calls.size
+      == row_count(output, cleaned) - row_count(old output, old cleaned)
     invariant print_rejection.calls.size == cleaned.tally.rejected - old cleaned.tally.rejected
 
     match event {
@@ -131,11 +145,27 @@ fn print_settled(edit cleaned: Track, edit output: Output, has_ended: Bool) {
 spec fn is_following(output: Output, start: Output, cleaned: Track) -> Bool {
   match start {
     :full => output is :full
-    :thinned(first) => output is :thinned(now) and now.spacing == first.spacing
+    :thinned(first) => output is :thinned(now)
+      and now.spacing == first.spacing
+      and now.landmarks.radius == first.landmarks.radius
+      and now.landmarks.points == cleaned.points
     :report(first) => output is :report(now)
       and now.boxes == first.boxes
       and now.reach == first.reach
       and now.points == cleaned.points
+  }
+}
+
+spec fn is_closed(output: Output) -> Bool {
+  output is :thinned(thinner) and thinner.landmarks.has_ended
+}
+
+// How many of the track's rows have been printed.
+spec fn row_count(output: Output, cleaned: Track) -> Int {
+  match output {
+    :full => cleaned.points.size
+    :thinned(thinner) => thinner.printed.size
+    :report(_) => 0
   }
 }
 
@@ -154,8 +184,12 @@ spec fn unreadable_rows() -> Int {
 // What may have cost part of the track.
 data Losses { unreadable: Int, has_clock_gone_back: Bool }
 
-fn tidy(options: Options, take output: Output) -> Losses {
+fn tidy(options: Options, edit output: Output) -> Losses {
   proved require if output is :report(fresh) { fresh.points.size == 0 }
+  proved require if output is :thinned(fresh) {
+    fresh.landmarks.points.size == 0 and not is_closed(output)
+  }
+
   claim if succeeds {
     result.unreadable == unreadable_rows() and print_summary.calls.size == 1
   }
@@ -193,19 +227,26 @@ fn tidy(options: Options, take output: Output) -> Losses {
     }
   }
 
+  // With a spacing, the whole cleaned track is thinned, and every row that's kept is printed.
+  claim if succeeds and output is :thinned(thinner) {
+    thinner.is_finished() and Console.print.calls.size == 1 + thinner.printed.size
+  }
+
+  claim every report.summarize(whole, _) returned _ { is_following(output, old output, whole) }
+
   var input = io.reader_or_stdin(options.file?.path())
   rule = rest.StopRule { radius: options.radius, min_stop: options.min_stop }
   var cleaned = Track.new(rule, options.max_speed, options.lookahead)
   var parser = Parser.new(), unreadable = 0
   if output is not :report(_) { Console.print(report.header) }
   while input.read_line() is some(line) {
-    invariant not cleaned.has_ended
+    invariant not cleaned.has_ended and not is_closed(output)
     invariant Parser.parse.calls.size == io.Reader.read_line.calls.size
     invariant cleaned.tally.pushed + unreadable == rows_read()
     invariant unreadable == unreadable_rows()
     invariant is_following(output, old output, cleaned)
-    invariant if output is :full { Console.print.calls.size == 1 + cleaned.points.size }
-    invariant if output is :report(_) { Console.print.calls.size == 0 }
+    invariant Console.print.calls.size
+      == if output is :report(_) { 0 } else { 1 + row_count(output, cleaned) }
     invariant print_rejection.calls.size == cleaned.tally.rejected + unreadable
 
     match parser.parse(line) else continue {
@@ -255,7 +296,7 @@ fn main() -> u8 {
     output = :report(Round.new(list, options.reach else default_reach))
   }
 
-  losses = tidy(options, output) catch e {
+  losses = tidy(options, edit output) catch e {
     io.print_error(match e {
       fixes.BadHeader(header) => "tidy-track: can't use the header: {header.message}"
       io.Error(reason) => "tidy-track: {reason}"

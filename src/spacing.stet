@@ -4,6 +4,7 @@ import ./jumps { Lookahead }
 import ./landmarks { Landmarks, Row }
 import ./points { Point }
 import ./rest { Radius }
+import ./track { millimeters_along }
 
 pub type Spacing = Meters where it > 0
 
@@ -11,22 +12,52 @@ pub type Thinner {
   pub readonly spacing: Spacing,
   pub readonly landmarks: Landmarks,
   last_drawn: Place? = none,
+  pub readonly printed: ProofOnly<List<Row>> = proof_only([]),  // All that have come out.
+}
+  claim @printed == spaced(@landmarks.given, @spacing)
+  claim @last_drawn == @printed.last()?.point.place
+
+// The rows that are landmarks, or at least `spacing` from the last one that's kept.
+pub spec fn spaced(rows: [Row], spacing: Spacing) -> [Row] {
+  // No row is made up or changed, and no landmark is lost.
+  claim every row in result { rows.has(row) }
+  claim result.filter(row => row.is_landmark) == rows.filter(row => row.is_landmark)
+
+  row = rows.last() else return []
+  kept = spaced(rows[..rows.size - 1], spacing)
+  is_left_out = not row.is_landmark
+    and kept.last() is some(last)
+    and geo.distance(last.point.place, row.point.place) < spacing
+  if is_left_out { kept } else { kept + [row] }
 }
 
 pub fn Thinner.new(spacing: Spacing, radius: Radius, lookahead: Lookahead) -> Thinner {
   Thinner { spacing, landmarks: Landmarks.new(radius, lookahead) }
 }
 
+// Whether every point has been printed or left out.
+pub spec fn Thinner.is_finished(self) -> Bool { @landmarks.given.size == @landmarks.points.size }
+
 // Takes the track's next point. Call `next` until it returns none, before pushing again.
-pub fn Thinner.push(edit self, point: Point, distance: Meters) { @landmarks.push(point, distance) }
+pub fn Thinner.push(edit self, point: Point, distance: Meters) {
+  proved require not @landmarks.has_ended
+  proved require distance.units == millimeters_along(@landmarks.points + [point])
+
+  @landmarks.push(point, distance)
+}
 
 // Returns the next row to print, or none if that has to wait for more points.
 pub fn Thinner.next(edit self, has_ended: Bool) -> Row? {
+  claim @printed == if result is some(row) { old @printed + [row] } else { old @printed }
+  claim if has_ended and result is none { @is_finished() }
+  claim @landmarks.has_ended == (old @landmarks.has_ended or has_ended)
+
   loop {
     row = try @landmarks.next(has_ended)
     is_close = @last_drawn is some(place) and geo.distance(place, row.point.place) < @spacing
     if row.is_landmark or not is_close {
       @last_drawn = row.point.place
+      @printed = proof_only(@printed + [row])
       return row
     }
   }
