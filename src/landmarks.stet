@@ -1,13 +1,16 @@
 // Finds the points that a map needs whatever the spacing: the stops, the ends of each segment, and
 // the far end of each trip out and back.
+part proofs/landmarks
+
 import ./geo { Meters, Place }
 import ./jumps { Lookahead }
 import ./points { Point }
 import ./rest { Radius }
 import ./stays { Outcome, Trip, patience }
-import ./stops { trip_after }
+import ./stops { is_continued, trip_after }
 import ./track { millimeters_along }
-import ./turns { Turns }
+import ./trips { is_last_stop }
+import ./turns { Turns, is_far_end, is_road_trip }
 
 // A small lookahead mustn't cost a slow driveway its far end.
 const least_window = 300
@@ -32,6 +35,14 @@ pub type Landmarks {
   claim every at, row in @given { is_row(row, @points, at) }
   claim every at, row in @held { is_row(row, @points, @given.size + at) }
 
+  // A row that came out as no landmark is no far end, and no later point can make it one.
+  claim are_settled(@given, @points, @has_ended, @radius)
+  claim @has_ended or every at, row in @given { row.is_landmark or not @turns.may_turn_at(at) }
+
+  claim @turns.points == @points and @turns.radius == @radius and @turns.window == @window
+  claim every far in @turns.found { (@given + @held).get(far)?.is_landmark == true }
+  claim is_trip_since_stop(@trip, @points[..@given.size], @radius)
+
   // The newest point may be its segment's last, so it's only given out as a landmark.
   claim if @held.size == 0 and @given.last() is some(row) { row.is_landmark }
   claim @segment == @points.last()?.segment
@@ -48,7 +59,57 @@ pub spec fn is_row(row: Row, points: [Point], at: Int) -> Bool {
     and (row.is_landmark or not is_needed)
 }
 
+// The far end of a trip out and back is a landmark, whether that's from a stop or the open road.
+pub proof fn far_ends_are_landmarks(landmarks: Landmarks) {
+  claim every far, row in landmarks.given {
+    if landmarks.ends_trip(far) { row.is_landmark }
+  }
+
+  road_trips_are_found(landmarks.turns)
+  prove every far, row in landmarks.given {
+    if landmarks.turns.found.has(far) { row.is_landmark }
+  }
+}
+
+pub spec fn Landmarks.ends_trip(self, far: Int) -> Bool {
+  any start in 0..far {
+    any back in far + 1..@points.size {
+      is_stop_trip(@points, start, far, back, @radius)
+        or is_road_trip(@points, start, far, back, @radius, @window)
+    }
+  }
+}
+
+// Whether the track leaves the stop at `start`, is farthest from it at `far`, and then gets back.
+spec fn is_stop_trip(points: [Point], start: Int, far: Int, back: Int, radius: Radius) -> Bool {
+  is_far_until(points, start, far, back, radius)
+    and is_inside(points[back], points[start].center, radius)
+}
+
+// Whether `start` is the last stop before `far`, and the track gets no farther from it, and starts
+// no new segment, up to `end`.
+spec fn is_far_until(points: [Point], start: Int, far: Int, end: Int, radius: Radius) -> Bool {
+  opaque
+
+  claim if result { 0 <= start < far <= end < points.size }
+
+  0 <= start < far <= end < points.size
+    and is_last_stop(points[..far], start)
+    and is_far_end(points, start + 1, far, end + 1, points[start].center, radius)
+    and every i in far..end + 1 { points[i].segment == points[far].segment }
+}
+
+// Whether a point is inside the circle around `home`, or is a stop whose own circle meets it.
+spec fn is_inside(point: Point, home: Place, radius: Radius) -> Bool {
+  if point.kind is :stop {
+    geo.distance(home, point.center).units <= 2 * radius.units
+  } else {
+    geo.distance(home, point.place) <= radius
+  }
+}
+
 pub fn Landmarks.new(radius: Radius, lookahead: Lookahead) -> Landmarks {
+  claim result.window >= max(300, min(10 * lookahead, Int.max_value()))
   claim result.radius == radius and result.points.size == 0 and not result.has_ended
 
   window = max(lookahead.saturating_mul(patience), least_window)
@@ -64,6 +125,7 @@ pub fn Landmarks.push(edit self, point: Point, distance: Meters) {
   if starts_segment and edit @held.last() is some(row) { row.is_landmark = true }
   @held.push(Row { point, distance, is_landmark: starts_segment or point.kind is :stop })
   @segment = point.segment
+  proof stays_settled(@given, @points, point, @radius)
   @points = proof_only(@points + [point])
   for far in @turns.add(point) {
     if far >= @given_count { @held[far - @given_count].is_landmark = true }
@@ -76,17 +138,30 @@ pub fn Landmarks.next(edit self, has_ended: Bool) -> Row? {
   claim if has_ended and result is none { @given.size == @points.size }
   claim @has_ended == (old @has_ended or has_ended)
 
+  verdict = @judge(has_ended)
   @has_ended = proof_only(@has_ended or has_ended)
-  is_landmark = try @judge(has_ended)
+  is_landmark = try verdict
   row = Row { ..@held.remove(0), is_landmark }
-  @given = proof_only(@given + [row])
   @given_count += 1
   @trip = trip_after(@trip, row.point, @radius)
+  prove row.point == @points[@given.size]
+  proof continues_trip(old @trip, @trip, @points, @given.size, @radius)
+  @given = proof_only(@given + [row])
   row
 }
 
 // Whether the first held row is a landmark, if that's settled.
 fn Landmarks.judge(self, has_ended: Bool) -> Bool? {
+  claim if has_ended and @held.size > 0 { result is not none }
+  claim if result is some(is_landmark) {
+    @held.size > 0 and (is_landmark or (not @held[0].is_landmark and @held.size > 1))
+  }
+
+  claim if result == false {
+    is_settled(@points, @given.size, has_ended, @radius)
+      and (has_ended or not @turns.may_turn_at(@given.size))
+  }
+
   row = try @held.first()
   if row.is_landmark { return true }
   if @held.size == 1 {
@@ -94,7 +169,9 @@ fn Landmarks.judge(self, has_ended: Bool) -> Bool? {
   }
 
   if not has_ended and @turns.is_open(@given_count) { return none }
-  match outcome(@trip, row.point, @held[1..], @radius) {
+  ending = outcome(@trip, row.point, @held[1..], @radius)
+  proof settles(ending, @trip, @points, @given.size, @held[1..], has_ended, @radius)
+  match ending {
     :came_back => true
     :went_farther => false
     :unsettled if has_ended => false
@@ -105,6 +182,8 @@ fn Landmarks.judge(self, has_ended: Bool) -> Bool? {
 // Whether the vehicle gets back to the last stop with `point` as the trip's far end. A new segment
 // counts as going farther, since either one rules that out.
 fn outcome(trip: Trip?, point: Point, later: [Row], radius: Radius) -> Outcome {
+  claim is_outcome(result, trip, point, later, radius)
+
   Trip { start, reach } = trip else return :went_farther
   length = geo.distance(start, point.place)
   if length <= reach { return :went_farther }

@@ -1043,3 +1043,12 @@ test "--spacing prints some of the full track's rows, with every stop, and chang
     expect rows.last() == full.stdout.lines().last()
   })
 }
+
+test "--radius says how far a trip has to go for that" with scenarios {
+  rows = rows_at([("45,-93", 1), ("45.0002,-93", 1), ("45,-93", 1), ("45,-93.0003", 1)])
+  (radius, is_kept) = each((22, true), (23, false))
+  with_tool(() => {
+    run = run_command("--spacing 100 --radius {radius}", input: "time,lat,lon\n{rows}")
+    expect run.stdout.contains("45.0002000") == is_kept
+  })
+}

@@ -22,6 +22,9 @@ pub spec fn spaced(rows: [Row], spacing: Spacing) -> [Row] {
   // No row is made up or changed, and no landmark is lost.
   claim every row in result { rows.has(row) }
   claim result.filter(row => row.is_landmark) == rows.filter(row => row.is_landmark)
+  claim every row in rows {
+    if row.is_landmark { result.has(row) }
+  }
 
   row = rows.last() else return []
   kept = spaced(rows[..rows.size - 1], spacing)
@@ -32,7 +35,29 @@ pub spec fn spaced(rows: [Row], spacing: Spacing) -> [Row] {
 }
 
 pub fn Thinner.new(spacing: Spacing, radius: Radius, lookahead: Lookahead) -> Thinner {
+  claim result.spacing == spacing and result.landmarks.radius == radius
+
   Thinner { spacing, landmarks: Landmarks.new(radius, lookahead) }
+}
+
+// In the end, no stop, no end of a segment and no trip's far end has been left out.
+pub proof fn nothing_needed_is_left_out(thinner: Thinner) {
+  spec points = thinner.landmarks.points
+
+  require thinner.is_finished()
+
+  claim every at, point in points {
+    is_end =
+      points.get(at - 1)?.segment != point.segment or points.get(at + 1)?.segment != point.segment
+    if point.kind is :stop or is_end or thinner.landmarks.ends_trip(at) {
+      any row in thinner.printed { row.point == point }
+    }
+  }
+
+  landmarks.far_ends_are_landmarks(thinner.landmarks)
+  prove every row in thinner.landmarks.given {
+    if row.is_landmark { thinner.printed.has(row) }
+  }
 }
 
 // Whether every point has been printed or left out.

@@ -100,6 +100,7 @@ pub fn Turns.new(radius: Radius, window: Int) -> Turns {
 // Takes the track's next point, and returns the index of each far end that it comes back from.
 pub fn Turns.add(edit self, point: Point) -> List<Int> {
   claim @points == old @points + [point] and @found == old @found + result
+  claim @radius == old @radius and @window == old @window
   claim every far in result { 0 <= far < old @points.size and (old self).may_turn_at(far) }
   claim every index in 0..old @points.size {
     if @may_turn_at(index) { (old self).may_turn_at(index) }
