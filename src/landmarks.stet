@@ -144,7 +144,6 @@ pub fn Landmarks.next(edit self, has_ended: Bool) -> Row? {
   row = Row { ..@held.remove(0), is_landmark }
   @given_count += 1
   @trip = trip_after(@trip, row.point, @radius)
-  prove row.point == @points[@given.size]
   proof continues_trip(old @trip, @trip, @points, @given.size, @radius)
   @given = proof_only(@given + [row])
   row

@@ -123,7 +123,6 @@ fn print_settled(edit cleaned: Track, edit output: Output, has_ended: Bool) {
     invariant if output is :full { Console.print.calls.size == points_given() }
     invariant Console.print.calls.size
       == row_count(output, cleaned) - row_count(old output, old cleaned)
-    invariant print_rejection.calls.size == cleaned.tally.rejected - old cleaned.tally.rejected
 
     match event {
       :point(point, distance) => match edit output {

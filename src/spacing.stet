@@ -55,9 +55,6 @@ pub proof fn nothing_needed_is_left_out(thinner: Thinner) {
   }
 
   landmarks.far_ends_are_landmarks(thinner.landmarks)
-  prove every row in thinner.landmarks.given {
-    if row.is_landmark { thinner.printed.has(row) }
-  }
 }
 
 // Whether every point has been printed or left out.

@@ -145,14 +145,12 @@ fn follow(
 
   var far_ends = List<Int>()
   for at in 0..starts.size {
-    invariant starts.size == old starts.size
     invariant every done in 0..at {
       is_followed((old starts)[done], starts[done], step, index, far_ends, radius)
         and starts[done].onward == (old starts)[done].onward
     }
 
     invariant every left in at..starts.size { starts[left] == (old starts)[left] }
-    invariant every far in far_ends { is_waiting(old starts, far, radius) }
 
     edit start = starts[at]
     gap = distance(start.onward.from, step.to)

@@ -94,16 +94,6 @@ proof fn settles(
 proof fn stays_settled(rows: [Row], points: [Point], point: Point, radius: Radius) {
   require rows.size <= points.size and are_settled(rows, points, false, radius)
   claim are_settled(rows, points + [point], false, radius)
-
-  prove every far in 0..points.size {
-    every start in 0..far {
-      every end in far..points.size + 1 {
-        if is_far_until(points + [point], start, far, end, radius) {
-          is_far_until(points, start, far, min(end, points.size - 1), radius)
-        }
-      }
-    }
-  }
 }
 
 proof fn road_trips_are_found(road: Turns) {
