@@ -91,3 +91,10 @@ Boxes
 Spacing
 - `--spacing` is given to the millimeter, like `--radius`, and distances are rounded to that.
 - The spacing is measured from a trip's far end once that's printed, as from any other row.
+- A trip from the open road is measured from each point of its way in that the way back is nearest
+  to. So a hooked driveway keeps its corner and its tip, and a loop may keep a few points.
+- A hairpin is a trip, and so is backing up by more than the radius, or by over half of it if the
+  fixes are sparse. Of points that are equally far, the first is the far end.
+- Driving a loop again in the same direction keeps two or three points a lap.
+- A second trip from a stop, with no new stop between, counts as one from the open road unless it
+  goes farther than the first.

@@ -32,6 +32,7 @@ stop spans such a gap. Rejections and a summary go to standard error:
 | `--min-stop TIME` | 10s | The shortest wait that counts as a stop. |
 | `--max-speed KMH` | 120 | A faster step is a jump. |
 | `--lookahead N` | 30 | How many later fixes help to judge each one. |
+| `--spacing METERS` | | Leave out travel that's closer than this to the last row. Not with `--boxes`. |
 | `--boxes FILE` | | A list of mailboxes to report on, in place of the track. |
 | `--reach METERS` | 20 | How far from a box the van may be. It needs `--boxes`. |
 
@@ -42,6 +43,39 @@ written, and otherwise with 0.
 With the defaults, a million fixes take one to four seconds, in memory that doesn't grow with the
 track. Each fix costs in proportion to `--lookahead`, and a stop on a bending road up to its square.
 So a day's 20,000 fixes take 0.3 to 2 seconds with `--lookahead 1000`, and up to about 6 with 3000.
+
+## Fewer points, for a map
+With `--spacing`, a travel point is left out if it's less than that far, in a straight line, from
+where the last printed row is drawn. These are printed however close they are:
+- every stop
+- the first and last points of each segment
+- the far end of each trip out and back, so that a driveway doesn't vanish from the map
+
+A row that's printed doesn't change, so `distance_m` is still the full track's. Standard error and
+the exit code don't change either, and the summary counts the travel that was left out.
+
+    tmp/tidy-track examples/mailbox.csv --spacing 100
+
+    kind,arrival,departure,lat,lon,fixes,distance_m,segment
+    travel,2027-01-07T09:00:00Z,2027-01-07T09:00:00Z,45.0000000,-93.0015000,1,0.0,1
+    stop,2027-01-07T09:00:10Z,2027-01-07T09:00:30Z,45.0000000,-93.0000000,4,118.3,1
+    travel,2027-01-07T09:00:40Z,2027-01-07T09:00:40Z,45.0005000,-93.0000000,1,173.8,1
+    travel,2027-01-07T09:00:55Z,2027-01-07T09:00:55Z,45.0000000,-92.9993000,1,284.6,1
+
+The third row is only 56 m from the stop, but it's where the van turned round. A trip goes beyond
+`--radius` of a stop, or of a point on the open road, and comes back there. Only the way back shows
+that, so after a turn, rows can wait for a *window* of later points: ten lookaheads, and at least
+300. On a straight road they wait for one. The limits are:
+- **A trip from a stop** can have any shape or length. If the van hasn't come back or gone farther
+  within the window, the far point is printed anyway.
+- **A trip from the open road** has to meet its way in within the window, counted from the point
+  that it comes back to. A dead end of any length does so just after the turn. A longer loop, or a
+  longer wait that's under `--min-stop`, can lose its far end, and a larger `--lookahead` keeps it.
+- **Fixes can be too sparse to show a trip,** if no point of one way is within the radius of the
+  other. A short driveway can look like a bend when they're ten seconds apart.
+
+A million fixes take two to three seconds on a route with stops, and up to about seven if they're
+all travel. Memory doesn't grow with the track. Each point costs in proportion to the window.
 
 ## Which boxes were served
 `--boxes` names a CSV list with the columns `box`, `lat` and `lon`, which is read as a track is.
@@ -143,9 +177,9 @@ rejected is lost.
 
 Counting
 - Each fix gets one verdict, and each accepted one is in exactly one point, in order.
-- Without `--boxes`, each point is printed once. The summary's total is the number of rows, readable
-  or not, and its travel, stop and rejected counts add up to that. They agree with the track's
-  points, and with the rejections that were printed.
+- Without `--boxes` or `--spacing`, each point is printed once. The summary's total is always the
+  number of rows, readable or not, and its travel, stop and rejected counts add up to that. They
+  agree with the track's points, and with the rejections that were printed.
 - The distance at each point is the length of the straight lines from point to point up to there,
   leaving out those between segments.
 - Two points that are more than 24 hours apart, with none between, are in different segments. So
@@ -185,6 +219,18 @@ Jumps
 - The first run of more than `--lookahead` fixes that are out of order is found, with its first
   line, and none is found if there's none. Warning of it is only tested.
 
+Spacing
+- Each printed row is a point of the full track, with that track's distance, and they come in order.
+- Every stop is printed, and so are the first and last points of each segment. A point is only left
+  out if it's less than the spacing from the last printed row.
+- **From a stop.** Take a point beyond the radius of the last stop before it, and farther from that
+  stop's center than any since. It's printed if the track then gets back inside that radius, or to a
+  stop whose circle meets it, without going farther or starting a segment.
+- **From the open road.** Say that the track leaves a point, goes beyond its radius, and is back
+  inside it within the window and the segment. Say too that it's then heading at least 90 degrees
+  from the way that it left, and is no nearer to another point of the way out, or to the one before.
+  The first of the farthest points in between is printed.
+
 Boxes
 - The report has one row for each box that was read, in order, and then one for each stop that
   serves none, in order. Nothing else goes to standard output.
@@ -198,6 +244,9 @@ Boxes
   formula. That no detour is shorter is tested too, and "within twice the radius" rests on it.
 - Whether a box is within reach of a point or a leg. That's compared with the distance, with a
   triangle's height, and with the plain rules on a flat map.
+- That `--spacing` prints no other point that's too close, and that it finds a trip whose fixes are
+  sparse, or that rejoins the road in the same direction. So is telling two directions apart.
+- That `--spacing` works on a live feed, and leaves standard error and the exit code alone.
 - Reading the list, using `--reach`, and writing the report's rows and its summary as text.
 - Trips from the open road that turn inside one stop's circle, or whose fixes are too sparse to come
   within the radius of the way in. Whole trips of many shapes and speeds are also generated.
