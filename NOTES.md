@@ -95,6 +95,7 @@ Spacing
   to. So a hooked driveway keeps its corner and its tip, and a loop may keep a few points.
 - A hairpin is a trip, and so is backing up by more than the radius, or by over half of it if the
   fixes are sparse. Of points that are equally far, the first is the far end.
-- Driving a loop again in the same direction keeps two or three points a lap.
+- A loop that rejoins its way in while going the same way is measured just from where it first
+  does, or from the start of that leg. Driving it again keeps two or three points a lap.
 - A second trip from a stop, with no new stop between, counts as one from the open road unless it
   goes farther than the first.

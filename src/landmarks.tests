@@ -113,6 +113,13 @@ test "sparse fixes needn't come close, if a leg of either way does" {
   expect turns_in(way.reversed()) == [(0, 200)]
 }
 
+test "a loop keeps a far end although it rejoins the road in the same direction" {
+  way = [(-40, 0), (0, 0), (40, 0), (50, 50), (0, 90), (-30, 40), (-20, 12), (0, 0), (80, 0)]
+
+  // It first meets the leg from (-40, 0), so it's measured from there.
+  expect turns_in(way) == [(50, 50)]
+}
+
 test "laps of a block keep some corners, and not every point" {
   lap = [(40, 0), (40, 40), (0, 40), (0, 0)]
   expect turns_in(crawl([(0, 0)] + lap + lap + lap))
