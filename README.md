@@ -172,8 +172,8 @@ In those cases the track still passes within twice the radius of the far end.
 
 ## What's proved
 These hold for any input and options, unless the program panics or its input or output fails. Those
-about stops and trips cover the fixes that were accepted, so a porch whose fixes are wrongly
-rejected is lost.
+under Stops and Trips are about the full track, and cover the fixes that were accepted. So a porch
+whose fixes are wrongly rejected is lost.
 
 Counting
 - Each fix gets one verdict, and each accepted one is in exactly one point, in order.
@@ -191,21 +191,21 @@ Stops
   other accepted fix comes out as travel, where it was.
 - No stop spans a gap of more than 24 hours.
 - A stop's center is one of its own fixes, and so is the place where it's drawn.
-- A stop comes out by the time that ten lookaheads of accepted fixes have followed it.
+- A stop is settled by the time that ten lookaheads of accepted fixes have followed it. With
+  `--spacing`, it can be printed much later.
 
 Trips
-- **From a stop, over the whole track.** Take any accepted fix beyond the radius of the last stop
-  before it. If the van gets back inside that radius without going farther or starting a segment,
-  then by that fix's point the track has been at least as far from the stop. The fix may be travel,
-  in a stop of its own, or in the stop that ends the trip. A return within the fix's own stop
-  doesn't count if it may be jitter (as above), or if the van had already parked at the first
-  stop again. If the fix is in a stop and is the farthest yet, and the van leaves that stop to get
-  back, the stop is drawn at its farthest fix. The way back can have any shape or length.
-- **From the open road, for each stop as it's drawn.** Say that one of the segment's last
-  `--lookahead` points is outside the stop's circle, and the van gets back within the radius of that
-  point in `--lookahead` fixes. If nothing in between is farther than the stop or starts a segment,
-  the stop is drawn at its farthest fix from a point on the way in, and the way out comes at least
-  as close to that one. This doesn't hold where the stop before comes first.
+- **From a stop.** If the van goes beyond a stop's radius and comes back inside it, in one segment,
+  the track gets at least as far from that stop as the van did. The trip can have any shape or
+  length, but isn't covered if another stop ends before its farthest fix.
+  - If the farthest fix is in a stop, and the van leaves that stop to get back, the stop is drawn at
+    that fix. That needn't be where the van waited.
+  - A neighbor's scribble is no return, as above. A trip also isn't covered if it begins and ends
+    within a second stop at the same place.
+- **From the open road, with a stop at the far end.** That stop is drawn at its farthest fix, as seen
+  from a point on the way in that the way back comes within the radius of. The trip has to start
+  outside the stop's circle and get back in one segment, within `--lookahead` points before the stop
+  and `--lookahead` fixes after it. This doesn't hold where the stop before comes first, as above.
 
 Jumps
 - Within a segment, each accepted fix is a believable step from the one before.
@@ -223,18 +223,20 @@ Spacing
 - Each printed row is a point of the full track, with that track's distance, and they come in order.
 - Every stop is printed, and so are the first and last points of each segment. A point is only left
   out if it's less than the spacing from the last printed row.
-- **From a stop.** Take a point beyond the radius of the last stop before it, and farther from that
-  stop's center than any since. It's printed if the track then gets back inside that radius, or to a
-  stop whose circle meets it, without going farther or starting a segment.
-- **From the open road.** Say that the track leaves a point, goes beyond its radius, and is back
-  inside it within the window and the segment. Say too that it's then heading at least 90 degrees
-  from the way that it left, and is no nearer to another point of the way out, or to the one before.
-  The first of the farthest points in between is printed.
+- **A trip from a stop keeps its far end,** if that's beyond the radius and the track comes back in
+  the same segment, with no other stop on the way to the far end. Coming back means getting inside
+  the stop's circle, or making a stop whose circle meets it.
+- **A trip from the open road keeps its far end in the plain case.** The track goes beyond the radius
+  of a point, and is back inside it within the window and the segment. Two more things must be true
+  as it gets back, and without them a trip can be lost (REVIEWS.md has examples):
+  - It's heading at least 90 degrees from the way that it left. A loop may not be.
+  - It's no nearer to the point before that one, or to any between that one and the far end. So a
+    driveway may have to be longer than the radius by a step between fixes.
 
 Boxes
 - The report has one row for each box that was read, in order, and then one for each stop that
   serves none, in order. Nothing else goes to standard output.
-- Its seconds add up to exactly the lengths of the track's stops.
+- Its seconds add up to exactly the lengths of the track's stops, each rounded down to a second.
 - Each row's status, visits, seconds, arrival and distance follow the rules above. They come from
   just the cleaned track's points and the legs within a segment, so a rejected fix serves and passes
   nothing. Whether a box is within reach of a given point or leg is only tested.
@@ -244,8 +246,9 @@ Boxes
   formula. That no detour is shorter is tested too, and "within twice the radius" rests on it.
 - Whether a box is within reach of a point or a leg. That's compared with the distance, with a
   triangle's height, and with the plain rules on a flat map.
-- That `--spacing` prints no other point that's too close, and that it finds a trip whose fixes are
-  sparse, or that rejoins the road in the same direction. So is telling two directions apart.
+- That `--spacing` prints no other point that's too close, and that it keeps the far end of any
+  other trip, such as one with sparse fixes. Both fail in some cases, which REVIEWS.md gives.
+- Telling whether two headings are 90 degrees apart.
 - That `--spacing` works on a live feed, and leaves standard error and the exit code alone.
 - Reading the list, using `--reach`, and writing the report's rows and its summary as text.
 - Trips from the open road that turn inside one stop's circle, or whose fixes are too sparse to come
