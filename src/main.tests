@@ -1,6 +1,7 @@
 // These tests run the real main on a simulated machine.
 import time
 import server/scenarios { CommandResult, run_command, start_command, write_file }
+import ./drives
 
 const two_fixes = "time,lat,lon\n2027-01-07T09:00:00Z,45,-93\n2027-01-07T09:00:10Z,45.001,-93\n"
 const mailbox: [u8] = embed "../examples/mailbox.csv"
@@ -1050,5 +1051,51 @@ test "--radius says how far a trip has to go for that" with scenarios {
   with_tool(() => {
     run = run_command("--spacing 100 --radius {radius}", input: "time,lat,lon\n{rows}")
     expect run.stdout.contains("45.0002000") == is_kept
+  })
+}
+
+// The rows of a drive that starts `east` meters from 45°N 93°W. Each leg has a number of fixes, and
+// then the seconds, the meters east and the meters north that lead to each.
+fn drive(legs: [(Int, Int, Int, Int)], east: Int = 0, start: Str = "2027-01-07T09:00:00Z") -> Text {
+  var rows = List<Text>(), now = moment(start), x = east, y = 0
+  for (count, seconds, step_east, step_north) in [(1, 0, 0, 0)] + legs {
+    for _ in 0..count {
+      now += Duration.from_seconds(seconds)
+      x += step_east
+      y += step_north
+      at = drives.place(F64(x), F64(y))
+      rows.push("{now},{at.latitude},{at.longitude}")
+    }
+  }
+
+  rows.join("\n")
+}
+
+test "a bad fix that comes soon after a good one doesn't cost the stops before it" with scenarios {
+  (lookahead, start, lead, bad_east, bad_north, tail) =
+    each((30, "09:00:00", 0, -50, 0, 19), (60, "08:56:40", 20, -40, 60, 39))
+  legs = [
+    (lead + 3, 10, 100, 0),
+    (3, 10, 0, 0),
+    (2, 10, 0, 50),
+    (3, 10, 0, 0),
+    (2, 10, 0, -50),
+    (3, 10, 100, 0),
+    (1, 1, bad_east, bad_north),
+    (1, 9, 100 - bad_east, -bad_north),
+    (tail, 10, 100, 0),
+  ]
+  expected = """
+    Road,served,1,30,2027-01-07T09:00:30Z,{100 * lead + 300}.0,44.9999550,-92.9961952
+    Porch,served,1,30,2027-01-07T09:01:20Z,{100 * lead + 400}.0,45.0009718,-92.9961952
+    """
+  list = "box,lat,lon\nRoad,44.9999550,-92.9961952\nPorch,45.0009718,-92.9961952"
+  rows = drive(legs, -100 * lead, "2027-01-07T{start}Z")
+  with_tool(() => {
+    write_file("boxes.csv", list)
+    run = run_command("--boxes boxes.csv --lookahead {lookahead}", input: "time,lat,lon\n{rows}")
+    expect run.exit_code == 0 and run.stdout == "{boxes_header}{expected}\n"
+    expect run.stderr.count("an impossible jump") == 1
+    expect run.stderr.ends_with("2 boxes: 2 served, 0 passed, 0 missed; 0 unlisted stops\n")
   })
 }
