@@ -55,6 +55,20 @@ spec fn is_smooth(last: Fix?, ahead: [Fix], max_speed: Speed) -> Bool {
   }
 }
 
+// Whether the fixes are in order, and every step is believable once at most one is left out.
+spec fn is_smooth_but_for_one(last: Fix?, ahead: [Fix], max_speed: Speed) -> Bool {
+  (every i in 1..ahead.size { ahead[i - 1].time < ahead[i].time })
+    and any bad in 0..ahead.size + 1 { is_smooth_without(last, ahead, bad, max_speed) }
+}
+
+spec fn is_smooth_without(last: Fix?, ahead: [Fix], bad: Int, max_speed: Speed) -> Bool {
+  every i in 0..ahead.size {
+    before = if i - 1 == bad { i - 2 } else { i - 1 }
+    from = if before >= 0 { ahead.get(before) } else { last }
+    i == bad or from is not some(fix) or could_drive(fix, ahead[i], max_speed)
+  }
+}
+
 // The fixes that are later than all before them.
 spec fn on_time(fixes: [Fix]) -> [Fix] {
   last = fixes.last() else return []
@@ -112,9 +126,8 @@ pub type Screen {
   pub readonly has_ended: ProofOnly<Bool> = proof_only(false),
 }
   claim @last == @accepted.last()
-  claim if @verdicts.last() is some(:accepted(fix)) {
-    @last == fix and @leap is none and @way_back is none
-  }
+  claim if @verdicts.last() is some(:accepted(fix)) { @last == fix }
+  claim @verdicts.last() is some(:rejected(_, _)) or (@leap is none and @way_back is none)
 
   // Until the input ends, no fix is judged without a full lookahead.
   claim @verdicts.size <= @pushed.size and @ahead == @pushed[@verdicts.size..]
@@ -215,6 +228,21 @@ pub fn Screen.next(edit self, has_ended: Bool) -> Verdict? {
   claim if result is some(verdict) and is_smooth(old @last, old @ahead, @max_speed) {
     verdict is :accepted(fix)
       and (old @last is not some(last) or fix.segment == last.segment or fix.time - last.time > 24h)
+  }
+
+  // One bad place costs one fix. A rejection leaves nothing impossible in sight, and until then
+  // there's still just the one to leave out, unless a leap or a new segment comes next.
+  claim if old @verdicts.last() is not some(:rejected(_, _))
+      and is_smooth_but_for_one(old @last, old @ahead, @max_speed) {
+    match result {
+      some(:rejected(_, _)) => is_smooth(@last, @ahead, @max_speed)
+      some(:accepted(fix)) => is_smooth_but_for_one(fix, @ahead, @max_speed)
+        or has_settled_away(fix, @ahead, @lookahead, @max_speed)
+        or any back in 0..@ahead.size {
+          is_leap_and_back(fix, @ahead[..back + 1], @radius, @max_speed)
+        }
+      none => true
+    }
   }
 
   @has_ended = proof_only(@has_ended or has_ended)

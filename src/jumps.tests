@@ -1,3 +1,5 @@
+import math { tau }
+import random
 import ./drives { along, place, timed }
 
 // Screens a whole track at up to 120 km/h, or 33.3 m/s.
@@ -334,6 +336,54 @@ test "one fix that's off by any amount costs none of those before it on a straig
   glitch = track.size - 60 + lead
   track[glitch].place = place(F64(pace * lead + east), F64(north))
   expect rejections(track).all(((line, _)) => line >= glitch)
+}
+
+// A believable drive, whose fixes come from a fifth of a second to a minute apart. It sometimes
+// turns, and may keep close to the limit, where a fix that lags takes longest to catch up from.
+fn uneven_drive(size: Size, edit rng: random.Rng) -> List<Fix> {
+  intervals = List.filled_by(3, _ => [200ms, 1s, 1s, 3s, 10s, 1m][rng.below(6)])
+  speeds = List.filled_by(2, _ => [0.0, 5.0, 15.0, 28.0, 32.0, 33.0][rng.below(6)])
+  var east = 0.0, north = 0.0, heading = 0.0, time = Moment.from_seconds(0), track = List<Fix>()
+  for line in 0..size {
+    interval = intervals[if rng.below(4) == 0 { rng.below(3) } else { 0 }]
+    length = speeds[rng.below(2)] * interval.float_seconds()
+    if rng.below(10) == 0 { heading = tau * rng.float() }
+
+    // The map is only flat nearby.
+    if east.hypot(north) > 5000.0 { heading = (-north).atan2(-east) }
+    east += length * heading.cos()
+    north += length * heading.sin()
+    time += interval
+    track.push(Fix { line, time, place: place(east, north) })
+  }
+
+  track
+}
+
+// A fix that's off from this one, by a little or a lot, in its place, its time or both.
+fn spoiled(fix: Fix, edit rng: random.Rng) -> Fix {
+  degrees = [0, 3000, 10_000, 300_000][rng.below(4)]
+  millis = [0, 1000, 5000, 100_000][rng.below(4)]
+  latitude = fix.place.latitude + geo.Degrees.units(rng.between(-degrees, degrees))
+  longitude = fix.place.longitude + geo.Degrees.units(rng.between(-degrees, degrees))
+  time = fix.time + Duration.from_ms(rng.between(-millis, millis))
+  Fix { ..fix, time, place: geo.Place(latitude, longitude) }
+}
+
+test "one bad fix costs at most two, or one if it's in order, however unevenly they come" (
+  seed: u16,
+) {
+  var rng = random.new(seed)
+  for lookahead in [2, 3, 5, 10, 30, 30, 60] {
+    var track = uneven_drive(rng.between(3, 3 * lookahead), edit rng)
+    bad = rng.below(track.size)
+    track[bad] = spoiled(track[bad], edit rng)
+    if rng.below(2) == 0 and bad > 0 { track[bad].time = track[bad - 1].time + 1s }
+    lost = rejections(track, lookahead)
+    is_in_order = without_late_fixes(track).size == track.size
+    expect lost.size <= if is_in_order { 1 } else { 2 }
+    expect lost.all(((line, _)) => (line - bad).abs() <= 1)
+  }
 }
 
 test "fixes that are sent again cost only the copies" {
