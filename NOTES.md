@@ -22,6 +22,8 @@
 10. With `--spacing`, every printed row is a row of the full track, unchanged and in order. No stop
     is left out, and nor is the first or last point of a segment.
 11. `--spacing` has no effect on how the track is cleaned, on standard error or on the exit code.
+12. One bad fix among good ones costs at most two fixes, however unevenly they come. Where the good
+    ones are also a leap out and back, rule 4 comes first.
 
 ## Other rules
 Input
@@ -42,12 +44,17 @@ Bad readings
 - A fix that can be reached is still rejected if it starts the track, follows a gap or continues a
   leap, and a longer run of fixes in the lookahead contradicts it. That run doesn't count if as many
   of the lookahead's fixes fit the track without it, as they do when it's a leap that comes back.
+- Nor does it count if leaving out one end of the step to it would make that step believable, unless
+  the fix is that end or continues a leap.
 - So part of a leap that isn't out and back can be believed, at the cost of the good fixes just
   after it, if it lasts over half the lookahead, or if another leap, a gap or the end of the input
   follows within a few fixes.
 - And the good fixes since a start or a gap can be lost, if they're under half the lookahead and end
-  in bad ones that can be reached. That takes several that are off or dated a little ahead, or one
-  that strays outward as the van heads back to where the gap began. It looks like a leap that ends.
+  in several bad ones that can be reached, or are dated a little ahead. It looks like a leap that
+  ends.
+- A fix that can be reached is also rejected if it would cost the next two, and leaving it out makes
+  every step of its lookahead believable. It stays if a leap out and back or a new segment follows
+  it, so it waits for the next fix's lookahead too.
 - A row that's sent twice in a row doesn't end a leap out and back. It counts toward its length, and
   is rejected with it. Any other step back in time makes it another kind of leap, unless it's to a
   fix that's inside the radius and later than the one that the leap left. So does driving back

@@ -120,6 +120,11 @@ A million fixes with 1,000 boxes take about two seconds, or up to about eight if
 to every leg. Memory grows with the list and the unlisted stops, but not with the fixes.
 
 ## Bad readings
+If leaving out one fix would make every step believable, for a lookahead on each side of it, at most
+two fixes are rejected, however unevenly they come. Either end of the impossible step may be blamed.
+Two bad fixes within about a lookahead of each other can look like the ends of a leap, and cost the
+fixes between them.
+
 In a *leap out and back*, the tracker leaves an accepted fix by an impossible step, stays away for
 at most `--lookahead` fixes with only believable steps among them, and comes back within `--radius`
 of that fix by another impossible step. Every fix in between is rejected as a jump, and the one that
@@ -214,6 +219,10 @@ Jumps
   fixes, and over a third of the lookahead.
 - A fix is never rejected if every step up to it and through its lookahead is believable, however
   long the gaps.
+- One bad place costs one fix. Say that the fix before wasn't rejected, the times in sight are in
+  order, and leaving out one fix would make every step in sight believable. Then a fix is only
+  rejected if it's such a one. If it's accepted, there's still at most one to leave out, unless a
+  leap out and back or a new segment comes next.
 - Every fix of a leap out and back is rejected as a jump, if its first comes right after the
   accepted one. The fix that comes back isn't, if it can be reached from that one.
 - The first run of more than `--lookahead` fixes that are out of order is found, with its first
@@ -258,6 +267,7 @@ Boxes
 - That the bad end of a jump, or of a step back in time, is the one rejected. Leaps, glitches and
   spells of a wrong clock are generated. So are misdated rows at the end, runs that the van couldn't
   have reached, and leaps that tie with the good fixes.
+- That a fix with a bad time costs at most two.
 - That a leap out and back is still found if a row that's out of order comes just before it.
 - Reading the options and a row's cells, writing a point, the warning or the summary as text, and
   the exit code.

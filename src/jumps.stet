@@ -2,6 +2,8 @@
 //
 // An impossible step shows that one of its ends is wrong, but not which. Always blaming the later
 // end would let one bad fix condemn the good ones after it, so each fix waits for a few more.
+part proofs/jumps
+
 import ./fixes { Fix, is_long_gap }
 import ./geo { Meters }
 import ./rest { Radius }
@@ -55,9 +57,15 @@ spec fn is_smooth(last: Fix?, ahead: [Fix], max_speed: Speed) -> Bool {
   }
 }
 
+spec fn is_in_order(fixes: [Fix]) -> Bool {
+  every j in 0..fixes.size {
+    every i in 0..j { fixes[i].time < fixes[j].time }
+  }
+}
+
 // Whether the fixes are in order, and every step is believable once at most one is left out.
 spec fn is_smooth_but_for_one(last: Fix?, ahead: [Fix], max_speed: Speed) -> Bool {
-  (every i in 1..ahead.size { ahead[i - 1].time < ahead[i].time })
+  is_in_order(ahead)
     and any bad in 0..ahead.size + 1 { is_smooth_without(last, ahead, bad, max_speed) }
 }
 
@@ -173,6 +181,16 @@ pub type Screen {
     index < @ahead.size and not could_drive(@ahead[index - 1], @ahead[index], @max_speed)
   }
 
+// Whether at most one of the fixes after `fix` is bad, or else they leap out and back from it, or
+// start a new segment.
+spec fn Screen.may_follow(self, fix: Fix, later: [Fix]) -> Bool {
+  is_smooth_but_for_one(fix, later, @max_speed)
+    or has_settled_away(fix, later, @lookahead, @max_speed)
+    or any back in 0..later.size {
+      is_leap_and_back(fix, later[..back + 1], @radius, @max_speed)
+    }
+}
+
 pub fn Screen.new(radius: Radius, max_speed: Speed, lookahead: Lookahead) -> Screen {
   Screen { radius, max_speed, lookahead }
 }
@@ -184,10 +202,13 @@ pub fn Screen.push(edit self, fix: Fix) {
   @pushed = proof_only(@pushed + [fix])
 }
 
-// Judges the oldest fix, once its lookahead is full or the input has ended.
+// Judges the oldest fix, once its lookahead is full or the input has ended. If it's the odd one
+// out, the lookahead of the fix after it has to be full too.
 pub fn Screen.next(edit self, has_ended: Bool) -> Verdict? {
   // Each fix gets one verdict, in order.
-  claim (result is none) == (old @ahead.size <= if has_ended { 0 } else { @lookahead })
+  claim (result is none)
+    == (old @ahead.size <= if has_ended { 0 } else { @lookahead }
+      or (not has_ended and (old self).needs_more()))
   claim @ahead == if result is none { old @ahead } else { (old @ahead)[1..] }
   claim if result is some(verdict) {
     Fix { ..(old @ahead)[0], segment: verdict.fix().segment } == verdict.fix()
@@ -236,18 +257,15 @@ pub fn Screen.next(edit self, has_ended: Bool) -> Verdict? {
       and is_smooth_but_for_one(old @last, old @ahead, @max_speed) {
     match result {
       some(:rejected(_, _)) => is_smooth(@last, @ahead, @max_speed)
-      some(:accepted(fix)) => is_smooth_but_for_one(fix, @ahead, @max_speed)
-        or has_settled_away(fix, @ahead, @lookahead, @max_speed)
-        or any back in 0..@ahead.size {
-          is_leap_and_back(fix, @ahead[..back + 1], @radius, @max_speed)
-        }
+      some(:accepted(_)) => (old self).may_follow((old @ahead)[0], @ahead)
       none => true
     }
   }
 
   @has_ended = proof_only(@has_ended or has_ended)
   if @ahead.size <= if has_ended { 0 } else { @lookahead } { return none }
-  way_back = @way_back else @find_way_back()
+  if not has_ended and @needs_more() { return none }
+  way_back = @way_back else @leap_out()
   objection = @objection(way_back)
   var fix = @ahead.remove(0)
   @way_back = if way_back is some(index) and index > 0 { index - 1 } else { none }
@@ -271,28 +289,25 @@ pub fn Screen.next(edit self, has_ended: Bool) -> Verdict? {
 
 // If the oldest fix begins a leap out and back, returns the index of the fix that comes back. This
 // is only asked as the tracker leaves, since the tail of a longer leap would look the same.
-fn Screen.find_way_back(self) -> Size? {
-  require @ahead.size > 0
-  claim if result is some(back) { 0 < back < @ahead.size }
-  claim every back in 0..@ahead.size {
-    (result == back)
-      == (@leap is none
-        and @last is some(home)
-        and is_leap_and_back(home, @ahead[..back + 1], @radius, @max_speed))
+fn Screen.leap_out(self) -> Size? {
+  if @leap is none { @find_way_back(try @last, @ahead) } else { none }
+}
+
+// If the fixes begin with a leap out and back from `home`, returns the index of the one that's
+// back.
+fn Screen.find_way_back(self, home: Fix, fixes: [Fix]) -> Size? {
+  claim if result is some(back) { 0 < back < fixes.size }
+  claim every back in 0..fixes.size {
+    (result == back) == is_leap_and_back(home, fixes[..back + 1], @radius, @max_speed)
   }
 
-  home = try @last
-  first = @ahead[0]
-  if @leap is not none or first.time <= home.time or is_believable(home, first, @max_speed) {
-    return none
-  }
-
-  for i in 1..@ahead.size {
-    from = @ahead[i - 1]
-    to = @ahead[i]
+  first = try fixes.first()
+  if first.time <= home.time or is_believable(home, first, @max_speed) { return none }
+  for i in 1..fixes.size {
+    from = fixes[i - 1]
+    to = fixes[i]
     is_home = geo.distance(home.place, to.place) <= @radius
-    is_repeated = from.time == to.time and from.place == to.place
-    if not is_repeated and not is_believable(from, to, @max_speed) {
+    if not is_repeat(from, to) and not is_believable(from, to, @max_speed) {
       return if is_home and home.time < to.time { i } else { none }
     }
 
@@ -303,31 +318,89 @@ fn Screen.find_way_back(self) -> Size? {
   none
 }
 
+fn is_repeat(first: Fix, second: Fix) -> Bool {
+  first.time == second.time and first.place == second.place
+}
+
 // The reason to reject the oldest fix, if there is one.
 fn Screen.objection(self, way_back: Size?) -> Reason? {
   require @ahead.size > 0
+  claim if @leap is none and way_back is none and is_smooth_but_for_one(@last, @ahead, @max_speed) {
+    if result is none {
+      @may_follow(@ahead[0], @ahead[1..])
+    } else {
+      is_smooth(@last, @ahead[1..], @max_speed)
+    }
+  }
 
   if way_back is some(index) and index > 0 { return :jump }
   fix = @ahead[0]
   if @last is some(last) {
     if fix.time <= last.time { return :out_of_order }
-    if not is_believable(last, fix, @max_speed) and not @has_moved_from(last) { return :jump }
+    if not is_believable(last, fix, @max_speed) and not @has_moved_from(last, @ahead) {
+      return :jump
+    }
   }
 
   if run_size(@ahead, @max_speed) == @ahead.size { return none }
   if @has_fast_clock() { return :out_of_order }
 
   // The gap that a leap leaves mustn't put the fix that comes back from it in doubt.
-  if way_back is none and @is_stray(without_late_fixes(@ahead)) { :jump } else { none }
+  if way_back is not none { return none }
+  if @is_stray(without_late_fixes(@ahead)) { return :jump }
+  if not @is_odd_one_out() { return none }
+
+  // It stays if the step after it begins a leap out and back, or a new segment.
+  later = @later()
+  if later[0].time < fix.time { return :out_of_order }
+  starts_segment = fix.time < later[0].time and @has_moved_from(fix, later)
+  if starts_segment or @find_way_back(fix, later) is not none { none } else { :jump }
 }
+
+// The fixes after the oldest one and its copies.
+fn Screen.later(self) -> [Fix] {
+  claim if @ahead.size > 0 and is_in_order(@ahead) { result == @ahead[1..] }
+
+  @ahead[@ahead.find_where(fix => not is_repeat(@ahead[0], fix)) else @ahead.size..]
+}
+
+// Whether the oldest fix can be reached, but would cost at least the next two, where leaving it out
+// would make every step believable. One that lags at speed does that.
+fn Screen.is_odd_one_out(self) -> Bool {
+  require @ahead.size > 0
+  claim if is_in_order(@ahead) and result {
+    @ahead.size > 2
+      and not could_drive(@ahead[0], @ahead[1], @max_speed)
+      and not could_drive(@ahead[0], @ahead[2], @max_speed)
+  }
+
+  claim if is_smooth_but_for_one(@last, @ahead, @max_speed) and not result {
+    is_smooth_but_for_one(@ahead[0], @ahead[1..], @max_speed)
+      or (@last is some(last) and not could_drive(last, @ahead[0], @max_speed))
+  }
+
+  proof odd_or_spared(@last, @ahead, @max_speed)
+  fix = @ahead[0]
+  later = @later().first_items(@lookahead)
+  if later.is_empty() or is_believable(fix, later[0], @max_speed) { return false }
+  others = without_late_fixes(later)
+  others.size >= 2
+    and not is_believable(fix, others[1], @max_speed)
+    and run_size(others, @max_speed) == others.size
+    and (@last is not some(last)
+      or (is_believable(last, fix, @max_speed) and is_believable(last, later[0], @max_speed)))
+}
+
+// The last good fix before a leap can look like the odd one out, until the leap's end is in sight.
+fn Screen.needs_more(self) -> Bool { @later().size <= @lookahead and @is_odd_one_out() }
 
 // Whether the tracker has settled somewhere else, with no way back in sight. Without this, one long
 // stretch of bad fixes could condemn the rest of the day.
-fn Screen.has_moved_from(self, last: Fix) -> Bool {
-  claim result == has_settled_away(last, @ahead, @lookahead, @max_speed)
+fn Screen.has_moved_from(self, last: Fix, fixes: [Fix]) -> Bool {
+  claim result == has_settled_away(last, fixes, @lookahead, @max_speed)
 
-  not @ahead.any(fix => is_believable(last, fix, @max_speed))
-    and run_size(without_late_fixes(@ahead), @max_speed) > max(@lookahead / 3, 2)
+  not fixes.any(fix => is_believable(last, fix, @max_speed))
+    and run_size(without_late_fixes(fixes), @max_speed) > max(@lookahead / 3, 2)
 }
 
 // A run is a series of fixes with only believable steps. Returns the size of the first one.
@@ -346,6 +419,8 @@ fn run_size(fixes: [Fix], max_speed: Speed) -> Size {
 // Whether the first fix is dated in the future: believing it would put more fixes out of order than
 // there are in its own series of rising times.
 fn Screen.has_fast_clock(self) -> Bool {
+  claim if is_in_order(@ahead) { not result }
+
   time = @ahead[0].time
   var rising = 1
   while rising < @ahead.size and @ahead[rising - 1].time < @ahead[rising].time { rising += 1 }
@@ -370,6 +445,7 @@ fn would_exceed(series: [Fix], count: Int, end: Moment) -> Bool {
 // Repeated rows mustn't cut a run short, since they say nothing about where the vehicle was.
 fn without_late_fixes(fixes: [Fix]) -> List<Fix> {
   claim result == on_time(fixes)
+  claim if is_in_order(fixes) { result == fixes }
 
   var kept = List<Fix>()
   for i, fix in fixes {
@@ -388,6 +464,12 @@ fn without_late_fixes(fixes: [Fix]) -> List<Fix> {
 // that contradicts the fix's own to show it. That run may be a leap itself, so it also has to lead
 // on to more fixes than the fix's own does.
 fn Screen.is_stray(self, ahead: [Fix]) -> Bool {
+  claim every bad in 1..ahead.size + 1 {
+    if result and @leap is none and is_smooth_without(@last, ahead, bad, @max_speed) {
+      is_smooth(@last, ahead[1..], @max_speed)
+    }
+  }
+
   own_size = run_size(ahead, @max_speed)
   if own_size == ahead.size { return false }
   own_end = ahead[own_size - 1]
@@ -397,13 +479,16 @@ fn Screen.is_stray(self, ahead: [Fix]) -> Bool {
   sizes = longest_tracks(runs, @max_speed)
   for i, run in runs {
     is_longer = run.size > own_size and sizes[i] > sizes[0]
-    if is_longer and contradicts(@last, runs[0], run, @max_speed) { return true }
+    if is_longer and @contradicts(runs[0], run) { return true }
   }
 
   false
 }
 
 fn split_into_runs(fixes: [Fix], max_speed: Speed) -> List<[Fix]> {
+  claim every run in result { is_run_of(fixes, run, max_speed) }
+  claim if result.first() is some(run) { run == fixes[..run_size(fixes, max_speed)] }
+
   var runs = List<[Fix]>(), start = 0
   while start < fixes.size {
     end = start + run_size(fixes[start..], max_speed)
@@ -436,20 +521,24 @@ fn longest_tracks(runs: [[Fix]], max_speed: Speed) -> List<Int> {
 // starts the track, continues a leap, or is farther off than the usual time between fixes allows.
 fn Screen.is_in_doubt(self, fix: Fix, interval: Duration) -> Bool {
   last = @last else return true
-  (@leap is some(leap) and is_believable(leap, fix, @max_speed))
-    or not can_cover(geo.distance(last.place, fix.place), interval, @max_speed)
+  @continues_leap(fix) or not can_cover(geo.distance(last.place, fix.place), interval, @max_speed)
+}
+
+fn Screen.continues_leap(self, fix: Fix) -> Bool {
+  @leap is some(leap) and is_believable(leap, fix, @max_speed)
 }
 
 // Whether a run of two or more fixes can follow the last accepted one, but not the doubted run.
-fn contradicts(last: Fix?, doubted: [Fix], run: [Fix], max_speed: Speed) -> Bool {
+fn Screen.contradicts(self, doubted: [Fix], run: [Fix]) -> Bool {
   suspect = doubted[doubted.size - 1]
-  if is_believable(suspect, run[0], max_speed) { return false }
+  if is_believable(suspect, run[0], @max_speed) { return false }
 
-  // If the step is believable without one of its ends, that end may just be a small glitch.
-  is_far = not is_believable(suspect, run[1], max_speed)
-    and not (doubted.size > 1 and is_believable(doubted[doubted.size - 2], run[0], max_speed))
-  accepted = last else return is_far
-  comes_back =
-    geo.distance(accepted.place, run[0].place) < geo.distance(accepted.place, suspect.place)
-  is_believable(accepted, run[0], max_speed) and (is_far or comes_back)
+  // If the step is believable without one of its ends, that end may just be a small glitch. So it
+  // only tells against that end itself, or the tail of a leap, and only if it heads back.
+  is_far = not is_believable(suspect, run[1], @max_speed)
+    and not (doubted.size > 1 and is_believable(doubted[doubted.size - 2], run[0], @max_speed))
+  last = @last else return is_far
+  comes_back = (doubted.size == 1 or @continues_leap(doubted[0]))
+    and geo.distance(last.place, run[0].place) < geo.distance(last.place, suspect.place)
+  is_believable(last, run[0], @max_speed) and (is_far or comes_back)
 }

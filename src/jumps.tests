@@ -7,7 +7,7 @@ fn verdicts(track: [Fix], lookahead: Lookahead = 30, radius: Radius = 15) -> Lis
   var screen = Screen.new(radius, 120, lookahead), found = List<Verdict>()
   for fix in track {
     screen.push(fix)
-    if screen.next(has_ended: false) is some(verdict) { found.push(verdict) }
+    while screen.next(has_ended: false) is some(verdict) { found.push(verdict) }
   }
 
   while screen.next(has_ended: true) is some(verdict) { found.push(verdict) }
@@ -310,7 +310,7 @@ test "a small glitch on the road doesn't condemn the fixes after a gap" {
 
 test "nor those before it, if it can be reached and only the step after it is too fast" {
   lagging = along([0, 25, 50, 55, 100, 125, 150, 175, 200])
-  expect rejections(lagging) == [(4, :jump), (5, :jump)]
+  expect rejections(lagging) == [(3, :jump)]
 
   misdated =
     timed(List.filled_by(30, second => (if second == 3 { 8 } else { second }, 10 * second)))
@@ -384,6 +384,24 @@ test "one bad fix costs at most two, or one if it's in order, however unevenly t
     expect lost.size <= if is_in_order { 1 } else { 2 }
     expect lost.all(((line, _)) => (line - bad).abs() <= 1)
   }
+}
+
+test "a fix that lags at speed is rejected, and not those that take time to catch up from it" {
+  var track = along(List.filled_by(80, second => 30 * second))
+  track[40].place = track[39].place
+  expect rejections(track) == [(40, :jump)]
+
+  // A row that's sent twice in the lookahead doesn't hide that.
+  expect rejections(track[..51] + track[50..]) == [(40, :jump), (50, :out_of_order)]
+}
+
+test "the last fix before a leap of a whole lookahead isn't taken for one that lags" {
+  lookahead = each(2, 30)
+  home = List.filled(40, 0)
+  track = along(home + List.filled_by(lookahead, second => 62 + 32 * second) + home)
+  expect rejections(track, lookahead) == jumps_at(40, lookahead)
+  expect rejections(track[..40] + track[39..], lookahead)
+    == [(39, Reason.out_of_order)] + jumps_at(40, lookahead)
 }
 
 test "fixes that are sent again cost only the copies" {
