@@ -1099,3 +1099,37 @@ test "a bad fix that comes soon after a good one doesn't cost the stops before i
     expect run.stderr.ends_with("2 boxes: 2 served, 0 passed, 0 missed; 0 unlisted stops\n")
   })
 }
+
+test "--spacing keeps the tip of a driveway that's a little longer than the radius" with scenarios {
+  legs = [(14, 1, 11, 0), (1, 1, 3, 5), (2, 1, 0, 7), (2, 1, 0, -8), (1, 1, 7, -3), (14, 1, 11, 0)]
+  points = """
+    travel,2027-01-07T09:00:00Z,2027-01-07T09:00:00Z,45.0000000,-93.0000000,1,0.0,1
+    travel,2027-01-07T09:00:10Z,2027-01-07T09:00:10Z,45.0000000,-92.9986049,1,110.0,1
+    travel,2027-01-07T09:00:17Z,2027-01-07T09:00:17Z,45.0001710,-92.9980088,1,173.8,1
+    travel,2027-01-07T09:00:29Z,2027-01-07T09:00:29Z,45.0000000,-92.9966644,1,296.5,1
+    travel,2027-01-07T09:00:34Z,2027-01-07T09:00:34Z,45.0000000,-92.9959669,1,351.5,1
+    """
+  summary = "35 fixes: 35 travel, 0 in 0 stops, 0 rejected; 351.5 m"
+  expect_cleaned(drive(legs), points, summary, "--spacing 100")
+}
+
+test "and of one with a fix every three seconds" with scenarios {
+  legs = [
+    (8, 3, 35, 0),
+    (1, 3, 6, 12),
+    (1, 3, 0, 12),
+    (1, 3, 0, -17),
+    (1, 3, 24, -7),
+    (6, 3, 35, 0),
+  ]
+  points = """
+    travel,2027-01-07T09:00:00Z,2027-01-07T09:00:00Z,45.0000000,-93.0035512,1,0.0,1
+    travel,2027-01-07T09:00:09Z,2027-01-07T09:00:09Z,45.0000000,-93.0022195,1,105.0,1
+    travel,2027-01-07T09:00:18Z,2027-01-07T09:00:18Z,45.0000000,-93.0008878,1,210.0,1
+    travel,2027-01-07T09:00:30Z,2027-01-07T09:00:30Z,45.0002160,-92.9999239,1,305.4,1
+    travel,2027-01-07T09:00:45Z,2027-01-07T09:00:45Z,45.0000000,-92.9982878,1,452.4,1
+    travel,2027-01-07T09:00:54Z,2027-01-07T09:00:54Z,45.0000000,-92.9969561,1,557.4,1
+    """
+  summary = "19 fixes: 19 travel, 0 in 0 stops, 0 rejected; 557.4 m"
+  expect_cleaned(drive(legs, east: -280), points, summary, "--spacing 100")
+}
