@@ -83,6 +83,35 @@ test "a driveway from the open road keeps its far end, if that's beyond the radi
   expect turns_in(crawl([(-50, 0), (0, 0), (0, 14), (0, 0), (50, 0)])) == []
 }
 
+type Stride = Int where 1 <= it <= 40
+type Lean = Int where -10 <= it <= 10
+type Depth = Int where 16 <= it <= 25
+type Percent = Int where 0 <= it < 100
+
+// It leaves the road at (0, 0), and has one point on the way to its tip, and one on the way back.
+data Driveway { lean: Lean, depth: Depth, way_in: Percent, way_back: Percent }
+
+test "a short driveway keeps its tip, wherever the fixes fall, if one is back inside the radius" (
+  driveway: Driveway,
+  stride: Stride,
+  after: Stride,
+) {
+  Driveway { lean, depth, way_in, way_back } = driveway
+  before = each(0, 3, 6, 10, 14)
+  entering = (lean * way_in / 100, depth * way_in / 100)
+  leaving = (lean * way_back / 100, depth * way_back / 100)
+  points = route([
+    (-before - stride, 0),
+    (-before, 0),
+    entering,
+    (lean, depth),
+    leaving,
+    (after, 0),
+    (after + stride, 0),
+  ])
+  if geo.distance(points[1].place, points[4].place) <= 15 { expect found(points).has(3) }
+}
+
 test "a corner is no trip, and nor is backing up by less than the radius" {
   expect turns_in(crawl([(-50, 0), (0, 0), (0, 50), (50, 100), (50, 150)])) == []
   expect turns_in(crawl([(-50, 0), (0, 0), (-14, 0), (50, 0)])) == []

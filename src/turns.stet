@@ -52,8 +52,7 @@ pub spec fn finds_every_trip(points: [Point], found: [Int], radius: Radius, wind
 }
 
 // Whether the track goes beyond the radius of `start`, is farthest from it at `far`, and is inside
-// it again at `back`. There it's not going the way that it left, and is no nearer to another point
-// of the way out, or to the one before.
+// it again at `back` or the point before. There it's not going the way that it left.
 pub spec fn is_road_trip(
   points: [Point],
   start: Int,
@@ -66,13 +65,18 @@ pub spec fn is_road_trip(
 
   if not (0 <= start < far < back < points.size and back - start <= window) { return false }
   (home, end) = (points[start].place, points[back].place)
-  is_far_end(points, start + 1, far, back + 1, home, radius)
+  is_far_end(points, start + 1, far, back, home, radius)
     and (every i in start..back { points[i].segment == points[back].segment })
-    and distance(home, end) <= radius
-    and (every i in max(start - 1, 0)..far + 1 {
-      distance(home, end) <= distance(points[i].place, end)
-    })
+    and (distance(home, end) <= radius or distance(home, points[back - 1].place) <= radius)
+    and not may_be_jitter(home, points[far].place, end, radius)
     and not geo.is_same_way(home, points[start + 1].place, points[back - 1].place, end)
+}
+
+// Whether the straight line from `home` to `end` comes within half the radius of the far end.
+spec fn may_be_jitter(home: Place, far_end: Place, end: Place, radius: Radius) -> Bool {
+  half = Meters.units(radius.units / 2)
+  distance(far_end, end) <= half
+    or (Leg.between(home, end) is some(line) and line.runs_by(far_end, half))
 }
 
 // Whether `far` is beyond the radius of `home`, and is the first of the farthest in `from..to`.
