@@ -1,9 +1,7 @@
 # Notes
 
 ## Open questions
-- Should `--spacing` leave out the far end of a driveway? Its ticket makes no exception for one, but
-  SPEC.md says that an out-and-back trip always keeps its farthest point. That rule comes first, so
-  such a point is printed even if it's less than the spacing from the row before.
+None.
 
 ## Rules that must always hold
 1. Every fix is counted exactly once: as travel, as part of a stop, or as rejected.
@@ -98,10 +96,11 @@ Boxes
 Spacing
 - `--spacing` is given to the millimeter, like `--radius`, and distances are rounded to that.
 - The spacing is measured from a trip's far end once that's printed, as from any other row.
-- A trip from the open road is measured from each point of its way in that the way back is nearest
-  to. So a hooked driveway keeps its corner and its tip, and a loop may keep a few points.
-- A hairpin is a trip, and so is backing up by more than the radius, or by over half of it if the
-  fixes are sparse. Of points that are equally far, the first is the far end.
+- A trip from the open road is measured from each point whose radius it gets back inside. So a hooked
+  driveway keeps its corner and its tip, and a loop may keep a few points.
+- A hairpin is a trip, and so is pulling off the road or backing up by over half the radius, since
+  that's beyond the radius of a point further back. Of points that are equally far, the first is the
+  far end.
 - A loop that rejoins its way in while going the same way is measured just from where it first
   does, or from the start of that leg. Driving it again keeps two or three points a lap.
 - A second trip from a stop, with no new stop between, counts as one from the open road unless it

@@ -71,6 +71,10 @@ that, so after a turn, rows can wait for a *window* of later points: ten lookahe
 - **A trip from the open road** has to meet its way in within the window, counted from the point
   that it comes back to. A dead end of any length does so just after the turn. A longer loop, or a
   longer wait that's under `--min-stop`, can lose its far end, and a larger `--lookahead` keeps it.
+- **Jitter or a bend can look like a trip,** so one from the open road has to stand out by half the
+  radius. Take the straight line from its start to a point that's back inside the radius, or to the
+  point after that. If each such line comes within half the radius of the far end, it can be left
+  out. Jitter of over a quarter of the radius, or a sharp bend, can add a row.
 - **Fixes can be too sparse to show a trip,** if no point of one way is within the radius of the
   other. A short driveway can look like a bend when they're ten seconds apart.
 
@@ -235,12 +239,9 @@ Spacing
 - **A trip from a stop keeps its far end,** if that's beyond the radius and the track comes back in
   the same segment, with no other stop on the way to the far end. Coming back means getting inside
   the stop's circle, or making a stop whose circle meets it.
-- **A trip from the open road keeps its far end in the plain case.** The track goes beyond the radius
-  of a point, and is back inside it within the window and the segment. Two more things must be true
-  as it gets back, and without them a trip can be lost (REVIEWS.md has examples):
-  - It's heading at least 90 degrees from the way that it left. A loop may not be.
-  - It's no nearer to the point before that one, or to any between that one and the far end. So a
-    driveway may have to be longer than the radius by a step between fixes.
+- **A trip from the open road keeps its far end,** if the track goes beyond the radius of a point,
+  and is back inside it within the window and the segment. It has to stand out by half the radius,
+  as above, and get back heading at least 90 degrees from the way that it left. A loop may not.
 
 Boxes
 - The report has one row for each box that was read, in order, and then one for each stop that

@@ -80,7 +80,12 @@ fn turns_in(places: [(Int, Int)]) -> List<(Int, Int)> {
 
 test "a driveway from the open road keeps its far end, if that's beyond the radius" {
   expect turns_in(crawl([(-50, 0), (0, 0), (0, 16), (0, 0), (50, 0)])) == [(0, 16)]
-  expect turns_in(crawl([(-50, 0), (0, 0), (0, 14), (0, 0), (50, 0)])) == []
+  expect turns_in(crawl([(0, 0), (0, 14), (0, 0)])) == []
+}
+
+test "that may be the radius of a point down the road, if it's over half the radius off the road" {
+  expect turns_in(crawl([(-50, 0), (0, 0), (0, 8), (0, 0), (50, 0)])) == [(0, 8)]
+  expect turns_in(crawl([(-50, 0), (0, 0), (0, 7), (0, 0), (50, 0)])) == []
 }
 
 type Stride = Int where 1 <= it <= 40
@@ -112,10 +117,24 @@ test "a short driveway keeps its tip, wherever the fixes fall, if one is back in
   if geo.distance(points[1].place, points[4].place) <= 15 { expect found(points).has(3) }
 }
 
-test "a corner is no trip, and nor is backing up by less than the radius" {
+test "a corner is no trip, and nor is backing up by less than half the radius" {
   expect turns_in(crawl([(-50, 0), (0, 0), (0, 50), (50, 100), (50, 150)])) == []
-  expect turns_in(crawl([(-50, 0), (0, 0), (-14, 0), (50, 0)])) == []
+  expect turns_in(crawl([(-50, 0), (0, 0), (-7, 0), (50, 0)])) == []
+  expect turns_in(crawl([(-50, 0), (0, 0), (-8, 0), (50, 0)])) == [(0, 0)]
   expect turns_in([(0, 0), (22, 0), (44, 0), (40, 0), (66, 0), (66, 22), (66, 44)]) == []
+}
+
+type Jitter = Int where -2 <= it <= 2
+
+test "nor is jitter on a straight road, at any speed" (steps: List<(Stride?, Jitter, Jitter)>) {
+  slowdown = each(1, 10)
+  var east = 0, places = [(0, 0)] + List<(Int, Int)>()
+  for (stride, off_east, off_north) in steps {
+    east += (stride else 0) / slowdown
+    places.push((east + off_east, off_north))
+  }
+
+  expect turns_in(places + [(east + 40, 0)]) == []
 }
 
 test "a hooked driveway keeps its farthest point and its tip" {
@@ -152,7 +171,7 @@ test "a loop keeps a far end although it rejoins the road in the same direction"
 test "laps of a block keep some corners, and not every point" {
   lap = [(40, 0), (40, 40), (0, 40), (0, 0)]
   expect turns_in(crawl([(0, 0)] + lap + lap + lap))
-    == [(40, 40), (0, 40), (40, 0), (40, 40), (0, 40), (40, 0), (40, 40)]
+    == [(40, 40), (0, 40), (0, 0), (40, 0), (40, 40), (0, 40), (0, 0), (40, 0), (40, 40)]
 }
 
 test "a loop from the open road has to get back within the window" {

@@ -11,11 +11,11 @@ data Step { from: Place, to: Place, length: Meters }
 // A point that a trip may come back to, and the farthest that the track has been from it since.
 type Start {
   index: Int,
-  before: Place,  // The point before it, or itself if it begins a segment.
-  onward: Step,   // From it to the point after, or to itself until there is one.
+  onward: Step,  // From it to the point after, or to itself until there is one.
   far_index: Int,
   farthest: Place,
   reach: Meters = 0,
+  gap: Meters = 0,        // How far the latest point is from it.
   is_back: Bool = false,  // Whether the vehicle has come back from there.
 }
 
@@ -121,7 +121,7 @@ pub fn Turns.add(edit self, point: Point) -> List<Int> {
 
   if @starts.size == @window { @starts.pop_front() }
   onward = Step { from: place, to: place, length: 0 }
-  @starts.push_back(Start { index: @count, before, onward, far_index: @count, farthest: place })
+  @starts.push_back(Start { index: @count, onward, far_index: @count, farthest: place })
   @segment = point.segment
   @count += 1
   @points = proof_only(@points + [point])
@@ -158,7 +158,7 @@ fn follow(
 
     edit start = starts[at]
     gap = distance(start.onward.from, step.to)
-    is_near = gap - max(step.length, start.onward.length) <= radius
+    is_near = start.gap <= radius or gap - max(step.length, start.onward.length) <= radius
     if is_near
         and not start.is_back
         and start.reach > radius
@@ -169,6 +169,7 @@ fn follow(
       latest_far_end = max(latest_far_end, start.far_index)
     }
 
+    start.gap = gap
     if gap > start.reach {
       start.far_index = index
       start.farthest = step.to
@@ -194,16 +195,18 @@ fn Start.is_lapped(self, step: Step, latest_far_end: Int) -> Bool {
 }
 
 // Whether a step comes back to this start. Being within its radius isn't enough, or backing up a
-// meter would be a trip from a point 15 m behind. So the points beside it mustn't be nearer.
+// meter would be a trip from a point 15 m behind. So a shortcut from here has to miss the far end.
 fn Start.is_regained(self, step: Step, radius: Radius) -> Bool {
-  gap = distance(@onward.from, step.to)
-  is_at_start = gap <= radius
-    and gap <= distance(@before, step.to)
-    and gap <= distance(@onward.to, step.to)
-    and gap <= distance(@farthest, step.to)
-  is_at_start
+  is_inside = @gap <= radius or distance(@onward.from, step.to) <= radius
+  (is_inside and @shortcut_misses(step.to, radius.div(2, :down)))
     or step.passes(@onward.from, radius)
     or (@onward.passes(step.to, radius) and distance(@farthest, step.to) > radius)
+}
+
+// Whether the straight line from here to `end` keeps more than `margin` from the far end.
+fn Start.shortcut_misses(self, end: Place, margin: Meters) -> Bool {
+  distance(@farthest, end) > margin
+    and not (Leg.between(@onward.from, end) is some(line) and line.runs_by(@farthest, margin))
 }
 
 // Sparse fixes may not come close to each other, so a long step counts all along its way.

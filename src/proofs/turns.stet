@@ -15,7 +15,7 @@ spec fn is_start(start: Start, points: [Point], index: Int) -> Bool {
   home = points[index].place
   start.onward.from == home
     and start.onward.to == points[min(index + 1, points.size - 1)].place
-    and (start.before == home or points.get(index - 1)?.place == start.before)
+    and (index == points.size - 1 or start.gap == distance(home, points[points.size - 1].place))
     and start.farthest == points[start.far_index].place
     and start.reach == (if start.far_index == index { 0 } else { distance(home, start.farthest) })
     and (every i in index + 1..start.far_index { distance(home, points[i].place) < start.reach })
@@ -24,12 +24,9 @@ spec fn is_start(start: Start, points: [Point], index: Int) -> Bool {
 
 // Whether a step gets back inside a start's radius, in the way that `is_road_trip` asks.
 spec fn is_return(start: Start, step: Step, radius: Radius) -> Bool {
-  gap = distance(start.onward.from, step.to)
   start.reach > radius
-    and gap <= radius
-    and gap <= distance(start.before, step.to)
-    and gap <= distance(start.onward.to, step.to)
-    and gap <= distance(start.farthest, step.to)
+    and (start.gap <= radius or distance(start.onward.from, step.to) <= radius)
+    and not may_be_jitter(start.onward.from, start.farthest, step.to, radius)
     and not geo.is_same_way(start.onward.from, start.onward.to, step.from, step.to)
 }
 
@@ -49,7 +46,7 @@ spec fn is_followed(
 
 spec fn is_extended(was: Start, now: Start, place: Place, index: Int) -> Bool {
   gap = distance(was.onward.from, place)
-  now.before == was.before
+  now.gap == gap
     and now.onward.from == was.onward.from
     and if gap > was.reach {
       now.far_index == index and now.farthest == place and now.reach == gap
