@@ -168,6 +168,12 @@ test "a loop keeps a far end although it rejoins the road in the same direction"
   expect turns_in(way) == [(50, 50)]
 }
 
+test "and although it holds a side drive" {
+  road: List<(Int, Int)> = [(-20, 0), (0, 0)]
+  way_round = [(9, 30), (34, 30), (9, 30), (-20, 90), (-50, 30), (-35, 12), (-20, 0), (0, 0)]
+  expect turns_in(road + way_round + [(20, 0)]) == [(34, 30), (-20, 90)]
+}
+
 test "laps of a block keep some corners, and not every point" {
   lap = [(40, 0), (40, 40), (0, 40), (0, 0)]
   expect turns_in(crawl([(0, 0)] + lap + lap + lap))

@@ -1133,3 +1133,27 @@ test "and of one with a fix every three seconds" with scenarios {
   summary = "19 fixes: 19 travel, 0 in 0 stops, 0 rejected; 557.4 m"
   expect_cleaned(drive(legs, east: -280), points, summary, "--spacing 100")
 }
+
+test "--spacing keeps the far end of a loop, and the tip of a side drive on it" with scenarios {
+  legs = [
+    (15, 1, 11, 0),
+    (5, 1, 0, 6),
+    (5, 1, 5, 0),
+    (5, 1, -5, 0),
+    (10, 1, -2, 6),
+    (10, 1, -3, -6),
+    (5, 1, 5, -6),
+    (20, 1, 11, 0),
+  ]
+  points = """
+    travel,2027-01-07T09:00:00Z,2027-01-07T09:00:00Z,45.0000000,-93.0000000,1,0.0,1
+    travel,2027-01-07T09:00:10Z,2027-01-07T09:00:10Z,45.0000000,-92.9986049,1,110.0,1
+    travel,2027-01-07T09:00:25Z,2027-01-07T09:00:25Z,45.0002699,-92.9975903,1,220.0,1
+    travel,2027-01-07T09:00:40Z,2027-01-07T09:00:40Z,45.0008098,-92.9981610,1,308.2,1
+    travel,2027-01-07T09:01:00Z,2027-01-07T09:01:00Z,45.0000000,-92.9975269,1,469.4,1
+    travel,2027-01-07T09:01:10Z,2027-01-07T09:01:10Z,45.0000000,-92.9961317,1,579.4,1
+    travel,2027-01-07T09:01:15Z,2027-01-07T09:01:15Z,45.0000000,-92.9954342,1,634.4,1
+    """
+  summary = "76 fixes: 76 travel, 0 in 0 stops, 0 rejected; 634.4 m"
+  expect_cleaned(drive(legs), points, summary, "--spacing 100")
+}
