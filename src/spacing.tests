@@ -73,6 +73,26 @@ test "it prints what the ticket says, and nothing else but far ends" (moves: Mov
   expect printed.is_empty()
 }
 
+test "each trip that comes all the way back keeps its far end, whatever others it holds" (
+  moves: Moves,
+) {
+  points = points_of(moves)
+  printed = thinned(points, 5000).map(point => point.arrival)
+  for start, home in points {
+    var far = start, length: Meters = 0
+    for back in start + 1..points.size {
+      if points[back].segment != home.segment { break }
+      gap = distance(home.place, points[back].place)
+      if gap > length { (far, length) = (back, gap) }
+
+      // A way back that gains less than half the radius may be jitter.
+      if gap <= 15 and length - gap > 7.5 and length > 15 {
+        expect printed.has(points[far].arrival)
+      }
+    }
+  }
+}
+
 test "the spacing is measured from a far end that was printed" {
   points = route([(0, 0), (0, 30), (0, 60), (0, 30), (0, 0), (0, -30), (0, -60), (0, -90)])
   expect thinned(points, 80).map(point => point.arrival.seconds()) == [0, 2, 5, 7]

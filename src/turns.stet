@@ -52,7 +52,7 @@ pub spec fn finds_every_trip(points: [Point], found: [Int], radius: Radius, wind
 }
 
 // Whether the track goes beyond the radius of `start`, is farthest from it at `far`, and is inside
-// it again at `back` or the point before. There it's not going the way that it left.
+// it again at `back` or the point before.
 pub spec fn is_road_trip(
   points: [Point],
   start: Int,
@@ -69,7 +69,6 @@ pub spec fn is_road_trip(
     and (every i in start..back { points[i].segment == points[back].segment })
     and (distance(home, end) <= radius or distance(home, points[back - 1].place) <= radius)
     and not may_be_jitter(home, points[far].place, end, radius)
-    and not geo.is_same_way(home, points[start + 1].place, points[back - 1].place, end)
 }
 
 // Whether the straight line from `home` to `end` comes within half the radius of the far end.
