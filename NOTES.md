@@ -101,7 +101,7 @@ Spacing
 - A hairpin is a trip, and so is pulling off the road or backing up by over half the radius, since
   that's beyond the radius of a point further back. Of points that are equally far, the first is the
   far end.
-- A loop that rejoins its way in while going the same way is measured just from where it first
-  does, or from the start of that leg. Driving it again keeps two or three points a lap.
+- A loop that's driven again within the window is a trip from each of its points. So it keeps every
+  corner, or every point if it's round.
 - A second trip from a stop, with no new stop between, counts as one from the open road unless it
   goes farther than the first.

@@ -49,7 +49,8 @@ With `--spacing`, a travel point is left out if it's less than that far, in a st
 where the last printed row is drawn. These are printed however close they are:
 - every stop
 - the first and last points of each segment
-- the far end of each trip out and back, so that a driveway doesn't vanish from the map
+- the far end of each trip out and back, so that a driveway doesn't vanish from the map. A curved
+  trip has one for each point that it comes back to, so it may hardly be thinned
 
 A row that's printed doesn't change, so `distance_m` is still the full track's. Standard error and
 the exit code don't change either, and the summary counts the travel that was left out.
@@ -240,8 +241,9 @@ Spacing
   the same segment, with no other stop on the way to the far end. Coming back means getting inside
   the stop's circle, or making a stop whose circle meets it.
 - **A trip from the open road keeps its far end,** if the track goes beyond the radius of a point,
-  and is back inside it within the window and the segment. It has to stand out by half the radius,
-  as above, and get back heading at least 90 degrees from the way that it left. A loop may not.
+  and is back inside it within the window and the segment. It may hold other trips, and exceed the
+  radius by any amount, but has to stand out by half the radius, as above. Measuring that from a
+  straight line is only tested.
 
 Boxes
 - The report has one row for each box that was read, in order, and then one for each stop that
@@ -256,9 +258,8 @@ Boxes
   formula. That no detour is shorter is tested too, and "within twice the radius" rests on it.
 - Whether a box is within reach of a point or a leg. That's compared with the distance, with a
   triangle's height, and with the plain rules on a flat map.
-- That `--spacing` prints no other point that's too close, and that it keeps the far end of any
-  other trip, such as one with sparse fixes. Both fail in some cases, which REVIEWS.md gives.
-- Telling whether two headings are 90 degrees apart.
+- That `--spacing` prints no other point that's too close, and that it keeps the far end of a trip
+  whose fixes only come near a leg of the other way.
 - That `--spacing` works on a live feed, and leaves standard error and the exit code alone.
 - Reading the list, using `--reach`, and writing the report's rows and its summary as text.
 - Trips from the open road that turn inside one stop's circle, or whose fixes are too sparse to come

@@ -108,11 +108,6 @@ pub inline fn Leg.runs_by(self, place: Place, reach: Meters) -> Bool {
 // covers the whole earth either way.
 pub fn Leg.span(self, reach: Meters) -> Int { reach.units.saturating_add(@length.units) }
 
-// Whether the step from `a` to `b` and the one from `c` to `d` are less than 90 degrees apart.
-pub fn is_same_way(a: Place, b: Place, c: Place, d: Place) -> Bool {
-  (b.position.vector() - a.position.vector()).dot(d.position.vector() - c.position.vector()) > 0.0
-}
-
 fn Position.vector(self) -> Vec3<F64> { vec3(F64(@x), F64(@y), F64(@z)) }
 
 // How far apart the averages of two groups of places are.

@@ -7,13 +7,6 @@ test "a thousandth of a degree has the length that WGS 84 gives it" {
   expect is_about(distance(Place(45, -93), Place(45.001, -93)), 111.132)
 }
 
-test "two steps go the same way if they're less than a right angle apart" {
-  (from, to) = (Place(45, -93), Place(45.001, -93))
-  expect is_same_way(from, to, Place(45, -93.01), Place(45.0001, -93.009))
-  expect not is_same_way(from, to, Place(45, -93.01), Place(44.9999, -93.009))
-  expect not is_same_way(from, to, to, from) and not is_same_way(from, to, to, to)
-}
-
 test "the 180th meridian and the poles are no edges" {
   expect is_about(distance(Place(0, 179.9995), Place(0, -179.9995)), 111.319)
   expect distance(Place(90, 10), Place(90, -120)) == 0

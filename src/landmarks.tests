@@ -164,8 +164,8 @@ test "sparse fixes needn't come close, if a leg of either way does" {
 test "a loop keeps a far end although it rejoins the road in the same direction" {
   way = [(-40, 0), (0, 0), (40, 0), (50, 50), (0, 90), (-30, 40), (-20, 12), (0, 0), (80, 0)]
 
-  // It first meets the leg from (-40, 0), so it's measured from there.
-  expect turns_in(way) == [(50, 50)]
+  // The first is the farthest from (-40, 0), whose leg it meets, and the second from (0, 0).
+  expect turns_in(way) == [(50, 50), (0, 90)]
 }
 
 test "and although it holds a side drive" {

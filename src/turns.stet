@@ -10,7 +10,6 @@ data Step { from: Place, to: Place, length: Meters }
 
 // A point that a trip may come back to, and the farthest that the track has been from it since.
 type Start {
-  index: Int,
   onward: Step,  // From it to the point after, or to itself until there is one.
   far_index: Int,
   farthest: Place,
@@ -25,7 +24,6 @@ pub type Turns {
   starts: Deque<Start> = Deque(),  // The segment's last `window` points.
   segment: Int? = none,
   count: Int = 0,
-  latest_far_end: Int = 0,
   pub readonly points: ProofOnly<List<Point>> = proof_only([]),  // All that have been added.
   pub readonly found: ProofOnly<List<Int>> = proof_only([]),     // All the far ends so far.
 }
@@ -114,13 +112,13 @@ pub fn Turns.add(edit self, point: Point) -> List<Int> {
   before = @starts.last()?.onward.from else place
   step = Step { from: before, to: place, length: distance(before, place) }
   spec was = @starts
-  far_ends = follow(edit @starts, step, @count, edit @latest_far_end, @radius)
+  far_ends = follow(edit @starts, step, @count, @radius)
   if edit @starts.last() is some(start) { start.onward = step }
   proof add_point(was, @starts, @points, point, step, @found, far_ends, @radius, @window)
 
   if @starts.size == @window { @starts.pop_front() }
   onward = Step { from: place, to: place, length: 0 }
-  @starts.push_back(Start { index: @count, onward, far_index: @count, farthest: place })
+  @starts.push_back(Start { onward, far_index: @count, farthest: place })
   @segment = point.segment
   @count += 1
   @points = proof_only(@points + [point])
@@ -130,13 +128,7 @@ pub fn Turns.add(edit self, point: Point) -> List<Int> {
 
 // Measures the point at `index` from each start, and returns the far ends that it comes back from.
 // This loop visits every start for every point, so keep it cheap for those that aren't near.
-fn follow(
-  edit starts: Deque<Start>,
-  step: Step,
-  index: Int,
-  edit latest_far_end: Int,
-  radius: Radius,
-) -> List<Int> {
+fn follow(edit starts: Deque<Start>, step: Step, index: Int, radius: Radius) -> List<Int> {
   proved require step.length >= 0
   claim starts.size == old starts.size
   claim every at in 0..starts.size {
@@ -158,14 +150,9 @@ fn follow(
     edit start = starts[at]
     gap = distance(start.onward.from, step.to)
     is_near = start.gap <= radius or gap - max(step.length, start.onward.length) <= radius
-    if is_near
-        and not start.is_back
-        and start.reach > radius
-        and not start.is_lapped(step, latest_far_end)
-        and start.is_regained(step, radius) {
+    if is_near and not start.is_back and start.reach > radius and start.is_regained(step, radius) {
       start.is_back = true
       far_ends.push(start.far_index)
-      latest_far_end = max(latest_far_end, start.far_index)
     }
 
     start.gap = gap
@@ -185,12 +172,6 @@ pub fn Turns.is_open(self, index: Int) -> Bool {
   claim result == @may_turn_at(index)
 
   @starts.any(start => start.far_index == index and start.reach > @radius)
-}
-
-// Whether a step goes the same way as the vehicle did here, on a lap that already has a far end.
-// Otherwise each point of a second lap would end a trip, and all of the first would be printed.
-fn Start.is_lapped(self, step: Step, latest_far_end: Int) -> Bool {
-  @index < latest_far_end and geo.is_same_way(@onward.from, @onward.to, step.from, step.to)
 }
 
 // Whether a step comes back to this start. Being within its radius isn't enough, or backing up a

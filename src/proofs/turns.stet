@@ -27,7 +27,6 @@ spec fn is_return(start: Start, step: Step, radius: Radius) -> Bool {
   start.reach > radius
     and (start.gap <= radius or distance(start.onward.from, step.to) <= radius)
     and not may_be_jitter(start.onward.from, start.farthest, step.to, radius)
-    and not geo.is_same_way(start.onward.from, start.onward.to, step.from, step.to)
 }
 
 spec fn is_followed(
@@ -123,6 +122,13 @@ proof fn add_point(
   }
 
   keeps_trips(points, point, radius, window)
+  prove every back in 0..points.size {
+    every far in 0..back {
+      every start in 0..far {
+        if is_road_trip(points, start, far, back, radius, window) { found.has(far) }
+      }
+    }
+  }
 }
 
 // A new point changes nothing about the trips that have got back.
