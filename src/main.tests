@@ -1157,3 +1157,25 @@ test "--spacing keeps the far end of a loop, and the tip of a side drive on it" 
   summary = "76 fixes: 76 travel, 0 in 0 stops, 0 rejected; 634.4 m"
   expect_cleaned(drive(legs), points, summary, "--spacing 100")
 }
+
+test "a jump that's sent twice is rejected twice, and costs no good fix" with scenarios {
+  // These fixes are 60 m behind the van, and the second is sent twice.
+  behind = each(2, 3)
+  input = drive([
+    (9, 1, 20, 0),
+    (1, 1, -40, 0),
+    (1, 1, 20, 0),
+    (1, 0, 0, 0),
+    (behind - 2, 1, 20, 0),
+    (1, 1, 80, 0),
+    (20 - behind, 1, 20, 0),
+  ])
+  good = drive([(9, 1, 20, 0), (1, behind + 1, 20 * (behind + 1), 0), (20 - behind, 1, 20, 0)])
+  with_tool(() => {
+    expect run_command("", input: "time,lat,lon\n{input}") == CommandResult {
+      stdout: run_command("", input: "time,lat,lon\n{good}").stdout,
+      stderr: rejected(12, behind + 1, "an impossible jump")
+        + "32 fixes: {31 - behind} travel, 0 in 0 stops, {behind + 1} rejected; 600.0 m\n",
+    }
+  })
+}
