@@ -95,9 +95,13 @@ spec fn has_settled_away(last: Fix, ahead: [Fix], lookahead: Lookahead, max_spee
     and is_smooth(none, witnesses[..needed], max_speed)
 }
 
+spec fn is_copy(first: Fix, second: Fix) -> Bool {
+  first.time == second.time and first.place == second.place
+}
+
 // Whether a step is believable, or is just the same row sent twice.
 spec fn carries_on(from: Fix, to: Fix, max_speed: Speed) -> Bool {
-  could_drive(from, to, max_speed) or (from.time == to.time and from.place == to.place)
+  could_drive(from, to, max_speed) or is_copy(from, to)
 }
 
 spec fn is_away(home: Fix, fix: Fix, radius: Radius) -> Bool {
@@ -153,6 +157,13 @@ pub type Screen {
   }
   claim every j in 0..@accepted.size {
     every i in 0..j { @accepted[i].segment <= @accepted[j].segment }
+  }
+
+  // A copy of the rejected row just before it is rejected too, for the same reason.
+  claim every i in 1..@verdicts.size {
+    if @verdicts[i - 1] is :rejected(fix, reason) and is_copy(fix, @verdicts[i].fix()) {
+      @verdicts[i] is :rejected(_, again) and again == reason
+    }
   }
 
   // Every fix of a leap out and back is rejected as a jump. The one that comes back isn't, if it
