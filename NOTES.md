@@ -37,6 +37,8 @@ Bad readings
 - Fixes aren't sorted. One that's no later than the last accepted fix is rejected, and so is one
   whose time is so far ahead that believing it would cost more fixes than it saves. If those that it
   would cost haven't caught up by the end of the lookahead, they're taken to go on at their pace.
+- A row with the same time and place as the rejected row before it is rejected for the same reason,
+  even if blank or unreadable rows come between them.
 - Rows that were sent twice count toward the warning that the clock went back. Blank and unreadable
   rows neither count nor end a run, and a fix that's accepted or rejected as a jump ends it.
 - A fix that can be reached is still rejected if it starts the track, follows a gap or continues a

@@ -224,6 +224,8 @@ Jumps
   fixes, and over a third of the lookahead.
 - A fix is never rejected if every step up to it and through its lookahead is believable, however
   long the gaps.
+- A row with the same time and place as a rejected fix just before it is rejected too, for the same
+  reason.
 - One bad place costs one fix. Say that the fix before wasn't rejected, the times in sight are in
   order, and leaving out one fix would make every step in sight believable. Then a fix is only
   rejected if it's such a one. If it's accepted, there's still at most one to leave out, unless a

@@ -130,6 +130,7 @@ pub type Screen {
   pub readonly lookahead: Lookahead,
   pub readonly last: Fix? = none,      // The latest fix that was accepted.
   pub readonly ahead: List<Fix> = [],  // The fixes that have no verdict yet.
+  previous: Verdict? = none,           // The latest verdict.
   leap: Fix? = none,                   // The latest jump since `last`.
   way_back: Size? = none,              // Where in `ahead` a leap from `last` comes back.
   pub readonly accepted: ProofOnly<List<Fix>> = proof_only([]),
@@ -137,8 +138,9 @@ pub type Screen {
   pub readonly verdicts: ProofOnly<List<Verdict>> = proof_only([]),
   pub readonly has_ended: ProofOnly<Bool> = proof_only(false),
 }
-  claim @last == @accepted.last()
+  claim @last == @accepted.last() and @previous == @verdicts.last()
   claim if @verdicts.last() is some(:accepted(fix)) { @last == fix }
+  claim if @previous is some(:rejected(fix, _)) { @pushed.get(@verdicts.size - 1) == fix }
   claim @verdicts.last() is some(:rejected(_, _)) or (@leap is none and @way_back is none)
 
   // Until the input ends, no fix is judged without a full lookahead.
@@ -202,6 +204,10 @@ spec fn Screen.may_follow(self, fix: Fix, later: [Fix]) -> Bool {
     }
 }
 
+spec fn Screen.repeats_rejected(self, fix: Fix) -> Bool {
+  @verdicts.last() is some(:rejected(original, _)) and is_copy(original, fix)
+}
+
 pub fn Screen.new(radius: Radius, max_speed: Speed, lookahead: Lookahead) -> Screen {
   Screen { radius, max_speed, lookahead }
 }
@@ -252,12 +258,14 @@ pub fn Screen.next(edit self, has_ended: Bool) -> Verdict? {
     if last.time < verdict.fix().time
         and is_smooth(none, old @ahead, @max_speed)
         and has_settled_away(last, old @ahead, @lookahead, @max_speed) {
-      verdict is :accepted(_)
+      verdict is :accepted(_) or (old self).repeats_rejected(verdict.fix())
     }
   }
 
   // A drive at a believable speed loses no fix, whatever its gaps.
-  claim if result is some(verdict) and is_smooth(old @last, old @ahead, @max_speed) {
+  claim if result is some(verdict)
+      and is_smooth(old @last, old @ahead, @max_speed)
+      and not (old self).repeats_rejected(verdict.fix()) {
     verdict is :accepted(fix)
       and (old @last is not some(last) or fix.segment == last.segment or fix.time - last.time > 24h)
   }
@@ -277,11 +285,13 @@ pub fn Screen.next(edit self, has_ended: Bool) -> Verdict? {
   if @ahead.size <= if has_ended { 0 } else { @lookahead } { return none }
   if not has_ended and @needs_more() { return none }
   way_back = @way_back else @leap_out()
+  prove (way_back else 0) == 0 or not is_smooth(none, @ahead, @max_speed)
   objection = @objection(way_back)
   var fix = @ahead.remove(0)
   @way_back = if way_back is some(index) and index > 0 { index - 1 } else { none }
   if objection is some(reason) {
     if reason is :jump { @leap = fix }
+    @previous = :rejected(fix, reason)
     @verdicts = proof_only(@verdicts + [Verdict.rejected(fix, reason)])
     return :rejected(fix, reason)
   }
@@ -292,6 +302,7 @@ pub fn Screen.next(edit self, has_ended: Bool) -> Verdict? {
   }
 
   @last = fix
+  @previous = :accepted(fix)
   @accepted = proof_only(@accepted + [fix])
   @verdicts = proof_only(@verdicts + [Verdict.accepted(fix)])
   @leap = none
@@ -301,6 +312,14 @@ pub fn Screen.next(edit self, has_ended: Bool) -> Verdict? {
 // If the oldest fix begins a leap out and back, returns the index of the fix that comes back. This
 // is only asked as the tracker leaves, since the tail of a longer leap would look the same.
 fn Screen.leap_out(self) -> Size? {
+  claim if result is some(back) { 0 < back < @ahead.size }
+  claim every back in 0..@ahead.size {
+    (result == back)
+      == (@leap is none
+        and @last is some(home)
+        and is_leap_and_back(home, @ahead[..back + 1], @radius, @max_speed))
+  }
+
   if @leap is none { @find_way_back(try @last, @ahead) } else { none }
 }
 
@@ -336,7 +355,30 @@ fn is_repeat(first: Fix, second: Fix) -> Bool {
 // The reason to reject the oldest fix, if there is one.
 fn Screen.objection(self, way_back: Size?) -> Reason? {
   require @ahead.size > 0
-  claim if @leap is none and way_back is none and is_smooth_but_for_one(@last, @ahead, @max_speed) {
+  claim if @previous is some(:rejected(original, reason)) and is_copy(original, @ahead[0]) {
+    result == reason
+  } else if way_back is some(index) {
+    if index > 0 {
+      result is some(:jump)
+    } else {
+      not (result is some(:jump)
+        and @last is some(last)
+        and could_drive(last, @ahead[0], @max_speed))
+    }
+  }
+
+  claim if is_smooth(none, @ahead, @max_speed)
+      and (way_back else 0) == 0
+      and not @repeats_rejected(@ahead[0]) {
+    (result is none)
+      == (@last is not some(last)
+        or could_drive(last, @ahead[0], @max_speed)
+        or (last.time < @ahead[0].time and has_settled_away(last, @ahead, @lookahead, @max_speed)))
+  }
+
+  claim if @previous is not some(:rejected(_, _))
+      and way_back is none
+      and is_smooth_but_for_one(@last, @ahead, @max_speed) {
     if result is none {
       @may_follow(@ahead[0], @ahead[1..])
     } else {
@@ -344,8 +386,9 @@ fn Screen.objection(self, way_back: Size?) -> Reason? {
     }
   }
 
-  if way_back is some(index) and index > 0 { return :jump }
   fix = @ahead[0]
+  if @previous is some(:rejected(original, reason)) and is_repeat(original, fix) { return reason }
+  if way_back is some(index) and index > 0 { return :jump }
   if @last is some(last) {
     if fix.time <= last.time { return :out_of_order }
     if not is_believable(last, fix, @max_speed) and not @has_moved_from(last, @ahead) {
