@@ -1179,3 +1179,26 @@ test "a jump that's sent twice is rejected twice, and costs no good fix" with sc
     }
   })
 }
+
+test "a stop from three days earlier doesn't move today's porch" with scenarios {
+  earlier = drive([(2, 10, 0, 0)], start: "2027-01-04T09:00:00Z")
+  today = drive(
+    [
+      (8, 1, 25, 0),
+      (4, 1, 10, 0),
+      (4, 1, 0, 8),
+      (1, 1, 3, 0),
+      (20, 1, 0, 0),
+      (1, 1, 4, -13),
+      (3, 1, 0, -6),
+      (11, 1, -25, 0),
+    ],
+    east: 10,
+  )
+  porch = "stop,2027-01-07T09:00:15Z,2027-01-07T09:00:38Z,45.0002879,-92.9967912,24,272.3,2"
+  with_tool(() => {
+    run = run_command("", input: "time,lat,lon\n{earlier}\n{today}")
+    expect run.stdout.lines().has(porch)
+    expect run.stderr == "56 fixes: 29 travel, 27 in 2 stops, 0 rejected; 578.7 m\n"
+  })
+}
