@@ -578,3 +578,41 @@ test "a loop that's too long for the lookahead keeps its far end with a larger o
   expect not clean(van.log).points.any(point => point.place == far_end)
   expect clean(van.log, 100).points.any(point => point.kind is :stop and point.place == far_end)
 }
+
+// The van drives by a leg, and may wait at its end.
+data Call { leg: Leg, wait: Ticks }
+type Calls = List<Call> where it.size <= 6
+
+fn Van.make_calls(edit self, calls: [Call], edit rng: random.Rng) {
+  @tick()
+  for call in calls {
+    @drive_by(call.leg, 6.0)
+    @park(call.wait, 4.0, edit rng)
+  }
+}
+
+// What a map shows of a segment.
+fn drawn(points: [Point], segment: Int) -> List<(Moment, Moment, Place)> {
+  points
+    .filter(point => point.segment == segment)
+    .map(point => (point.arrival, point.departure, point.place))
+}
+
+test "a segment is drawn as it would be alone, whatever came before it" (
+  earlier: Calls,
+  today: Calls,
+  moved: Leg,
+  seed: u8,
+) {
+  var van = Van {}, rng = random.new(seed)
+  van.make_calls(earlier, edit rng)
+  first = van.log.size
+  van.second += 3 * 86_400
+  van.east += F64(moved.east)
+  van.north += F64(moved.north)
+  van.make_calls(today, edit rng)
+
+  (both, alone) = (clean(van.log).points, clean(van.log[first..]).points)
+  expect drawn(both, 2) == drawn(alone, 1)
+  expect drawn(thinned(both, wide_spacing), 2) == drawn(thinned(alone, wide_spacing), 1)
+}
