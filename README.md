@@ -156,9 +156,9 @@ goes beyond its radius and comes back inside it, the fix that's farthest from th
 a point of the track, whether the driveway is straight, bent or a loop. If that fix is in a stop,
 the stop is drawn there, even if the van waited a little to one side.
 
-A new segment ends the trip, and so a gap of over 24 hours does. A porch where the tracker is silent
-for two days is two stops, and the first is drawn at its center, up to the radius from its farthest
-fix.
+A new segment ends the trip, and so a gap of over 24 hours does. Nothing in an earlier segment
+affects where a stop is drawn. A porch where the tracker is silent for two days is two stops, and
+the first is drawn at its center, up to the radius from its farthest fix.
 
 A neighbor's scribble is no return. Where two stops' circles overlap, a fix of the later one isn't
 back at the earlier one if it's within half the radius of the later one's center, or comes before
@@ -267,6 +267,7 @@ Boxes
 - Trips from the open road that turn inside one stop's circle, or whose fixes are too sparse to come
   within the radius of the way in. Whole trips of many shapes and speeds are also generated.
 - That a mailbox on a straight road stays at its center.
+- That a segment is drawn as it would be alone.
 - That real stops are found.
 - That the bad end of a jump, or of a step back in time, is the one rejected. Leaps, glitches and
   spells of a wrong clock are generated. So are misdated rows at the end, runs that the van couldn't

@@ -96,7 +96,7 @@ spec fn is_far_until(points: [Point], start: Int, far: Int, end: Int, radius: Ra
   0 <= start < far <= end < points.size
     and is_last_stop(points[..far], start)
     and is_far_end(points, start + 1, far, end + 1, points[start].center, radius)
-    and every i in far..end + 1 { points[i].segment == points[far].segment }
+    and every i in start..end + 1 { points[i].segment == points[far].segment }
 }
 
 // Whether a point is inside the circle around `home`, or is a stop whose own circle meets it.
@@ -183,7 +183,7 @@ fn Landmarks.judge(self, has_ended: Bool) -> Bool? {
 fn outcome(trip: Trip?, point: Point, later: [Row], radius: Radius) -> Outcome {
   claim is_outcome(result, trip, point, later, radius)
 
-  Trip { start, reach } = trip else return :went_farther
+  Trip { start, reach, .. } = trip else return :went_farther
   length = geo.distance(start, point.place)
   if length <= reach { return :went_farther }
   for row in later {

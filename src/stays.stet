@@ -14,9 +14,9 @@ import ./trips {
 // How many lookaheads a stop waits to see whether the vehicle gets back to the stop before.
 pub const patience = 10
 
-// The drive since the last stop. `reach` is how far from that stop's center the track has been
-// drawn, counting the stop itself as its whole radius.
-pub data Trip { start: Place, reach: Meters }
+// The drive since a segment's last stop. `reach` is how far from that stop's center the track has
+// been drawn, counting the stop itself as its whole radius.
+pub data Trip { start: Place, reach: Meters, segment: Int }
 
 // Of a stop's fixes, the one that's farthest from some origin.
 type Reach { origin: Place, farthest: Place, length: Meters }
@@ -91,7 +91,7 @@ pub type Stay {
   claim if @passage.farthest is some(place) { is_reported(place, @point.fixes) }
   claim is_reported(@passage.way_in.farthest, @point.fixes)
 
-  claim if @trip is some(trip) { trip.reach >= @radius }
+  claim if @trip is some(trip) { trip.reach >= @radius and trip.segment == @point.segment }
   claim if @round_trip is not none {
     @trip is some(trip) and has_round_trip(@point.fixes, trip.start, @radius)
   }
@@ -127,7 +127,7 @@ pub spec fn Stay.has_seen(self, later: [Fix]) -> Bool {
 
 pub fn Stay.new(trip: Trip?, way_in: [Place], center: Place, first: Fix, radius: Radius) -> Stay {
   proved require way_in.size > 0
-  proved require if trip is some(drive) { drive.reach >= radius }
+  proved require if trip is some(drive) { drive.reach >= radius and drive.segment == first.segment }
   claim result.entry() == way_in.last() and result.way_in() == way_in and result.has_seen([])
   claim result.knows_round_trips()
 

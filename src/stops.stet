@@ -28,7 +28,9 @@ pub type Finder {
   claim is_rising(@waiting + @ahead) and is_unbroken(@waiting)
 
   claim if @stay is some(stay) {
-    is_stop(stay.point, @rule) and stay.radius == @rule.radius and stay.trip == @trip
+    is_stop(stay.point, @rule)
+      and stay.radius == @rule.radius
+      and stay.trip == trip_in(stay.point.segment, @trip)
   }
   claim if @stay is some(stay) and @previous is some(point) {
     point.segment != stay.point.segment or (stay.entry() == point.place and stay.way_in() == @trail)
@@ -62,12 +64,15 @@ pub spec fn is_stop(point: Point, rule: StopRule) -> Bool {
     and every fix in point.fixes { distance(point.center, fix.place) <= rule.radius }
 }
 
-// Each stop begins a trip, and travel can only lengthen one.
+// Each stop begins a trip. Travel can only lengthen one, or end it by starting a segment.
 pub spec fn is_continued(before: Trip?, point: Point, after: Trip?, radius: Radius) -> Bool {
   match point.kind {
-    :stop => after?.start == point.center and after?.reach == radius
-    :travel => after?.start == before?.start
-      and after?.reach == before.map(trip => max(trip.reach, distance(trip.start, point.place)))
+    :stop => after == Trip { start: point.center, reach: radius, segment: point.segment }
+    :travel => if before is some(trip) and trip.segment == point.segment {
+      after == Trip { ..trip, reach: max(trip.reach, distance(trip.start, point.place)) }
+    } else {
+      after is none
+    }
   }
 }
 
@@ -152,7 +157,10 @@ pub fn Finder.next(edit self, has_ended: Bool) -> Point? {
     @trip == old @trip
   }
 
-  claim if result is some(point) and point.kind is :stop and old @trip is some(trip) {
+  claim if result is some(point)
+      and point.kind is :stop
+      and old @trip is some(trip)
+      and trip.segment == point.segment {
     entry = if old @previous?.segment == point.segment { old @previous?.place } else { none }
     keeps_far_end(point, trip, entry, @ahead, has_ended, @rule.radius)
       and keeps_round_trip(point, trip, @rule.radius)
@@ -192,7 +200,7 @@ fn Finder.sort_waiting(edit self, is_cut_off: Bool) -> Point? {
   center = @rule.resting_place(@waiting)
   if center is none and not is_cut_off and not @rule.is_left_behind(@waiting) { return none }
   if center is some(place) and @waiting.all(fix => @may_collapse(fix, place)) {
-    @stay = gather(@trip, @way_in(), place, @waiting, @rule.radius)
+    @stay = gather(trip_in(@waiting[0].segment, @trip), @way_in(), place, @waiting, @rule.radius)
     @waiting.clear()
     return none
   }
@@ -223,16 +231,21 @@ fn Finder.give_out(edit self, point: Point) -> Point {
 pub fn trip_after(trip: Trip?, point: Point, radius: Radius) -> Trip? {
   claim is_continued(trip, point, result, radius)
 
-  if point.kind is :stop { return Trip { start: point.center, reach: radius } }
-  Trip { start, reach } = try trip
-  Trip { start, reach: max(reach, distance(start, point.place)) }
+  segment = point.segment
+  if point.kind is :stop { return Trip { start: point.center, reach: radius, segment } }
+  drive = try trip_in(segment, trip)
+  Trip { ..drive, reach: max(drive.reach, distance(drive.start, point.place)) }
+}
+
+fn trip_in(segment: Int, trip: Trip?) -> Trip? {
+  if trip?.segment == segment { trip } else { none }
 }
 
 // Whether a new stop at `center` may take in a fix from before it was noticed. Back where it last
 // stopped, the vehicle gets a slightly different center, whose radius may include the far end of a
 // short trip. That has to go out as travel first.
 fn Finder.may_collapse(self, fix: Fix, center: Place) -> Bool {
-  if @trip is some(trip) and is_inner(trip.start, center, @rule.radius) {
+  if trip_in(fix.segment, @trip) is some(trip) and is_inner(trip.start, center, @rule.radius) {
     if distance(trip.start, fix.place) > trip.reach { return false }
   }
 
@@ -247,7 +260,10 @@ fn Finder.way_in(self) -> List<Place> {
 
 fn gather(trip: Trip?, way_in: [Place], center: Place, fixes: [Fix], radius: Radius) -> Stay {
   proved require way_in.size > 0 and fixes.size > 0 and is_rising(fixes)
-  proved require if trip is some(drive) { drive.reach >= radius }
+  proved require if trip is some(drive) {
+    drive.reach >= radius and drive.segment == fixes[0].segment
+  }
+
   claim result.trip == trip and result.entry() == way_in.last()
   claim result.way_in() == way_in and result.has_seen([]) and result.knows_round_trips()
   claim result.point.center == center and result.point.segment == fixes[0].segment

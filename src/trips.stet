@@ -11,7 +11,7 @@ import ./stays { Trip }
 pub spec fn keeps_every_trip(points: [Point], held: [Fix], radius: Radius) -> Bool {
   every end in 0..points.size {
     every start in 0..end {
-      if is_last_stop(points[..end], start) {
+      if is_last_stop(points[..end], start) and points[end].segment == points[start].segment {
         keeps_trip(
           points[start].center,
           points[start + 1..end + 1],
@@ -23,9 +23,11 @@ pub spec fn keeps_every_trip(points: [Point], held: [Fix], radius: Radius) -> Bo
   }
 }
 
+// Whether this is a stop, and all that follows is travel in its segment.
 pub spec fn is_last_stop(points: [Point], index: Int) -> Bool {
-  points.get(index)?.kind == :stop
-    and every i in index + 1..points.size { points[i].kind is :travel }
+  points.get(index)?.kind == :stop and every i in index + 1..points.size {
+    points[i].kind is :travel and points[i].segment == points[index].segment
+  }
 }
 
 // `trip` has the points since a stop at `home`, and its last may be travel or another stop. If one
@@ -129,8 +131,8 @@ pub spec fn is_far_end(point: Point, way_in: [Place], way_out: [Fix], radius: Ra
   }
 }
 
-// Whether the stop before comes first: the vehicle goes back to it, during this stop or after it,
-// or gets no farther from it in ten lookaheads.
+// Whether the stop before comes first: it's in this segment, and the vehicle goes back to it,
+// during this stop or after it, or gets no farther from it in ten lookaheads.
 pub spec fn is_trip_from_stop(
   point: Point,
   trip: Trip?,
@@ -139,6 +141,7 @@ pub spec fn is_trip_from_stop(
   lookahead: Lookahead,
 ) -> Bool {
   home = trip?.start else return false
+  if trip?.segment != point.segment { return false }
   has_round_trip(point.fixes, home, radius) or any fix in point.fixes {
     length = distance(home, fix.place)
     length > radius and any i in 0..later.size {

@@ -23,6 +23,7 @@ spec fn is_trip_since_stop(trip: Trip?, points: [Point], radius: Radius) -> Bool
     if is_last_stop(points, start) {
       trip is some(drive)
         and drive.start == points[start].center
+        and drive.segment == points[start].segment
         and (drive.reach <= radius or any i in start + 1..points.size {
           geo.distance(drive.start, points[i].place) >= drive.reach
         })

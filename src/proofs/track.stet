@@ -8,6 +8,7 @@ spec fn is_trip_of(points: [Point], trip: Trip?, radius: Radius) -> Bool {
     if trips.is_last_stop(points, start) {
       trip is some(drive)
         and drive.start == points[start].center
+        and drive.segment == points[start].segment
         and (drive.reach <= radius or trips.reaches(points[start + 1..], drive.start, drive.reach))
     }
   }
@@ -27,7 +28,7 @@ spec fn keeps_open_trip(home: Place, trip: [Point], later: [Fix], radius: Radius
 spec fn keeps_open_trips(points: [Point], held: [Fix], radius: Radius) -> Bool {
   every end in 0..points.size {
     every start in 0..end {
-      if trips.is_last_stop(points[..end], start) {
+      if trips.is_last_stop(points[..end], start) and points[end].segment == points[start].segment {
         keeps_open_trip(
           points[start].center,
           points[start + 1..end + 1],
@@ -56,6 +57,7 @@ spec fn is_well_drawn(
 ) -> Bool {
   drive = trip else return true
   point.kind is :travel
+    or point.segment != drive.segment
     or (trips.keeps_far_end(point, drive, none, later, has_ended, radius)
       and trips.keeps_round_trip(point, drive, radius))
 }
