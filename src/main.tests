@@ -1202,3 +1202,23 @@ test "a stop from three days earlier doesn't move today's porch" with scenarios 
     expect run.stderr == "56 fixes: 29 travel, 27 in 2 stops, 0 rejected; 578.7 m\n"
   })
 }
+
+test "a stop ends with its segment, although the next one starts inside its radius" with scenarios {
+  points = """
+    stop,2027-01-07T09:00:00Z,2027-01-07T09:00:14Z,45.0000000,-93.0000000,15,0.0,1
+    travel,2027-01-07T09:00:15Z,2027-01-07T09:00:15Z,45.0000000,-92.9998351,1,0.0,2
+    travel,2027-01-07T09:00:16Z,2027-01-07T09:00:16Z,45.0000000,-92.9996956,1,11.0,2
+    travel,2027-01-07T09:00:17Z,2027-01-07T09:00:17Z,45.0000000,-92.9995561,1,22.0,2
+    travel,2027-01-07T09:00:18Z,2027-01-07T09:00:18Z,45.0000000,-92.9994166,1,33.0,2
+    travel,2027-01-07T09:00:19Z,2027-01-07T09:00:19Z,45.0000000,-92.9992771,1,44.0,2
+    travel,2027-01-07T09:00:20Z,2027-01-07T09:00:20Z,45.0000000,-92.9991376,1,55.0,2
+    travel,2027-01-07T09:00:21Z,2027-01-07T09:00:21Z,45.0000000,-92.9989981,1,66.0,2
+    travel,2027-01-07T09:00:22Z,2027-01-07T09:00:22Z,45.0000000,-92.9988585,1,77.0,2
+    """
+  expect_cleaned(
+    drive([(14, 1, 0, 0), (1, 1, 13, 0), (7, 1, 11, 0)]),
+    points,
+    "23 fixes: 8 travel, 15 in 1 stop, 0 rejected; 77.0 m",
+    "--radius 40 --max-speed 40 --lookahead 5",
+  )
+}

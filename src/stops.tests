@@ -151,3 +151,9 @@ test "a mailbox on the way back to the stop before stays at its center" {
   near = along(parked(0) + [30, 60, 90, 60, 35] + parked(25) + [12, 0, -20])
   expect sketch(near) == "0(0..13) 30 60 90 60 25(18..33) 0 -20"
 }
+
+test "a wait that a new segment splits is no stop, if neither part is long enough" {
+  var track = along(parked(0))
+  for edit fix in track[7..] { fix.segment = 2 }
+  expect points_of(track).all(point => point.kind is :travel)
+}
