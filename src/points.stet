@@ -18,6 +18,9 @@ pub type Point {
   claim @arrival == @fixes[0].time and @departure == @fixes[@fixes.size - 1].time
   claim @arrival <= @departure and @segment == @fixes[0].segment
 
+  // No stop holds fixes of two segments.
+  claim every fix in @fixes { fix.segment == @segment }
+
   // Travel is a single fix, left where it was.
   claim if @kind is :travel { @fixes.size == 1 and @place == @fixes[0].place }
 
