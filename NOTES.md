@@ -12,7 +12,8 @@ None.
 4. An impossible jump is never part of the track, and nor is any fix of a leap out and back, as
    README.md defines it. Only the tail of another kind of leap can be, as below.
 5. A stop is one point, and the scribble inside it adds nothing to the distance.
-6. No stop, and no leg that adds distance, spans a gap of more than 24 hours.
+6. No stop holds fixes of two segments. So no stop, and no leg that adds distance, spans a gap of
+   more than 24 hours.
 7. With `--boxes`, every box has exactly one row, and the report's seconds add up to exactly the
    lengths of the track's stops.
 8. Only the cleaned track serves or passes a box, never a rejected fix or a leg between segments.

@@ -20,8 +20,8 @@ behind the input, so it also works on a live feed:
 
 `fixes` is how many fixes the point stands for, and `distance_m` is the running distance from point
 to point. `segment` goes up if the tracker settles somewhere that it couldn't have driven to, or
-if an accepted fix is more than 24 hours after the one before. That leg adds no distance, and no
-stop spans such a gap. Rejections and a summary go to standard error:
+if an accepted fix is more than 24 hours after the one before. That leg adds no distance, and a
+stop ends with its segment. Rejections and a summary go to standard error:
 
     line 7 rejected: an impossible jump
     12 fixes: 7 travel, 4 in 1 stop, 1 rejected; 284.6 m
@@ -199,7 +199,7 @@ Stops
 - No two points overlap in time, so no two stops do.
 - A stop lasts at least `--min-stop`, and holds no fix from beyond `--radius` of its center. Every
   other accepted fix comes out as travel, where it was.
-- No stop spans a gap of more than 24 hours.
+- No stop holds fixes of two segments, or spans a gap of more than 24 hours.
 - A stop's center is one of its own fixes, and so is the place where it's drawn.
 - A stop is settled by the time that ten lookaheads of accepted fixes have followed it. With
   `--spacing`, it can be printed much later.

@@ -66,6 +66,16 @@ pub proof fn far_ends_are_landmarks(landmarks: Landmarks) {
   }
 
   road_trips_are_found(landmarks.turns)
+  prove every far in 0..landmarks.given.size {
+    every start in 0..far {
+      every back in far + 1..landmarks.points.size {
+        if is_road_trip(landmarks.points, start, far, back, landmarks.radius, landmarks.window) {
+          landmarks.turns.found.has(far)
+        }
+      }
+    }
+  }
+
   prove every far, row in landmarks.given {
     if landmarks.turns.found.has(far) { row.is_landmark }
   }

@@ -51,7 +51,7 @@ fn starting_with(fix: Fix, kind: Kind, place: Place) -> Point {
 }
 
 pub fn Point.add(edit self, fix: Fix) {
-  proved require @kind is :stop and @departure < fix.time
+  proved require @kind is :stop and @departure < fix.time and fix.segment == @segment
 
   @departure = fix.time
   @fix_count += 1

@@ -148,7 +148,7 @@ pub fn Stay.new(trip: Trip?, way_in: [Place], center: Place, first: Fix, radius:
 pub fn Stay.entry(self) -> Place { @from_road[@from_road.size - 1].origin }
 
 pub fn Stay.add(edit self, fix: Fix) {
-  proved require @point.departure < fix.time
+  proved require @point.departure < fix.time and fix.segment == @point.segment
   claim @entry() == (old self).entry() and @way_in() == (old self).way_in() and @has_seen([])
   claim @point.fixes == old @point.fixes + [fix]
   claim if (old self).knows_round_trips() { @knows_round_trips() }

@@ -1,5 +1,5 @@
 // Sorts good fixes into travel and stops.
-import ./fixes { Fix, is_long_gap }
+import ./fixes { Fix }
 import ./geo { Place, distance }
 import ./jumps { Lookahead }
 import ./points { Point, is_reported }
@@ -25,7 +25,7 @@ pub type Finder {
   claim if @stay is some(stay) {
     @waiting.size == 0 and every fix in @ahead { stay.point.departure < fix.time }
   }
-  claim is_rising(@waiting + @ahead) and is_unbroken(@waiting)
+  claim is_rising(@waiting + @ahead) and is_one_segment(@waiting)
 
   claim if @stay is some(stay) {
     is_stop(stay.point, @rule)
@@ -48,17 +48,15 @@ spec fn is_rising(fixes: [Fix]) -> Bool {
   }
 }
 
-// Whether no fix is more than 24 hours after the one before it.
-spec fn is_unbroken(fixes: [Fix]) -> Bool {
-  every i in 1..fixes.size { fixes[i].time - fixes[i - 1].time <= 24h }
+spec fn is_one_segment(fixes: [Fix]) -> Bool {
+  every fix in fixes { fix.segment == fixes[0].segment }
 }
 
-// A stop lasts long enough, spans no long gap, and holds no fix from beyond its radius. Its center
-// is one of its fixes, and so is the place where it's drawn.
+// A stop lasts long enough, and holds no fix from beyond its radius. Its center is one of its
+// fixes, and so is the place where it's drawn.
 pub spec fn is_stop(point: Point, rule: StopRule) -> Bool {
   point.kind is :stop
     and point.departure - point.arrival >= rule.min_stop
-    and is_unbroken(point.fixes)
     and is_reported(point.center, point.fixes)
     and is_reported(point.place, point.fixes)
     and every fix in point.fixes { distance(point.center, fix.place) <= rule.radius }
@@ -102,7 +100,7 @@ pub fn Finder.push(edit self, fix: Fix) {
 }
 
 // Moves the next fix from `ahead` to the stop or to `waiting`. Returns false if there's none, or if
-// it has left the stop or follows a long gap.
+// it has left the stop or starts a segment.
 fn Finder.admit(edit self) -> Bool {
   claim @held() == (old self).held()
   claim every time: Moment {
@@ -110,7 +108,7 @@ fn Finder.admit(edit self) -> Bool {
   }
 
   fix = @ahead.first() else return false
-  if @is_at_long_gap() { return false }
+  if @is_at_segment_end() { return false }
   if edit @stay is some(stay) {
     if not @rule.covers(stay.point.center, fix.place) { return false }
     stay.add(fix)
@@ -123,9 +121,9 @@ fn Finder.admit(edit self) -> Bool {
 }
 
 // Whether the stop, or the waiting fixes, have to go out without the next fix.
-fn Finder.is_at_long_gap(self) -> Bool {
-  latest = @stay?.point.departure else @waiting.last()?.time else return false
-  @ahead.first() is some(fix) and is_long_gap(latest, fix.time)
+fn Finder.is_at_segment_end(self) -> Bool {
+  segment = @stay?.point.segment else @waiting.first()?.segment else return false
+  @ahead.first() is some(fix) and fix.segment != segment
 }
 
 // Returns the track's next point, if it's settled.
@@ -147,7 +145,7 @@ pub fn Finder.next(edit self, has_ended: Bool) -> Point? {
 
   claim if result is some(point) and point.kind is :stop { is_stop(point, @rule) }
   claim if result is some(point) and point.kind is :stop and @ahead.first() is some(exit) {
-    distance(point.center, exit.place) > @rule.radius or exit.time - point.departure > 24h
+    distance(point.center, exit.place) > @rule.radius or exit.segment != point.segment
   }
 
   // The drive since the last stop is remembered, and a trip from there keeps its far end.
@@ -188,7 +186,7 @@ pub fn Finder.next(edit self, has_ended: Bool) -> Point? {
     invariant @held() == (old self).held() and @previous == old @previous and @trip == old @trip
     invariant @trail == old @trail
 
-    is_cut_off = (has_ended and @ahead.is_empty()) or @is_at_long_gap()
+    is_cut_off = (has_ended and @ahead.is_empty()) or @is_at_segment_end()
     if @sort_waiting(is_cut_off) is some(point) { return point }
     if not @admit() { return @finish_stay(has_ended) }
   }
@@ -259,7 +257,7 @@ fn Finder.way_in(self) -> List<Place> {
 }
 
 fn gather(trip: Trip?, way_in: [Place], center: Place, fixes: [Fix], radius: Radius) -> Stay {
-  proved require way_in.size > 0 and fixes.size > 0 and is_rising(fixes)
+  proved require way_in.size > 0 and fixes.size > 0 and is_rising(fixes) and is_one_segment(fixes)
   proved require if trip is some(drive) {
     drive.reach >= radius and drive.segment == fixes[0].segment
   }

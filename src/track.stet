@@ -44,6 +44,9 @@ pub type Track {
     if point.kind is :stop { is_stop(point, @finder.rule) }
   }
 
+  // No stop spans a gap of more than 24 hours.
+  claim every point in @points { is_unbroken(point.fixes) }
+
   // No two points overlap in time.
   claim every j in 0..@points.size {
     every i in 0..j { @points[i].departure < @points[j].arrival }
@@ -71,6 +74,11 @@ pub type Track {
   claim every time: Moment {
     if @screen.last is not some(last) or last.time < time { @finder.is_before(time) }
   }
+
+// Whether no fix is more than 24 hours after the one before it.
+spec fn is_unbroken(fixes: [Fix]) -> Bool {
+  every i in 1..fixes.size { fixes[i].time - fixes[i - 1].time <= 24h }
+}
 
 // The length of the straight lines that join each point to the next one in its segment.
 pub spec fn millimeters_along(points: [Point]) -> Int {

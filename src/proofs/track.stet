@@ -87,10 +87,16 @@ proof fn add_point(
   }
 }
 
-// A point is in its first fix's segment, and the screen starts a new one after a long gap.
+// A point's fixes are in one segment, and the screen starts a new one after a long gap.
 proof fn gap_ends_segment(screen: Screen, points: [Point], point: Point, held: [Fix]) {
   require screen.accepted == fixes_of(points) + point.fixes + held
   claim if points.last() is some(before) and point.arrival - before.departure > 24h {
     before.segment < point.segment
+  }
+
+  claim is_unbroken(point.fixes)
+
+  prove every i in 0..point.fixes.size {
+    point.fixes[i] == screen.accepted[fixes_of(points).size + i]
   }
 }
