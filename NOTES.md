@@ -23,7 +23,8 @@ None.
 11. `--spacing` has no effect on how the track is cleaned, on standard error or on the exit code.
 12. One bad fix among good ones costs at most two fixes, however unevenly they come. Where the good
     ones are also a leap out and back, rule 4 comes first.
-13. Nothing in an earlier segment affects where a stop is drawn, or what `--spacing` keeps.
+13. Given the fixes that are accepted, nothing in an earlier segment affects where a stop is drawn,
+    or what `--spacing` keeps.
 
 ## Other rules
 Input

@@ -127,13 +127,17 @@ to every leg. Memory grows with the list and the unlisted stops, but not with th
 ## Bad readings
 If leaving out one fix would make every step believable, for a lookahead on each side of it, at most
 two fixes are rejected, however unevenly they come. Either end of the impossible step may be blamed.
-Two bad fixes within about a lookahead of each other can look like the ends of a leap, and cost the
-fixes between them.
+Two bad fixes with at most a lookahead between them can cost the fixes there, as below.
 
 In a *leap out and back*, the tracker leaves an accepted fix by an impossible step, stays away for
 at most `--lookahead` fixes with only believable steps among them, and comes back within `--radius`
 of that fix by another impossible step. Every fix in between is rejected as a jump, and the one that
 comes back isn't blamed for them.
+
+**A short trip between two glitches can be rejected whole.** If each is a believable step from the
+trip, but an impossible one from the fixes outside it, the whole thing looks like a leap. In meters
+east and north, a van that's parked at (0, 0) loses all of (15, 37), (0, 8), (0, 16), (0, 24),
+(0, 16), (0, 8), (-2, 40), a second apart. With just one of those glitches, it keeps the trip.
 
 Any other leap can be partly believed, and add distance: one that's longer, ends in a gap, or comes
 back beyond the radius, as it does if the van has driven on.
