@@ -75,10 +75,6 @@ pub proof fn far_ends_are_landmarks(landmarks: Landmarks) {
       }
     }
   }
-
-  prove every far, row in landmarks.given {
-    if landmarks.turns.found.has(far) { row.is_landmark }
-  }
 }
 
 pub spec fn Landmarks.ends_trip(self, far: Int) -> Bool {

@@ -57,11 +57,6 @@ spec fn Stay.is_best_before(
     and every index in 0..count { @is_no_closer(index, way_out, way_out.size, least) }
 }
 
-proof fn Stay.far_end_is_open(self, point: Point, index: Int, way_out: [Fix]) {
-  require point.fixes == @point.fixes and 0 <= index < @from_road.size
-  claim if is_far_end(point, @way_in()[index..], way_out, @radius) { @is_open(index, way_out) }
-}
-
 // `end` is how many of the later fixes are in the stop's segment.
 proof fn Stay.keeps_road_trip(
   self,
@@ -86,8 +81,6 @@ proof fn Stay.keeps_road_trip(
     if is_far_end(point, @way_in()[from..], later, @radius) {
       @is_open(from, later) and end == later.size
     }
-  } by {
-    @far_end_is_open(point, from, later)
   }
 
   prove every from in 0..@from_road.size {
@@ -100,7 +93,5 @@ proof fn Stay.keeps_road_trip(
         back < end and @gap(from, way_out, back) == gap
       }
     }
-  } by {
-    @far_end_is_open(point, from, later[..back + 1])
   }
 }

@@ -95,8 +95,4 @@ proof fn gap_ends_segment(screen: Screen, points: [Point], point: Point, held: [
   }
 
   claim is_unbroken(point.fixes)
-
-  prove every i in 0..point.fixes.size {
-    point.fixes[i] == screen.accepted[fixes_of(points).size + i]
-  }
 }

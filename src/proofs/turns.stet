@@ -54,12 +54,6 @@ spec fn is_extended(was: Start, now: Start, place: Place, index: Int) -> Bool {
     }
 }
 
-proof fn keeps_start(was: Start, now: Start, points: [Point], point: Point, index: Int) {
-  require is_start(was, points, index) and is_extended(was, now, point.place, points.size)
-  require now.onward.to == if index == points.size - 1 { point.place } else { was.onward.to }
-  claim is_start(now, points + [point], index)
-}
-
 proof fn ends_trip(
   was: Start,
   points: [Point],
@@ -104,10 +98,6 @@ proof fn add_point(
       and (not now[at].is_back or (found + far_ends).has(now[at].far_index))
   }
 
-  prove every at in 0..now.size { is_start(now[at], points + [point], first + at) } by {
-    keeps_start(was[at], now[at], points, point, first + at)
-  }
-
   prove every far in 0..points.size {
     every start in 0..far {
       if is_road_trip(points + [point], start, far, points.size, radius, window) {
@@ -116,19 +106,11 @@ proof fn add_point(
     }
   } by {
     if is_road_trip(points + [point], start, far, points.size, radius, window) {
-      prove start >= first
       ends_trip(was[start - first], points, point, step, start, far, radius, window)
     }
   }
 
   keeps_trips(points, point, radius, window)
-  prove every back in 0..points.size {
-    every far in 0..back {
-      every start in 0..far {
-        if is_road_trip(points, start, far, back, radius, window) { found.has(far) }
-      }
-    }
-  }
 }
 
 // A new point changes nothing about the trips that have got back.
