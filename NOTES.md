@@ -101,8 +101,8 @@ Boxes
 Spacing
 - `--spacing` is given to the millimeter, like `--radius`, and distances are rounded to that.
 - The spacing is measured from a trip's far end once that's printed, as from any other row.
-- A trip from the open road is measured from each point whose radius it gets back inside. So a hooked
-  driveway keeps its corner and its tip, and a loop may keep a few points.
+- A trip from the open road is measured from each point whose radius it gets back inside. So a
+  hooked driveway keeps its corner and its tip, and a loop may keep a few points.
 - A hairpin is a trip, and so is pulling off the road or backing up by over half the radius, since
   that's beyond the radius of a point further back. Of points that are equally far, the first is the
   far end.

@@ -127,7 +127,8 @@ to every leg. Memory grows with the list and the unlisted stops, but not with th
 ## Bad readings
 If leaving out one fix would make every step believable, for a lookahead on each side of it, at most
 two fixes are rejected, however unevenly they come. Either end of the impossible step may be blamed.
-Two bad fixes with at most a lookahead between them can cost the fixes there, as below.
+A bad fix from which nothing in the lookahead can be reached may be kept, and a new segment starts
+after it. Two bad fixes with at most a lookahead between them can cost the fixes there, as below.
 
 In a *leap out and back*, the tracker leaves an accepted fix by an impossible step, stays away for
 at most `--lookahead` fixes with only believable steps among them, and comes back within `--radius`
