@@ -11,39 +11,40 @@ None.
    point, README.md has the limits.
 4. An impossible jump is never part of the track, and nor is any fix of a leap out and back, as
    README.md defines it. Only the tail of another kind of leap can be, as below.
-5. A stop is one point, and the scribble inside it adds nothing to the distance.
-6. No stop holds fixes of two segments. So no stop, and no leg that adds distance, spans a gap of
-   more than 24 hours.
-7. With `--boxes`, every box has exactly one row, and the report's seconds add up to exactly the
-   lengths of the track's stops.
-8. Only the cleaned track serves or passes a box, never a rejected fix or a leg between segments.
-9. The list has no effect on how the track is cleaned.
+5. One bad fix among good ones costs at most two fixes, however unevenly they come. Where the good
+   ones are also a leap out and back, rule 4 comes first.
+6. A stop is one point, and the scribble inside it adds nothing to the distance.
+7. Each segment stands alone. No stop holds fixes of two, so no stop, and no leg that adds distance,
+   spans a gap of more than 24 hours. Given the fixes that are accepted, nothing in an earlier
+   segment affects where a stop is drawn, or what `--spacing` keeps.
+8. Neither the list of boxes nor `--spacing` affects how the track is cleaned. Nor does `--spacing`
+   affect standard error or the exit code.
+9. With `--boxes`, every box has exactly one row, and the report's seconds add up to exactly the
+   lengths of the track's stops. Only the cleaned track serves or passes a box, and never a rejected
+   fix or a leg between segments.
 10. With `--spacing`, every printed row is a row of the full track, unchanged and in order. No stop
     is left out, and nor is the first or last point of a segment.
-11. `--spacing` has no effect on how the track is cleaned, on standard error or on the exit code.
-12. One bad fix among good ones costs at most two fixes, however unevenly they come. Where the good
-    ones are also a leap out and back, rule 4 comes first.
-13. Given the fixes that are accepted, nothing in an earlier segment affects where a stop is drawn,
-    or what `--spacing` keeps.
 
 ## Other rules
 Input
 - Column names may be in any order and case. `timestamp`, `latitude`, `longitude` and `lng` also
   work. Other columns are ignored and needn't be UTF-8, but they have to be valid CSV, so a quote in
   an unquoted cell makes its row unreadable.
-- A row is one line. Blank lines are skipped, and an empty input is an empty track.
+- A row is one line, in the track and in the list of boxes, so a name can't hold a line break. Blank
+  lines are skipped, but line numbers count them and the header. An empty input is an empty track.
 - A row that can't be read counts as a rejected fix. It's reported at once, and so ahead of
   rejections that are still waiting for their lookahead.
 - Degrees are rounded to seven places, and times are printed in UTC.
+- `--radius`, `--reach` and `--spacing` are given to the millimeter, and distances are rounded to it.
 
 Bad readings
 - Fixes aren't sorted. One that's no later than the last accepted fix is rejected, and so is one
   whose time is so far ahead that believing it would cost more fixes than it saves. If those that it
   would cost haven't caught up by the end of the lookahead, they're taken to go on at their pace.
-- A row with the same time and place as the rejected row before it is rejected for the same reason,
-  even if blank or unreadable rows come between them.
-- Rows that were sent twice count toward the warning that the clock went back. Blank and unreadable
-  rows neither count nor end a run, and a fix that's accepted or rejected as a jump ends it.
+- Rows that were sent twice count toward the warning that the clock went back. A fix that's accepted
+  or rejected as a jump ends a run of fixes that are out of order.
+- Blank and unreadable rows neither count toward such a run nor end it. Nor do they part a rejected
+  row from its copy.
 - A fix that can be reached is still rejected if it starts the track, follows a gap or continues a
   leap, and a longer run of fixes in the lookahead contradicts it. That run doesn't count if as many
   of the lookahead's fixes fit the track without it, as they do when it's a leap that comes back.
@@ -64,8 +65,6 @@ Bad readings
   inside the radius.
 - The fix that comes back from such a leap is still a jump if it can't be reached from the one that
   the leap left.
-- A new segment starts when nothing in the lookahead can be reached, and a run of more than a third
-  of it, and at least three fixes, agree on the new place.
 - A gap of over 24 hours is measured between accepted fixes. The fix after it is judged like any
   other, so it's still a jump if it's too far off to reach in that time.
 
@@ -76,7 +75,7 @@ Stops
 - Arrival and departure are the first and last fixes inside the radius, so they include the few
   seconds of rolling up and pulling away.
 - A stop's center is the most central fix of the `--min-stop` in which it was noticed, and doesn't
-  move afterward. Every point of the track is a place that the tracker reported.
+  move afterward.
 - The radius is measured from a stop's center. One stray fix beyond it, at a believable speed, is a
   trip, and splits its stop in two. A larger `--radius` absorbs it.
 - A porch is also drawn at its farthest fix if the van turns there for the stop before, although a
@@ -89,18 +88,13 @@ Distance
 - A leg is the straight line between two points on the WGS 84 ellipsoid. Heights are ignored.
 
 Boxes
-- The list is read first, and a row of it is one line, so a name can't hold a line break. Lines are
-  counted from the top of the file, with the header and the blank ones.
 - A name loses any Unicode white space at its ends, such as a no-break space. Its column has no
   other name than `box`. A list with no lines, or only blank ones, has no header.
-- `--reach` is given to the millimeter, like `--radius`, and distances are rounded to that.
 - A box is measured from a leg over the ground. The straight line of a 40 km leg runs 31 m below
   the road, and still passes the boxes on it.
-- The report comes out when the fixes end. If they can't be read, none of it is printed.
+- The list is read before the fixes. If those can't be read, none of the report is printed.
 
 Spacing
-- `--spacing` is given to the millimeter, like `--radius`, and distances are rounded to that.
-- The spacing is measured from a trip's far end once that's printed, as from any other row.
 - A trip from the open road is measured from each point whose radius it gets back inside. So a
   hooked driveway keeps its corner and its tip, and a loop may keep a few points.
 - A hairpin is a trip, and so is pulling off the road or backing up by over half the radius, since
