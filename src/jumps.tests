@@ -27,11 +27,6 @@ test "the limit is on speed, and not on distance" {
   expect rejections(timed([(0, 0), (1, 0), (61, 1990)])) == []
 }
 
-test "the limit itself is believable, and a millimeter more isn't" {
-  expect can_cover(120_000, 1h, 120) and not can_cover(120_000.001, 1h, 120)
-  expect can_cover(0.001, 3600us, 1) and not can_cover(0.001, 3599us, 1)
-}
-
 test "a leap across a field is rejected, and the fix after it isn't" {
   expect rejections(along([0, 10, 400, 30, 40])) == [(2, :jump)]
 }

@@ -12,6 +12,7 @@ import ./report
 import ./rest
 import ./rounds { Round }
 import ./spacing { Spacing, Thinner }
+import ./steps
 import ./track { Track }
 
 // Cleans a mail carrier's track. Reads CSV with the columns time, lat and lon.
@@ -19,7 +20,7 @@ data Options {
   file: cli.FileOrDash?,  // the fixes, or standard input if left out
   radius: rest.Radius = 15,  // how many meters a parked tracker may wander
   min_stop: rest.MinStop = 10s,  // the shortest wait that counts as a stop
-  max_speed: jumps.Speed = 120,  // a step that's faster than this many km/h is a jump
+  max_speed: steps.Speed = 120,  // a step that's faster than this many km/h is a jump
   lookahead: jumps.Lookahead = 30,  // how many later fixes help to judge each one
   spacing: Spacing?,  // leave out travel that's less than this many meters from the last row
   boxes: cli.File?,  // report on these mailboxes instead: CSV with the columns box, lat and lon

@@ -5,6 +5,7 @@ import ./jumps { Lookahead }
 import ./points { Point, is_reported }
 import ./rest { Radius, StopRule }
 import ./stays { Stay, Trip, is_inner }
+import ./steps { is_in_order }
 import ./trips { is_trip_from_stop, keeps_far_end, keeps_far_end_from_road, keeps_round_trip }
 
 pub type Finder {
@@ -25,7 +26,7 @@ pub type Finder {
   claim if @stay is some(stay) {
     @waiting.size == 0 and every fix in @ahead { stay.point.departure < fix.time }
   }
-  claim is_rising(@waiting + @ahead) and is_one_segment(@waiting)
+  claim is_in_order(@waiting + @ahead) and is_one_segment(@waiting)
 
   claim if @stay is some(stay) {
     is_stop(stay.point, @rule)
@@ -41,12 +42,6 @@ pub type Finder {
   claim if @trip is some(trip) { trip.reach >= @rule.radius }
   claim @trail.size <= @lookahead
   claim @trail.last() == @previous?.place
-
-spec fn is_rising(fixes: [Fix]) -> Bool {
-  every j in 0..fixes.size {
-    every i in 0..j { fixes[i].time < fixes[j].time }
-  }
-}
 
 spec fn is_one_segment(fixes: [Fix]) -> Bool {
   every fix in fixes { fix.segment == fixes[0].segment }
@@ -257,7 +252,7 @@ fn Finder.way_in(self) -> List<Place> {
 }
 
 fn gather(trip: Trip?, way_in: [Place], center: Place, fixes: [Fix], radius: Radius) -> Stay {
-  proved require way_in.size > 0 and fixes.size > 0 and is_rising(fixes) and is_one_segment(fixes)
+  proved require way_in.size > 0 and fixes.size > 0 and is_in_order(fixes) and is_one_segment(fixes)
   proved require if trip is some(drive) {
     drive.reach >= radius and drive.segment == fixes[0].segment
   }

@@ -4,10 +4,11 @@ part proofs/track
 import ./clock { Watch }
 import ./fixes { Fix }
 import ./geo { Meters, Place }
-import ./jumps { Lookahead, Reason, Screen, Speed }
+import ./jumps { Lookahead, Reason, Screen }
 import ./points { Point, fixes_of }
 import ./rest { Radius, StopRule }
 import ./stays { Trip }
+import ./steps { Speed }
 import ./stops { Finder, is_continued, is_stop }
 import ./trips
 
