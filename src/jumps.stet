@@ -31,20 +31,20 @@ pub type Screen {
   pub readonly radius: Radius,
   pub readonly max_speed: Speed,
   pub readonly lookahead: Lookahead,
-  pub readonly last: Fix? = none,      // The latest fix that was accepted.
   pub readonly ahead: List<Fix> = [],  // The fixes that have no verdict yet.
-  previous: Verdict? = none,           // The latest verdict.
-  leap: Fix? = none,                   // The latest jump since `last`.
-  way_back: Size? = none,              // Where in `ahead` a leap from `last` comes back.
+  pub readonly last_accepted: Fix? = none,
+  last_verdict: Verdict? = none,
+  last_jump: Fix? = none,  // The latest fix that was rejected as a jump, since `last_accepted`.
+  way_back: Size? = none,  // During a leap out and back, where in `ahead` it comes back.
   pub readonly accepted: ProofOnly<List<Fix>> = proof_only([]),
   pub readonly pushed: ProofOnly<List<Fix>> = proof_only([]),
   pub readonly verdicts: ProofOnly<List<Verdict>> = proof_only([]),
   pub readonly has_ended: ProofOnly<Bool> = proof_only(false),
 }
-  claim @last == @accepted.last() and @previous == @verdicts.last()
-  claim if @verdicts.last() is some(:accepted(fix)) { @last == fix }
-  claim if @previous is some(:rejected(fix, _)) { @pushed.get(@verdicts.size - 1) == fix }
-  claim @verdicts.last() is some(:rejected(_, _)) or (@leap is none and @way_back is none)
+  claim @last_accepted == @accepted.last() and @last_verdict == @verdicts.last()
+  claim if @verdicts.last() is some(:accepted(fix)) { @last_accepted == fix }
+  claim if @last_verdict is some(:rejected(fix, _)) { @pushed.get(@verdicts.size - 1) == fix }
+  claim @verdicts.last() is some(:rejected(_, _)) or (@last_jump is none and @way_back is none)
 
   // Until the input ends, no fix is judged without a full lookahead.
   claim @verdicts.size <= @pushed.size and @ahead == @pushed[@verdicts.size..]
@@ -89,7 +89,7 @@ pub type Screen {
     every back in @verdicts.size..min(from + 2 + @lookahead, @pushed.size) {
       if @verdicts[from] is :accepted(home)
           and is_leap_and_back(home, @pushed[from + 1..back + 1], @radius, @max_speed) {
-        @last == home and @way_back == back - @verdicts.size
+        @last_accepted == home and @way_back == back - @verdicts.size
       }
     }
   }
@@ -132,7 +132,7 @@ pub fn Screen.next(edit self, has_ended: Bool) -> Verdict? {
     @accepted == old @accepted
   }
 
-  claim if result is some(:accepted(fix)) and old @last is some(last) {
+  claim if result is some(:accepted(fix)) and old @last_accepted is some(last) {
     last.time < fix.time
       and if has_settled_away(last, old @ahead, @lookahead, @max_speed) {
         fix.segment == last.segment + 1
@@ -143,7 +143,7 @@ pub fn Screen.next(edit self, has_ended: Bool) -> Verdict? {
   }
 
   // So one long stretch of bad places can't condemn the rest of the day.
-  claim if result is some(verdict) and old @last is some(last) {
+  claim if result is some(verdict) and old @last_accepted is some(last) {
     if last.time < verdict.fix().time
         and is_smooth(none, old @ahead, @max_speed)
         and has_settled_away(last, old @ahead, @lookahead, @max_speed) {
@@ -153,18 +153,20 @@ pub fn Screen.next(edit self, has_ended: Bool) -> Verdict? {
 
   // A drive at a believable speed loses no fix, whatever its gaps.
   claim if result is some(verdict)
-      and is_smooth(old @last, old @ahead, @max_speed)
+      and is_smooth(old @last_accepted, old @ahead, @max_speed)
       and not (old self).repeats_rejected(verdict.fix()) {
     verdict is :accepted(fix)
-      and (old @last is not some(last) or fix.segment == last.segment or fix.time - last.time > 24h)
+      and (old @last_accepted is not some(last)
+        or fix.segment == last.segment
+        or fix.time - last.time > 24h)
   }
 
   // One bad place costs one fix. A rejection leaves nothing impossible in sight, and until then
   // there's still just the one to leave out, unless a leap or a new segment comes next.
   claim if old @verdicts.last() is not some(:rejected(_, _))
-      and is_smooth_but_for_one(old @last, old @ahead, @max_speed) {
+      and is_smooth_but_for_one(old @last_accepted, old @ahead, @max_speed) {
     match result {
-      some(:rejected(_, _)) => is_smooth(@last, @ahead, @max_speed)
+      some(:rejected(_, _)) => is_smooth(@last_accepted, @ahead, @max_speed)
       some(:accepted(_)) => (old self).may_follow((old @ahead)[0], @ahead)
       none => true
     }
@@ -173,42 +175,49 @@ pub fn Screen.next(edit self, has_ended: Bool) -> Verdict? {
   @has_ended = proof_only(@has_ended or has_ended)
   if @ahead.size <= if has_ended { 0 } else { @lookahead } { return none }
   if not has_ended and @needs_more() { return none }
-  way_back = @way_back else @leap_out()
+  way_back = @way_back else @way_back_from_new_leap()
   prove (way_back else 0) == 0 or not is_smooth(none, @ahead, @max_speed)
-  objection = @objection(way_back)
-  var fix = @ahead.remove(0)
+  fix = @ahead[0]
+  verdict: Verdict = match @objection(way_back) {
+    some(reason) => :rejected(fix, reason)
+    none => :accepted(Fix { ..fix, segment: @segment_of(fix) })
+  }
+
+  @ahead.remove(0)
   @way_back = if way_back is some(index) and index > 0 { index - 1 } else { none }
-  if objection is some(reason) {
-    if reason is :jump { @leap = fix }
-    @previous = :rejected(fix, reason)
-    @verdicts = proof_only(@verdicts + [Verdict.rejected(fix, reason)])
-    return :rejected(fix, reason)
+  @last_verdict = verdict
+  @verdicts = proof_only(@verdicts + [verdict])
+  match verdict {
+    :accepted(good) => {
+      @last_accepted = good
+      @last_jump = none
+      @accepted = proof_only(@accepted + [good])
+    }
+    :rejected(bad, :jump) => @last_jump = bad
+    :rejected(_, :out_of_order) => {}
   }
 
-  if @last is some(last) {
-    is_joined = is_believable(last, fix, @max_speed) and not is_long_gap(last.time, fix.time)
-    fix.segment = if is_joined { last.segment } else { last.segment + 1 }
-  }
+  verdict
+}
 
-  @last = fix
-  @previous = :accepted(fix)
-  @accepted = proof_only(@accepted + [fix])
-  @verdicts = proof_only(@verdicts + [Verdict.accepted(fix)])
-  @leap = none
-  :accepted(fix)
+// An accepted fix starts a segment if it can't be reached, or follows a long gap.
+fn Screen.segment_of(self, fix: Fix) -> Int {
+  last = @last_accepted else return fix.segment
+  is_joined = is_believable(last, fix, @max_speed) and not is_long_gap(last.time, fix.time)
+  if is_joined { last.segment } else { last.segment + 1 }
 }
 
 // The reason to reject the oldest fix, if there is one.
 fn Screen.objection(self, way_back: Size?) -> Reason? {
   require @ahead.size > 0
-  claim if @previous is some(:rejected(original, reason)) and is_copy(original, @ahead[0]) {
+  claim if @last_verdict is some(:rejected(original, reason)) and is_copy(original, @ahead[0]) {
     result == reason
   } else if way_back is some(index) {
     if index > 0 {
       result is some(:jump)
     } else {
       not (result is some(:jump)
-        and @last is some(last)
+        and @last_accepted is some(last)
         and could_drive(last, @ahead[0], @max_speed))
     }
   }
@@ -217,25 +226,28 @@ fn Screen.objection(self, way_back: Size?) -> Reason? {
       and (way_back else 0) == 0
       and not @repeats_rejected(@ahead[0]) {
     (result is none)
-      == (@last is not some(last)
+      == (@last_accepted is not some(last)
         or could_drive(last, @ahead[0], @max_speed)
         or (last.time < @ahead[0].time and has_settled_away(last, @ahead, @lookahead, @max_speed)))
   }
 
-  claim if @previous is not some(:rejected(_, _))
+  claim if @last_verdict is not some(:rejected(_, _))
       and way_back is none
-      and is_smooth_but_for_one(@last, @ahead, @max_speed) {
+      and is_smooth_but_for_one(@last_accepted, @ahead, @max_speed) {
     if result is none {
       @may_follow(@ahead[0], @ahead[1..])
     } else {
-      is_smooth(@last, @ahead[1..], @max_speed)
+      is_smooth(@last_accepted, @ahead[1..], @max_speed)
     }
   }
 
   fix = @ahead[0]
-  if @previous is some(:rejected(original, reason)) and is_repeat(original, fix) { return reason }
+  if @last_verdict is some(:rejected(original, reason)) and is_repeat(original, fix) {
+    return reason
+  }
+
   if way_back is some(index) and index > 0 { return :jump }
-  if @last is some(last) {
+  if @last_accepted is some(last) {
     if fix.time <= last.time { return :out_of_order }
     if not is_believable(last, fix, @max_speed) and not @has_moved_from(last, @ahead) {
       return :jump

@@ -73,7 +73,7 @@ pub type Track {
 
   // A fix that's later than the last accepted one is later than all that the finder has seen.
   claim every time: Moment {
-    if @screen.last is not some(last) or last.time < time { @finder.is_before(time) }
+    if @screen.last_accepted is not some(last) or last.time < time { @finder.is_before(time) }
   }
 
 // Whether no fix is more than 24 hours after the one before it.

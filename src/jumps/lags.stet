@@ -18,12 +18,12 @@ fn Screen.is_odd_one_out(self) -> Bool {
       and not could_drive(@ahead[0], @ahead[2], @max_speed)
   }
 
-  claim if is_smooth_but_for_one(@last, @ahead, @max_speed) and not result {
+  claim if is_smooth_but_for_one(@last_accepted, @ahead, @max_speed) and not result {
     is_smooth_but_for_one(@ahead[0], @ahead[1..], @max_speed)
-      or (@last is some(last) and not could_drive(last, @ahead[0], @max_speed))
+      or (@last_accepted is some(last) and not could_drive(last, @ahead[0], @max_speed))
   }
 
-  proof odd_or_spared(@last, @ahead, @max_speed)
+  proof odd_or_spared(@last_accepted, @ahead, @max_speed)
   fix = @ahead[0]
   later = @later().first_items(@lookahead)
   if later.is_empty() or is_believable(fix, later[0], @max_speed) { return false }
@@ -31,7 +31,7 @@ fn Screen.is_odd_one_out(self) -> Bool {
   others.size >= 2
     and not is_believable(fix, others[1], @max_speed)
     and run_size(others, @max_speed) == others.size
-    and (@last is not some(last)
+    and (@last_accepted is not some(last)
       or (is_believable(last, fix, @max_speed) and is_believable(last, later[0], @max_speed)))
 }
 

@@ -4,16 +4,16 @@ part of jumps
 
 // If the oldest fix begins a leap out and back, returns the index of the fix that comes back. This
 // is only asked as the tracker leaves, since the tail of a longer leap would look the same.
-fn Screen.leap_out(self) -> Size? {
+fn Screen.way_back_from_new_leap(self) -> Size? {
   claim if result is some(back) { 0 < back < @ahead.size }
   claim every back in 0..@ahead.size {
     (result == back)
-      == (@leap is none
-        and @last is some(home)
+      == (@last_jump is none
+        and @last_accepted is some(home)
         and is_leap_and_back(home, @ahead[..back + 1], @radius, @max_speed))
   }
 
-  if @leap is none { @find_way_back(try @last, @ahead) } else { none }
+  if @last_jump is none { @find_way_back(try @last_accepted, @ahead) } else { none }
 }
 
 // If the fixes begin with a leap out and back from `home`, returns the index of the one that's

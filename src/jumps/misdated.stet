@@ -10,7 +10,7 @@ fn Screen.has_fast_clock(self) -> Bool {
   time = @ahead[0].time
   var rising = 1
   while rising < @ahead.size and @ahead[rising - 1].time < @ahead[rising].time { rising += 1 }
-  usable = @ahead.filter(fix => @last is not some(accepted) or accepted.time < fix.time)
+  usable = @ahead.filter(fix => @last_accepted is not some(accepted) or accepted.time < fix.time)
   overtaken = usable.filter(fix => fix.time < time)
   if overtaken.size > rising { return true }
 

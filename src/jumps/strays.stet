@@ -7,8 +7,8 @@ part of jumps
 // on to more fixes than the fix's own does.
 fn Screen.is_stray(self, ahead: [Fix]) -> Bool {
   claim every bad in 1..ahead.size + 1 {
-    if result and @leap is none and is_smooth_without(@last, ahead, bad, @max_speed) {
-      is_smooth(@last, ahead[1..], @max_speed)
+    if result and @last_jump is none and is_smooth_without(@last_accepted, ahead, bad, @max_speed) {
+      is_smooth(@last_accepted, ahead[1..], @max_speed)
     }
   }
 
@@ -62,12 +62,13 @@ fn longest_tracks(runs: [[Fix]], max_speed: Speed) -> List<Int> {
 // A fix that follows closely on the track is trusted, whatever comes after it. It's in doubt if it
 // starts the track, continues a leap, or is farther off than the usual time between fixes allows.
 fn Screen.is_in_doubt(self, fix: Fix, interval: Duration) -> Bool {
-  last = @last else return true
-  @continues_leap(fix) or not can_cover(geo.distance(last.place, fix.place), interval, @max_speed)
+  last = @last_accepted else return true
+  @follows_jump(fix) or not can_cover(geo.distance(last.place, fix.place), interval, @max_speed)
 }
 
-fn Screen.continues_leap(self, fix: Fix) -> Bool {
-  @leap is some(leap) and is_believable(leap, fix, @max_speed)
+// Whether the fix can be reached from the latest jump, and so may be the tail of a leap.
+fn Screen.follows_jump(self, fix: Fix) -> Bool {
+  @last_jump is some(leap) and is_believable(leap, fix, @max_speed)
 }
 
 // Whether a run of two or more fixes can follow the last accepted one, but not the doubted run.
@@ -79,8 +80,8 @@ fn Screen.contradicts(self, doubted: [Fix], run: [Fix]) -> Bool {
   // only tells against that end itself, or the tail of a leap, and only if it heads back.
   is_far = not is_believable(suspect, run[1], @max_speed)
     and not (doubted.size > 1 and is_believable(doubted[doubted.size - 2], run[0], @max_speed))
-  last = @last else return is_far
-  comes_back = (doubted.size == 1 or @continues_leap(doubted[0]))
+  last = @last_accepted else return is_far
+  comes_back = (doubted.size == 1 or @follows_jump(doubted[0]))
     and geo.distance(last.place, run[0].place) < geo.distance(last.place, suspect.place)
   is_believable(last, run[0], @max_speed) and (is_far or comes_back)
 }
