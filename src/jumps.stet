@@ -2,6 +2,7 @@
 //
 // An impossible step shows that one of its ends is wrong, but not which. Always blaming the later
 // end would let one bad fix condemn the good ones after it, so each fix waits for a few more.
+// `Screen.objection` weighs the evidence, and each kind of bad fix has its own part in jumps/.
 part jumps/lags, jumps/leaps, jumps/misdated, jumps/strays, proofs/jumps, terms/jumps
 
 import ./fixes { Fix, is_long_gap }
@@ -108,13 +109,13 @@ pub fn Screen.push(edit self, fix: Fix) {
   @pushed = proof_only(@pushed + [fix])
 }
 
-// Judges the oldest fix, once its lookahead is full or the input has ended. If it's the odd one
-// out, the lookahead of the fix after it has to be full too.
+// Judges the oldest fix, once its lookahead is full or the input has ended. If it seems to lag, the
+// lookahead of the fix after it has to be full too.
 pub fn Screen.next(edit self, has_ended: Bool) -> Verdict? {
   // Each fix gets one verdict, in order.
   claim (result is none)
     == (old @ahead.size <= if has_ended { 0 } else { @lookahead }
-      or (not has_ended and (old self).needs_more()))
+      or (not has_ended and (old self).is_lag_unsettled()))
   claim @ahead == if result is none { old @ahead } else { (old @ahead)[1..] }
   claim if result is some(verdict) {
     Fix { ..(old @ahead)[0], segment: verdict.fix().segment } == verdict.fix()
@@ -174,7 +175,7 @@ pub fn Screen.next(edit self, has_ended: Bool) -> Verdict? {
 
   @has_ended = proof_only(@has_ended or has_ended)
   if @ahead.size <= if has_ended { 0 } else { @lookahead } { return none }
-  if not has_ended and @needs_more() { return none }
+  if not has_ended and @is_lag_unsettled() { return none }
   way_back = @way_back else @way_back_from_new_leap()
   prove (way_back else 0) == 0 or not is_smooth(none, @ahead, @max_speed)
   fix = @ahead[0]
@@ -207,7 +208,7 @@ fn Screen.segment_of(self, fix: Fix) -> Int {
   if is_joined { last.segment } else { last.segment + 1 }
 }
 
-// The reason to reject the oldest fix, if there is one.
+// The reason to reject the oldest fix, if there is one. The surest evidence comes first.
 fn Screen.objection(self, way_back: Size?) -> Reason? {
   require @ahead.size > 0
   claim if @last_verdict is some(:rejected(original, reason)) and is_copy(original, @ahead[0]) {
@@ -241,30 +242,41 @@ fn Screen.objection(self, way_back: Size?) -> Reason? {
     }
   }
 
-  fix = @ahead[0]
-  if @last_verdict is some(:rejected(original, reason)) and is_repeat(original, fix) {
+  // A copy says nothing new, so it shares its original's fate, whatever the lookahead now holds.
+  if @last_verdict is some(:rejected(original, reason)) and is_repeat(original, @ahead[0]) {
     return reason
   }
 
+  // A leap out and back is rejected whole, even if it lasts until its tail can be reached.
   if way_back is some(index) and index > 0 { return :jump }
-  if @last_accepted is some(last) {
-    if fix.time <= last.time { return :out_of_order }
-    if not is_believable(last, fix, @max_speed) and not @has_moved_from(last, @ahead) {
-      return :jump
-    }
-  }
 
+  // What's been accepted is certain, and the lookahead isn't, so it's asked last.
+  @objection_from_track() else @objection_from_lookahead(is_back: way_back is not none)
+}
+
+// Why the oldest fix can't follow the last accepted one.
+fn Screen.objection_from_track(self) -> Reason? {
+  last = try @last_accepted
+  fix = @ahead[0]
+
+  // Time comes first, since not even a new segment may go back in it.
+  if fix.time <= last.time { return :out_of_order }
+  if is_believable(last, fix, @max_speed) or @has_moved_from(last, @ahead) { none } else { :jump }
+}
+
+// Why the later fixes tell against the oldest one, although the track could take it. `is_back` says
+// whether it ends a leap out and back.
+fn Screen.objection_from_lookahead(self, is_back: Bool) -> Reason? {
+  // With no impossible step in sight, there's nothing to blame on it. Most fixes end here.
   if run_size(@ahead, @max_speed) == @ahead.size { return none }
+
+  // A wrong time makes a step impossible too, so that's ruled out before the place is blamed.
   if @has_fast_clock() { return :out_of_order }
 
   // The gap that a leap leaves mustn't put the fix that comes back from it in doubt.
-  if way_back is not none { return none }
-  if @is_stray(without_late_fixes(@ahead)) { return :jump }
-  if not @is_odd_one_out() { return none }
+  if is_back { return none }
 
-  // It stays if the step after it begins a leap out and back, or a new segment.
-  later = @later()
-  if later[0].time < fix.time { return :out_of_order }
-  starts_segment = fix.time < later[0].time and @has_moved_from(fix, later)
-  if starts_segment or @find_way_back(fix, later) is not none { none } else { :jump }
+  // A stray has been outvoted, so it goes even where a fix that only seems to lag would be spared.
+  if @is_stray(without_late_fixes(@ahead)) { return :jump }
+  @objection_to_lag()
 }

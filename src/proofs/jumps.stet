@@ -13,7 +13,7 @@ spec fn is_run_of(fixes: [Fix], run: [Fix], max_speed: Speed) -> Bool {
 }
 
 // With one fix to leave out, the first can stay, unless it would cost the next two.
-proof fn odd_or_spared(last: Fix?, ahead: [Fix], max_speed: Speed) {
+proof fn lags_or_is_spared(last: Fix?, ahead: [Fix], max_speed: Speed) {
   require ahead.size > 0
   claim if is_smooth_but_for_one(last, ahead, max_speed) {
     is_smooth_but_for_one(ahead[0], ahead[1..], max_speed)
