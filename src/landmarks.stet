@@ -6,10 +6,10 @@ import ./geo { Meters, Place }
 import ./jumps { Lookahead }
 import ./points { Point }
 import ./rest { Radius }
-import ./stays { Outcome, Trip, patience }
-import ./stops { is_continued, trip_after }
 import ./track { millimeters_along }
-import ./trips { is_last_stop }
+import ./trips {
+  Outcome, Trip, is_continued, is_last_stop, is_trip_since_stop, patience, trip_after,
+}
 import ./turns { Turns, is_far_end, is_road_trip }
 
 // A small lookahead mustn't cost a slow driveway its far end.
@@ -118,7 +118,7 @@ pub fn Landmarks.new(radius: Radius, lookahead: Lookahead) -> Landmarks {
   claim result.window >= max(300, min(10 * lookahead, Int.max_value()))
   claim result.radius == radius and result.points.size == 0 and not result.has_ended
 
-  window = max(lookahead.saturating_mul(patience), least_window)
+  window = max(patience(lookahead), least_window)
   Landmarks { radius, window, turns: Turns.new(radius, window) }
 }
 
@@ -174,7 +174,7 @@ fn Landmarks.judge(self, has_ended: Bool) -> Bool? {
   }
 
   if not has_ended and @turns.is_open(@given_count) { return none }
-  ending = outcome(@trip, row.point, @held[1..], @radius)
+  ending = outcome_after(@trip, row.point, @held[1..], @radius)
   proof settles(ending, @trip, @points, @given.size, @held[1..], has_ended, @radius)
   match ending {
     :came_back => true
@@ -186,21 +186,19 @@ fn Landmarks.judge(self, has_ended: Bool) -> Bool? {
 
 // Whether the vehicle gets back to the last stop with `point` as the trip's far end. A new segment
 // counts as going farther, since either one rules that out.
-fn outcome(trip: Trip?, point: Point, later: [Row], radius: Radius) -> Outcome {
+fn outcome_after(trip: Trip?, point: Point, later: [Row], radius: Radius) -> Outcome {
   claim is_outcome(result, trip, point, later, radius)
 
   Trip { start, reach, .. } = trip else return :went_farther
   length = geo.distance(start, point.place)
   if length <= reach { return :went_farther }
-  for row in later {
-    if row.point.segment != point.segment or geo.distance(start, row.point.place) > length {
-      return :went_farther
-    }
-
-    if is_back(row.point, start, radius) { return :came_back }
-  }
-
-  :unsettled
+  trips.outcome(
+    later,
+    is_farther: row => {
+      row.point.segment != point.segment or geo.distance(start, row.point.place) > length
+    },
+    is_back: row => is_back(row.point, start, radius),
+  )
 }
 
 // A stop's fixes are gone, so any of its circle may be where the vehicle got back.

@@ -7,16 +7,10 @@ import ./jumps { Lookahead }
 import ./points { Point, is_reported }
 import ./rest { Radius }
 import ./trips {
-  gets_back_during, has_parked_again, is_within_half, keeps_round_trip, has_round_trip, is_far_end,
-  is_farthest, is_toward, is_trip_from_stop, keeps_far_end, keeps_far_end_from_road,
+  Outcome, Trip, patience, gets_back_during, has_parked_again, is_within_half, keeps_round_trip,
+  has_round_trip, is_far_end, is_farthest, is_toward, is_trip_from_stop, keeps_far_end,
+  keeps_far_end_from_road,
 }
-
-// How many lookaheads a stop waits to see whether the vehicle gets back to the stop before.
-pub const patience = 10
-
-// The drive since a segment's last stop. `reach` is how far from that stop's center the track has
-// been drawn, counting the stop itself as its whole radius.
-pub data Trip { start: Place, reach: Meters, segment: Int }
 
 // Of a stop's fixes, the one that's farthest from some origin.
 type Reach { origin: Place, farthest: Place, length: Meters }
@@ -32,17 +26,13 @@ fn Reach.extend(edit self, place: Place) {
 
 fn Reach.is_passed_by(self, place: Place) -> Bool { distance(@origin, place) > @length }
 
-pub type Outcome = came_back | went_farther | unsettled
-
 // Which the vehicle did first after it left the stop.
 fn Reach.outcome(self, way_out: [Fix], radius: Radius) -> Outcome {
-  for fix in way_out {
-    length = distance(@origin, fix.place)
-    if length > @length { return :went_farther }
-    if length <= radius { return :came_back }
-  }
-
-  :unsettled
+  trips.outcome(
+    way_out,
+    is_farther: fix => @is_passed_by(fix.place),
+    is_back: fix => distance(@origin, fix.place) <= radius,
+  )
 }
 
 // The way through the inner half of a stop's circle. On a short driveway the whole circle reaches
@@ -187,7 +177,7 @@ fn Stay.is_back(self, reach: Reach, place: Place) -> Bool {
 pub fn Stay.finish(edit self, later: [Fix], has_ended: Bool, lookahead: Lookahead) -> Point? {
   proved require @has_seen(later)
   claim @has_seen(later) and self == Stay { ..old self, ruled_out: @ruled_out }
-  claim if result is none { not has_ended and later.size < patience * lookahead }
+  claim if result is none { not has_ended and later.size < 10 * lookahead }
   claim if result is some(point) {
     point.kind is :stop
       and point.fixes == @point.fixes
@@ -227,7 +217,7 @@ pub fn Stay.finish(edit self, later: [Fix], has_ended: Bool, lookahead: Lookahea
           and distance(reach.origin, last.place) < distance(reach.origin, @point.center) {
         cut_short = reach.farthest
       }
-      :unsettled if end / patience < lookahead => return none
+      :unsettled if end < patience(lookahead) => return none
       :unsettled => {
         prove distance(reach.origin, later[end - 1].place) <= reach.length
         return @drawn_at(reach.farthest)

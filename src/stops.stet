@@ -4,9 +4,12 @@ import ./geo { Place, distance }
 import ./jumps { Lookahead }
 import ./points { Point, is_reported }
 import ./rest { Radius, StopRule }
-import ./stays { Stay, Trip, is_inner }
+import ./stays { Stay, is_inner }
 import ./steps { is_in_order }
-import ./trips { is_trip_from_stop, keeps_far_end, keeps_far_end_from_road, keeps_round_trip }
+import ./trips {
+  Trip, is_continued, trip_after, trip_in, is_trip_from_stop, keeps_far_end,
+  keeps_far_end_from_road, keeps_round_trip,
+}
 
 pub type Finder {
   pub readonly rule: StopRule,
@@ -55,18 +58,6 @@ pub spec fn is_stop(point: Point, rule: StopRule) -> Bool {
     and is_reported(point.center, point.fixes)
     and is_reported(point.place, point.fixes)
     and every fix in point.fixes { distance(point.center, fix.place) <= rule.radius }
-}
-
-// Each stop begins a trip. Travel can only lengthen one, or end it by starting a segment.
-pub spec fn is_continued(before: Trip?, point: Point, after: Trip?, radius: Radius) -> Bool {
-  match point.kind {
-    :stop => after == Trip { start: point.center, reach: radius, segment: point.segment }
-    :travel => if before is some(trip) and trip.segment == point.segment {
-      after == Trip { ..trip, reach: max(trip.reach, distance(trip.start, point.place)) }
-    } else {
-      after is none
-    }
-  }
 }
 
 // The fixes that have come in, and haven't gone out in a point.
@@ -219,19 +210,6 @@ fn Finder.give_out(edit self, point: Point) -> Point {
   @trail.push(point.place)
   @previous = point
   point
-}
-
-pub fn trip_after(trip: Trip?, point: Point, radius: Radius) -> Trip? {
-  claim is_continued(trip, point, result, radius)
-
-  segment = point.segment
-  if point.kind is :stop { return Trip { start: point.center, reach: radius, segment } }
-  drive = try trip_in(segment, trip)
-  Trip { ..drive, reach: max(drive.reach, distance(drive.start, point.place)) }
-}
-
-fn trip_in(segment: Int, trip: Trip?) -> Trip? {
-  if trip?.segment == segment { trip } else { none }
 }
 
 // Whether a new stop at `center` may take in a fix from before it was noticed. Back where it last

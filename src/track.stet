@@ -7,10 +7,9 @@ import ./geo { Meters, Place }
 import ./jumps { Lookahead, Reason, Screen }
 import ./points { Point, fixes_of }
 import ./rest { Radius, StopRule }
-import ./stays { Trip }
 import ./steps { Speed }
-import ./stops { Finder, is_continued, is_stop }
-import ./trips
+import ./stops { Finder, is_stop }
+import ./trips { Trip, is_continued, is_trip_since_stop }
 
 pub type Event = point(point: Point, distance: Meters) | rejected(Fix, Reason)
 
@@ -59,7 +58,7 @@ pub type Track {
   claim trips.keeps_every_trip(@points, @finder.held(), @finder.rule.radius)
   claim (@has_ended and @screen.ahead.size == 0)
     or keeps_open_trips(@points, @finder.held(), @finder.rule.radius)
-  claim is_trip_of(@points, @finder.trip, @finder.rule.radius)
+  claim is_trip_since_stop(@finder.trip, @points, @finder.rule.radius)
 
   // The distance is measured from point to point, so a stop's scribble is no part of it.
   claim @distance.units == millimeters_along(@points)

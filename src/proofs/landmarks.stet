@@ -15,22 +15,6 @@ spec fn are_settled(rows: [Row], points: [Point], has_ended: Bool, radius: Radiu
   }
 }
 
-// Whether `trip` starts at the last stop, and reaches no farther than its radius or a point since.
-spec fn is_trip_since_stop(trip: Trip?, points: [Point], radius: Radius) -> Bool {
-  opaque
-
-  every start in 0..points.size {
-    if is_last_stop(points, start) {
-      trip is some(drive)
-        and drive.start == points[start].center
-        and drive.segment == points[start].segment
-        and (drive.reach <= radius or any i in start + 1..points.size {
-          geo.distance(drive.start, points[i].place) >= drive.reach
-        })
-    }
-  }
-}
-
 // Whether none of these rows is farther from `home` than `point`, or in another segment.
 spec fn stays_nearer(rows: [Row], size: Int, point: Point, home: Place) -> Bool {
   0 <= size <= rows.size and every i in 0..size {

@@ -2,18 +2,6 @@
 // a long gap is between segments.
 part of track
 
-// Whether `trip` starts at the last stop, and reaches as far as the points since then.
-spec fn is_trip_of(points: [Point], trip: Trip?, radius: Radius) -> Bool {
-  every start in 0..points.size {
-    if trips.is_last_stop(points, start) {
-      trip is some(drive)
-        and drive.start == points[start].center
-        and drive.segment == points[start].segment
-        and (drive.reach <= radius or trips.reaches(points[start + 1..], drive.start, drive.reach))
-    }
-  }
-}
-
 // Like `keeps_trip`, for the fixes that the vehicle has yet to get back from, or go farther than.
 spec fn keeps_open_trip(home: Place, trip: [Point], later: [Fix], radius: Radius) -> Bool {
   point = trip.last() else return true
@@ -72,10 +60,10 @@ proof fn add_point(
   has_ended: Bool,
   radius: Radius,
 ) {
-  require is_trip_of(points, before, radius) and is_continued(before, point, after, radius)
+  require is_trip_since_stop(before, points, radius) and is_continued(before, point, after, radius)
   require is_well_drawn(point, before, held, has_ended, radius)
   require trips.keeps_every_trip(points, point.fixes + held, radius)
-  claim is_trip_of(points + [point], after, radius)
+  claim is_trip_since_stop(after, points + [point], radius)
   claim trips.keeps_every_trip(points + [point], held, radius)
   claim if keeps_open_trips(points, point.fixes + held, radius) and not has_ended {
     keeps_open_trips(points + [point], held, radius)
