@@ -7,8 +7,8 @@ import ./rest { Radius, StopRule }
 import ./stays { Stay, is_inner }
 import ./steps { is_in_order }
 import ./trips {
-  Trip, is_continued, trip_after, trip_in, is_trip_from_stop, keeps_far_end,
-  keeps_far_end_from_road, keeps_round_trip,
+  Trip, is_continued, trip_after, is_trip_from_stop, keeps_far_end, keeps_far_end_from_road,
+  keeps_round_trip,
 }
 
 pub type Finder {
@@ -18,8 +18,10 @@ pub type Finder {
   pub readonly stay: Stay? = none,       // The stop in progress.
   pub readonly waiting: List<Fix> = [],  // The fixes that may yet begin a stop.
   pub readonly ahead: List<Fix> = [],    // Later ones, which came while a stop waited to be drawn.
+
+  // These two only cover the current segment. `admit` forgets them as the next one begins.
   pub readonly trip: Trip? = none,
-  trail: List<Place> = [],  // Where the segment's last `lookahead` points were drawn.
+  trail: List<Place> = [],  // Where the last `lookahead` points were drawn.
 }
   // Time runs forward from the previous point, through the stop, to the last fix.
   claim if @previous is some(point) and @stay is some(stay) { point.departure < stay.point.arrival }
@@ -32,9 +34,7 @@ pub type Finder {
   claim is_in_order(@waiting + @ahead) and is_one_segment(@waiting)
 
   claim if @stay is some(stay) {
-    is_stop(stay.point, @rule)
-      and stay.radius == @rule.radius
-      and stay.trip == trip_in(stay.point.segment, @trip)
+    is_stop(stay.point, @rule) and stay.radius == @rule.radius and stay.trip == @trip
   }
   claim if @stay is some(stay) and @previous is some(point) {
     point.segment != stay.point.segment or (stay.entry() == point.place and stay.way_in() == @trail)
@@ -42,9 +42,17 @@ pub type Finder {
   claim if @stay is some(stay) {
     stay.has_seen(@ahead) and stay.knows_round_trips() and stay.hides_no_trip()
   }
-  claim if @trip is some(trip) { trip.reach >= @rule.radius }
+  claim if @trip is some(trip) {
+    trip.reach >= @rule.radius and trip.segment == @previous?.segment
+  }
   claim @trail.size <= @lookahead
-  claim @trail.last() == @previous?.place
+
+  // Nothing is left of an earlier segment, once the next has begun.
+  claim if @has_begun_segment() {
+    @trip is none and @trail.size == 0
+  } else {
+    @trail.last() == @previous?.place
+  }
 
 spec fn is_one_segment(fixes: [Fix]) -> Bool {
   every fix in fixes { fix.segment == fixes[0].segment }
@@ -65,6 +73,18 @@ pub spec fn Finder.held(self) -> [Fix] {
   if @stay is some(stay) { stay.point.fixes + @ahead } else { @waiting + @ahead }
 }
 
+// Whether the stop in progress, or the waiting fixes, are the first of their segment.
+pub spec fn Finder.has_begun_segment(self) -> Bool {
+  segment = if @stay is some(stay) { stay.point.segment } else { @waiting.first()?.segment }
+  segment is not none and segment != @previous?.segment
+}
+
+// Whether the trip and the trail are as they were `before`, unless a new segment has begun.
+pub spec fn Finder.remembers(self, before: Finder) -> Bool {
+  @has_begun_segment()
+    or (not before.has_begun_segment() and @trip == before.trip and @trail == before.trail)
+}
+
 pub spec fn Finder.is_before(self, time: Moment) -> Bool {
   (@previous is not some(point) or point.departure < time)
     and (@stay is not some(stay) or stay.point.departure < time)
@@ -76,7 +96,7 @@ pub fn Finder.new(rule: StopRule, lookahead: Lookahead) -> Finder { Finder { rul
 // Call `next` until it returns none, before pushing again.
 pub fn Finder.push(edit self, fix: Fix) {
   proved require @is_before(fix.time)
-  claim @held() == (old self).held() + [fix]
+  claim @held() == (old self).held() + [fix] and @remembers(old self)
   claim every time: Moment {
     if fix.time < time { @is_before(time) }
   }
@@ -88,7 +108,7 @@ pub fn Finder.push(edit self, fix: Fix) {
 // Moves the next fix from `ahead` to the stop or to `waiting`. Returns false if there's none, or if
 // it has left the stop or starts a segment.
 fn Finder.admit(edit self) -> Bool {
-  claim @held() == (old self).held()
+  claim @held() == (old self).held() and @remembers(old self)
   claim every time: Moment {
     if (old self).is_before(time) { @is_before(time) }
   }
@@ -99,6 +119,11 @@ fn Finder.admit(edit self) -> Bool {
     if not @rule.covers(stay.point.center, fix.place) { return false }
     stay.add(fix)
   } else {
+    if @previous?.segment != fix.segment {
+      @trip = none
+      @trail.clear()
+    }
+
     @waiting.push(fix)
   }
 
@@ -137,8 +162,10 @@ pub fn Finder.next(edit self, has_ended: Bool) -> Point? {
   // The drive since the last stop is remembered, and a trip from there keeps its far end.
   claim if result is some(point) {
     is_continued(old @trip, point, @trip, @rule.radius)
+      and not @has_begun_segment()
+      and (not (old self).has_begun_segment() or old @previous?.segment != point.segment)
   } else {
-    @trip == old @trip
+    @remembers(old self)
   }
 
   claim if result is some(point)
@@ -154,8 +181,6 @@ pub fn Finder.next(edit self, has_ended: Bool) -> Point? {
   claim if result is some(point) {
     kept = if old @previous?.segment == point.segment { old @trail } else { [] }
     @trail == (kept + [point.place]).last_items(@lookahead)
-  } else {
-    @trail == old @trail
   }
 
   claim if result is some(point)
@@ -169,8 +194,7 @@ pub fn Finder.next(edit self, has_ended: Bool) -> Point? {
   claim if result is none { @ahead.size < 10 * @lookahead }
 
   loop {
-    invariant @held() == (old self).held() and @previous == old @previous and @trip == old @trip
-    invariant @trail == old @trail
+    invariant @held() == (old self).held() and @previous == old @previous and @remembers(old self)
 
     is_cut_off = (has_ended and @ahead.is_empty()) or @is_at_segment_end()
     if @sort_waiting(is_cut_off) is some(point) { return point }
@@ -184,28 +208,29 @@ fn Finder.sort_waiting(edit self, is_cut_off: Bool) -> Point? {
   center = @rule.resting_place(@waiting)
   if center is none and not is_cut_off and not @rule.is_left_behind(@waiting) { return none }
   if center is some(place) and @waiting.all(fix => @may_collapse(fix, place)) {
-    @stay = gather(trip_in(@waiting[0].segment, @trip), @way_in(), place, @waiting, @rule.radius)
+    @stay = gather(@trip, @way_in(), place, @waiting, @rule.radius)
     @waiting.clear()
     return none
   }
 
-  @give_out(Point.travel(@waiting.remove(0)))
+  @give_out(Point.travel(@waiting[0]))
 }
 
 fn Finder.finish_stay(edit self, has_ended: Bool) -> Point? {
   edit stay = @stay else return none
   if @ahead.is_empty() and not has_ended { return none }
   point = try stay.finish(@ahead, has_ended, @lookahead)
-  @stay = none
   @give_out(point)
 }
 
+// `point` stands for the stop in progress, or else for the first waiting fix.
 fn Finder.give_out(edit self, point: Point) -> Point {
-  proved require @stay is none
-  proved require every fix in @waiting + @ahead { point.departure < fix.time }
+  proved require point.fixes
+    == if @stay is some(stay) { stay.point.fixes } else { @waiting.first_items(1) }
 
+  if @stay is none { @waiting.remove(0) }
+  @stay = none
   @trip = trip_after(@trip, point, @rule.radius)
-  if @previous?.segment != point.segment { @trail.clear() }
   if @trail.size == @lookahead { @trail.remove(0) }
   @trail.push(point.place)
   @previous = point
@@ -216,7 +241,7 @@ fn Finder.give_out(edit self, point: Point) -> Point {
 // stopped, the vehicle gets a slightly different center, whose radius may include the far end of a
 // short trip. That has to go out as travel first.
 fn Finder.may_collapse(self, fix: Fix, center: Place) -> Bool {
-  if trip_in(fix.segment, @trip) is some(trip) and is_inner(trip.start, center, @rule.radius) {
+  if @trip is some(trip) and is_inner(trip.start, center, @rule.radius) {
     if distance(trip.start, fix.place) > trip.reach { return false }
   }
 
@@ -225,8 +250,7 @@ fn Finder.may_collapse(self, fix: Fix, center: Place) -> Bool {
 
 // Where the waiting fixes came from. At the start of a segment, that's the first of them.
 fn Finder.way_in(self) -> List<Place> {
-  first = @waiting[0]
-  if @previous?.segment == first.segment { @trail } else { [first.place] }
+  if @trail.is_empty() { [@waiting[0].place] } else { @trail }
 }
 
 fn gather(trip: Trip?, way_in: [Place], center: Place, fixes: [Fix], radius: Radius) -> Stay {

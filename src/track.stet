@@ -58,7 +58,8 @@ pub type Track {
   claim trips.keeps_every_trip(@points, @finder.held(), @finder.rule.radius)
   claim (@has_ended and @screen.ahead.size == 0)
     or keeps_open_trips(@points, @finder.held(), @finder.rule.radius)
-  claim is_trip_since_stop(@finder.trip, @points, @finder.rule.radius)
+  claim @finder.has_begun_segment()
+    or is_trip_since_stop(@finder.trip, @points, @finder.rule.radius)
 
   // The distance is measured from point to point, so a stop's scribble is no part of it.
   claim @distance.units == millimeters_along(@points)

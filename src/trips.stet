@@ -17,12 +17,9 @@ pub fn trip_after(trip: Trip?, point: Point, radius: Radius) -> Trip? {
 
   segment = point.segment
   if point.kind is :stop { return Trip { start: point.center, reach: radius, segment } }
-  drive = try trip_in(segment, trip)
+  drive = try trip
+  if drive.segment != segment { return none }
   Trip { ..drive, reach: max(drive.reach, distance(drive.start, point.place)) }
-}
-
-pub fn trip_in(segment: Int, trip: Trip?) -> Trip? {
-  if trip?.segment == segment { trip } else { none }
 }
 
 // How many later fixes or points a place may wait for, to see whether it's the trip's far end. The

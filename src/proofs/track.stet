@@ -60,7 +60,8 @@ proof fn add_point(
   has_ended: Bool,
   radius: Radius,
 ) {
-  require is_trip_since_stop(before, points, radius) and is_continued(before, point, after, radius)
+  require points.last()?.segment != point.segment or is_trip_since_stop(before, points, radius)
+  require is_continued(before, point, after, radius)
   require is_well_drawn(point, before, held, has_ended, radius)
   require trips.keeps_every_trip(points, point.fixes + held, radius)
   claim is_trip_since_stop(after, points + [point], radius)
