@@ -9,7 +9,7 @@ import ./rest { Radius }
 import ./trips {
   Outcome, Trip, patience, gets_back_during, has_parked_again, is_within_half, keeps_round_trip,
   has_round_trip, is_far_end, is_farthest, is_toward, is_trip_from_stop, keeps_far_end,
-  keeps_far_end_from_road,
+  keeps_far_end_from_road, may_end_trip,
 }
 
 // Of a stop's fixes, the one that's farthest from some origin.
@@ -208,28 +208,92 @@ pub fn Stay.finish(edit self, later: [Fix], has_ended: Bool, lookahead: Lookahea
   end = later.find_where(fix => fix.segment != @point.segment) else later.size
   way_out = later[..end]
   is_over = has_ended or end < later.size
-  var cut_short: Place? = none  // The far end of a trip whose fixes end on the way back.
-  if @far_end_so_far(way_out) is some(reach) {
-    match reach.outcome(way_out, @radius) {
-      :came_back => return @drawn_at(reach.farthest)
-      :went_farther => {}
-      :unsettled if is_over => if way_out.last() is some(last)
-          and distance(reach.origin, last.place) < distance(reach.origin, @point.center) {
-        cut_short = reach.farthest
-      }
-      :unsettled if end < patience(lookahead) => return none
-      :unsettled => {
-        prove distance(reach.origin, later[end - 1].place) <= reach.length
-        return @drawn_at(reach.farthest)
-      }
-    }
-  }
-
-  if not is_over and end < lookahead and @may_turn_back(way_out) { return none }
-  far_end = @round_trip else @far_end_from_road(way_out.first_items(lookahead)) else cut_short
-  point = @drawn_at(far_end else @turn_inside(way_out) else @point.center)
+  ending = @trip_ending(way_out, is_over, lookahead)
+  if not is_over and @should_wait(ending, way_out, lookahead) { return none }
+  point = @drawn_at(@place_to_draw(ending, way_out, lookahead))
   proof @keeps_road_trip(point, later, end, has_ended, lookahead)
   point
+}
+
+// What the way out says about this stop as the far end of the trip from the stop before.
+type Ending =
+  | here(Place)       // The vehicle got back, or got no farther in all the time allowed.
+  | cut_short(Place)  // The fixes ended on the way back.
+  | elsewhere
+  | unknown
+
+// `is_over` says whether the way out has all the fixes that are left in the segment.
+fn Stay.trip_ending(self, way_out: [Fix], is_over: Bool, lookahead: Lookahead) -> Ending {
+  proved require every fix in way_out { fix.segment == @point.segment }
+  claim if result is :here(place) | :cut_short(place) {
+    @trip is some(trip) and is_farthest(place, trip.start, @point.fixes)
+  }
+
+  claim if result is :here(_) {
+    is_trip_from_stop(@point, @trip, way_out, @radius, lookahead)
+  }
+
+  claim if result is :unknown { not is_over and way_out.size < 10 * lookahead }
+  claim if result is :cut_short(_) | :elsewhere and @trip is some(trip) {
+    not may_end_trip(@point, trip, @entry(), way_out, is_over, @radius)
+  }
+
+  reach = @far_end_so_far(way_out) else return :elsewhere
+  match reach.outcome(way_out, @radius) {
+    :came_back => :here(reach.farthest)
+    :went_farther => :elsewhere
+    :unsettled if is_over => {
+      last = way_out.last() else return :elsewhere
+      is_nearer = distance(reach.origin, last.place) < distance(reach.origin, @point.center)
+      if is_nearer { :cut_short(reach.farthest) } else { :elsewhere }
+    }
+    :unsettled if way_out.size < patience(lookahead) => :unknown
+    :unsettled => {
+      prove distance(reach.origin, way_out[way_out.size - 1].place) <= reach.length
+      :here(reach.farthest)
+    }
+  }
+}
+
+// Whether more fixes could change where the stop is drawn. A trip from the open road only matters
+// if the one from the stop before doesn't end here, and it has just one lookahead to get back.
+fn Stay.should_wait(edit self, ending: Ending, way_out: [Fix], lookahead: Lookahead) -> Bool {
+  proved require @has_seen(way_out)
+
+  match ending {
+    :unknown => true
+    :here(_) => false
+    :cut_short(_) | :elsewhere => way_out.size < lookahead and @may_turn_back(way_out)
+  }
+}
+
+// Several trips may end in one stop, and it's drawn just once, so the surest far end wins.
+fn Stay.place_to_draw(self, ending: Ending, way_out: [Fix], lookahead: Lookahead) -> Place {
+  claim result == @point.center
+    or is_reported(result, @point.fixes)
+    or ending == :here(result)
+    or ending == :cut_short(result)
+  claim if ending is :here(far_end) {
+    result == far_end
+  } else if @round_trip is some(far_end) {
+    result == far_end
+  } else {
+    @is_closest(result, way_out.first_items(lookahead))
+  }
+
+  // The stop before comes first, since a trip from there has a known start. One that gets back
+  // after this stop is measured over all of its fixes, so it's at least as long as one that did
+  // during it.
+  if ending is :here(far_end) { return far_end }
+  if @round_trip is some(far_end) { return far_end }
+
+  // The start of a trip from the open road has to be inferred, but its way back was seen. So it
+  // comes before a trip that only began to head back.
+  if @far_end_from_road(way_out.first_items(lookahead)) is some(far_end) { return far_end }
+  if ending is :cut_short(far_end) { return far_end }
+
+  // A turn inside the circle comes last, since nothing shows that it went beyond any radius.
+  @turn_inside(way_out) else @point.center
 }
 
 fn Stay.drawn_at(self, place: Place) -> Point {

@@ -68,11 +68,12 @@ proof fn Stay.keeps_road_trip(
 ) {
   require point.fixes == @point.fixes and point.center == @point.center
   require end == (later.find_where(fix => fix.segment != point.segment) else later.size)
-  require has_ended
+
+  spec has_waited = has_ended
     or end < later.size
     or end >= lookahead
     or every i in 0..@from_road.size { not @is_open(i, later) }
-  claim if @is_closest(point.place, later[..min(end, lookahead)]) {
+  claim if has_waited and @is_closest(point.place, later[..min(end, lookahead)]) {
     keeps_far_end_from_road(point, @way_in(), later, has_ended, @radius, lookahead)
   }
 

@@ -92,9 +92,22 @@ pub spec fn is_farthest(place: Place, origin: Place, fixes: [Fix]) -> Bool {
     and every fix in fixes { distance(origin, fix.place) <= distance(origin, place) }
 }
 
-// If the stop is the farthest that a trip has been, or the vehicle turns here for the trip's start,
-// and it gets back there without going farther, or still might, the stop is drawn at its far end.
+// A stop that may hold a trip's far end is drawn there.
 pub spec fn keeps_far_end(
+  point: Point,
+  trip: Trip,
+  entry: Place?,
+  later: [Fix],
+  has_ended: Bool,
+  radius: Radius,
+) -> Bool {
+  not may_end_trip(point, trip, entry, later, has_ended, radius)
+    or is_farthest(point.place, trip.start, point.fixes)
+}
+
+// Whether the stop is the farthest that a trip has been, or the vehicle turns here for the trip's
+// start, and it gets back there without going farther, or still might.
+pub spec fn may_end_trip(
   point: Point,
   trip: Trip,
   entry: Place?,
@@ -106,13 +119,11 @@ pub spec fn keeps_far_end(
     and later.first() is some(exit)
     and is_toward(trip.start, point.center, exit.place, radius)
     and not is_toward(trip.start, before, point.center, radius)
-  every fix in point.fixes {
+  any fix in point.fixes {
     length = distance(trip.start, fix.place)
     comes_back = gets_back_after(point, length, later, trip.start, radius)
     may_come_back = not has_ended and stays_within(later, point.segment, trip.start, length)
-    if (length > trip.reach or (turns and length > radius)) and (comes_back or may_come_back) {
-      is_farthest(point.place, trip.start, point.fixes)
-    }
+    (length > trip.reach or (turns and length > radius)) and (comes_back or may_come_back)
   }
 }
 
