@@ -25,7 +25,7 @@ pub fn Damage.message(self) -> Text {
   }
 }
 
-pub type Row = fix(Fix) | unreadable(line: Int, damage: Damage)
+pub type InputRow = fix(Fix) | unreadable(line: Int, damage: Damage)
 
 // The first line doesn't say which columns to read.
 pub data BadHeader { message: Text }
@@ -42,7 +42,7 @@ pub unique type Parser {
 pub fn Parser.new() -> Parser { Parser {} }
 
 // Takes the input's next line. Returns none for the header and for a blank line.
-pub fn Parser.parse(edit self, line: [u8]) -> Row? {
+pub fn Parser.parse(edit self, line: [u8]) -> InputRow? {
   // Every other line is a row, so none goes uncounted.
   claim if succeeds {
     (result is none) == (line.trim().is_empty() or old @columns is none)

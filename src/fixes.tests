@@ -1,5 +1,5 @@
-fn rows(text: Str) -> List<Row> {
-  var parser = Parser.new(), found = List<Row>()
+fn rows(text: Str) -> List<InputRow> {
+  var parser = Parser.new(), found = List<InputRow>()
   for line in text.lines() {
     if parser.parse(line) is some(row) { found.push(row) }
   }
@@ -7,7 +7,7 @@ fn rows(text: Str) -> List<Row> {
   found
 }
 
-fn first_second(line: Int, latitude: Latitude, longitude: Longitude) -> Row {
+fn first_second(line: Int, latitude: Latitude, longitude: Longitude) -> InputRow {
   :fix(Fix { line, time: Moment.from_seconds(1), place: Place(latitude, longitude) })
 }
 

@@ -16,18 +16,18 @@ import ./turns { Turns, is_far_end, is_road_trip }
 const least_window = 300
 
 // A point of the track, with the running distance up to it.
-pub data Row { point: Point, distance: Meters, is_landmark: Bool }
+pub data TrackRow { point: Point, distance: Meters, is_landmark: Bool }
 
 pub type Landmarks {
   pub readonly radius: Radius,
-  pub readonly window: Int,  // How many later points a row may wait for.
-  held: List<Row> = [],      // The rows that haven't been given out.
+  pub readonly window: Int,   // How many later points a row may wait for.
+  held: List<TrackRow> = [],  // The rows that haven't been given out.
   given_count: Int = 0,
   segment: Int? = none,  // The latest point's.
   trip: Trip? = none,    // The drive from the last stop, up to the held rows.
   turns: Turns,
   pub readonly points: ProofOnly<List<Point>> = proof_only([]),  // All that have been pushed.
-  pub readonly given: ProofOnly<List<Row>> = proof_only([]),
+  pub readonly given: ProofOnly<List<TrackRow>> = proof_only([]),
   pub readonly has_ended: ProofOnly<Bool> = proof_only(false),
 }
   // Each point has one row, in order, with the full track's distance.
@@ -49,7 +49,7 @@ pub type Landmarks {
 
 // Whether this is the row of the point at an index, and is a landmark if that's a stop, or is next
 // to another segment or the track's start.
-pub spec fn is_row(row: Row, points: [Point], at: Int) -> Bool {
+pub spec fn is_row(row: TrackRow, points: [Point], at: Int) -> Bool {
   point = points.get(at) else return false
   is_needed = point.kind is :stop
     or points.get(at - 1)?.segment != point.segment
@@ -129,7 +129,7 @@ pub fn Landmarks.push(edit self, point: Point, distance: Meters) {
 
   starts_segment = @segment != point.segment
   if starts_segment and edit @held.last() is some(row) { row.is_landmark = true }
-  @held.push(Row { point, distance, is_landmark: starts_segment or point.kind is :stop })
+  @held.push(TrackRow { point, distance, is_landmark: starts_segment or point.kind is :stop })
   @segment = point.segment
   proof stays_settled(@given, @points, point, @radius)
   @points = proof_only(@points + [point])
@@ -139,7 +139,7 @@ pub fn Landmarks.push(edit self, point: Point, distance: Meters) {
 }
 
 // Returns the next row, or none if it takes more points to tell whether that's a landmark.
-pub fn Landmarks.next(edit self, has_ended: Bool) -> Row? {
+pub fn Landmarks.next(edit self, has_ended: Bool) -> TrackRow? {
   claim @given == if result is some(row) { old @given + [row] } else { old @given }
   claim if has_ended and result is none { @given.size == @points.size }
   claim @has_ended == (old @has_ended or has_ended)
@@ -147,7 +147,7 @@ pub fn Landmarks.next(edit self, has_ended: Bool) -> Row? {
   verdict = @judge(has_ended)
   @has_ended = proof_only(@has_ended or has_ended)
   is_landmark = try verdict
-  row = Row { ..@held.remove(0), is_landmark }
+  row = TrackRow { ..@held.remove(0), is_landmark }
   @given_count += 1
   @trip = trip_after(@trip, row.point, @radius)
   proof continues_trip(old @trip, @trip, @points, @given.size, @radius)
@@ -174,9 +174,9 @@ fn Landmarks.judge(self, has_ended: Bool) -> Bool? {
   }
 
   if not has_ended and @turns.is_open(@given_count) { return none }
-  ending = outcome_after(@trip, row.point, @held[1..], @radius)
-  proof settles(ending, @trip, @points, @given.size, @held[1..], has_ended, @radius)
-  match ending {
+  outcome = outcome_after(@trip, row.point, @held[1..], @radius)
+  proof settles(outcome, @trip, @points, @given.size, @held[1..], has_ended, @radius)
+  match outcome {
     :came_back => true
     :went_farther => false
     :unsettled if has_ended => false
@@ -186,12 +186,12 @@ fn Landmarks.judge(self, has_ended: Bool) -> Bool? {
 
 // Whether the vehicle gets back to the last stop with `point` as the trip's far end. A new segment
 // counts as going farther, since either one rules that out.
-fn outcome_after(trip: Trip?, point: Point, later: [Row], radius: Radius) -> Outcome {
+fn outcome_after(trip: Trip?, point: Point, later: [TrackRow], radius: Radius) -> Outcome {
   claim is_outcome(result, trip, point, later, radius)
 
-  Trip { start, reach, .. } = trip else return :went_farther
+  Trip { start, extent, .. } = trip else return :went_farther
   length = geo.distance(start, point.place)
-  if length <= reach { return :went_farther }
+  if length <= extent { return :went_farther }
   trips.outcome(
     later,
     is_farther: row => {

@@ -1,8 +1,8 @@
 import ./drives { route }
 
 // The rows that come out, with the radius at 15.
-fn rows_of(points: [Point], has_ended: Bool = true, lookahead: Lookahead = 30) -> List<Row> {
-  var landmarks = Landmarks.new(15, lookahead), rows = List<Row>()
+fn rows_of(points: [Point], has_ended: Bool = true, lookahead: Lookahead = 30) -> List<TrackRow> {
+  var landmarks = Landmarks.new(15, lookahead), rows = List<TrackRow>()
   for index, point in points {
     landmarks.push(point, Meters.units(index))
     is_last = has_ended and index == points.size - 1

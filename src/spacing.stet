@@ -1,7 +1,7 @@
 // Leaves out the travel points that are too close to the last row that was printed.
 import ./geo { Meters, Place }
 import ./jumps { Lookahead }
-import ./landmarks { Landmarks, Row }
+import ./landmarks { Landmarks, TrackRow }
 import ./points { Point }
 import ./rest { Radius }
 import ./track { millimeters_along }
@@ -12,13 +12,13 @@ pub type Thinner {
   pub readonly spacing: Spacing,
   pub readonly landmarks: Landmarks,
   last_drawn: Place? = none,
-  pub readonly printed: ProofOnly<List<Row>> = proof_only([]),  // All that have come out.
+  pub readonly printed: ProofOnly<List<TrackRow>> = proof_only([]),  // All that have come out.
 }
   claim @printed == spaced(@landmarks.given, @spacing)
   claim @last_drawn == @printed.last()?.point.place
 
 // The rows that are landmarks, or at least `spacing` from the last one that's kept.
-pub spec fn spaced(rows: [Row], spacing: Spacing) -> [Row] {
+pub spec fn spaced(rows: [TrackRow], spacing: Spacing) -> [TrackRow] {
   // No row is made up or changed, and no landmark is lost.
   claim every row in result { rows.has(row) }
   claim result.filter(row => row.is_landmark) == rows.filter(row => row.is_landmark)
@@ -69,7 +69,7 @@ pub fn Thinner.push(edit self, point: Point, distance: Meters) {
 }
 
 // Returns the next row to print, or none if that has to wait for more points.
-pub fn Thinner.next(edit self, has_ended: Bool) -> Row? {
+pub fn Thinner.next(edit self, has_ended: Bool) -> TrackRow? {
   claim @printed == if result is some(row) { old @printed + [row] } else { old @printed }
   claim if has_ended and result is none { @is_finished() }
   claim @landmarks.has_ended == (old @landmarks.has_ended or has_ended)

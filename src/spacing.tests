@@ -33,7 +33,7 @@ fn passes(from: Point, to: Point, point: Point) -> Bool {
 }
 
 // Whether a point is the farthest of a drive that goes beyond 15 m, and then meets its way in.
-fn is_far_end(points: [Point], far: Size) -> Bool {
+fn meets_way_in(points: [Point], far: Size) -> Bool {
   for start in 0..far {
     home = points[start]
     length = distance(home.place, points[far].place)
@@ -64,7 +64,7 @@ test "it prints what the ticket says, and nothing else but far ends" (moves: Mov
     if ticket_prints(points, at, last, spacing) {
       expect is_printed
     } else {
-      expect not is_printed or is_far_end(points, at)
+      expect not is_printed or meets_way_in(points, at)
     }
 
     if is_printed { last = printed.remove(0) }

@@ -7,27 +7,27 @@ import ./jumps { Lookahead }
 import ./points { Point, is_reported }
 import ./rest { Radius }
 import ./trips {
-  Outcome, Trip, patience, gets_back_during, has_parked_again, is_within_half, keeps_round_trip,
-  has_round_trip, is_far_end, is_farthest, is_toward, is_trip_from_stop, keeps_far_end,
-  keeps_far_end_from_road, may_end_trip,
+  Outcome, Trip, gets_back_during, has_parked_again, has_round_trip, holds_far_end, is_farthest,
+  is_toward, is_within_half, keeps_far_end, keeps_far_end_from_road, keeps_round_trip, may_end_trip,
+  patience, stop_before_comes_first,
 }
 
 // Of a stop's fixes, the one that's farthest from some origin.
-type Reach { origin: Place, farthest: Place, length: Meters }
-  claim @length == distance(@origin, @farthest)
+type Farthest { origin: Place, place: Place, length: Meters }
+  claim @length == distance(@origin, @place)
 
-fn Reach.new(origin: Place, farthest: Place) -> Reach {
-  Reach { origin, farthest, length: distance(origin, farthest) }
+fn Farthest.new(origin: Place, place: Place) -> Farthest {
+  Farthest { origin, place, length: distance(origin, place) }
 }
 
-fn Reach.extend(edit self, place: Place) {
-  if @is_passed_by(place) { self = Reach(@origin, place) }
+fn Farthest.extend(edit self, place: Place) {
+  if @is_passed_by(place) { self = Farthest(@origin, place) }
 }
 
-fn Reach.is_passed_by(self, place: Place) -> Bool { distance(@origin, place) > @length }
+fn Farthest.is_passed_by(self, place: Place) -> Bool { distance(@origin, place) > @length }
 
 // Which the vehicle did first after it left the stop.
-fn Reach.outcome(self, way_out: [Fix], radius: Radius) -> Outcome {
+fn Farthest.outcome(self, way_out: [Fix], radius: Radius) -> Outcome {
   trips.outcome(
     way_out,
     is_farther: fix => @is_passed_by(fix.place),
@@ -38,20 +38,20 @@ fn Reach.outcome(self, way_out: [Fix], radius: Radius) -> Outcome {
 // The way through the inner half of a stop's circle. On a short driveway the whole circle reaches
 // the road, so the turn only shows in there.
 data Passage {
-  way_in: Reach,            // From the last place before the inner half.
+  way_in: Farthest,         // From the last place before the inner half.
   farthest: Place? = none,  // As of the latest fix in the inner half.
   way_out: Place? = none,   // The first place since that fix.
 }
 
 fn Passage.add(edit self, place: Place, is_inner: Bool) {
   if @farthest is none and not is_inner {
-    @way_in = Reach(place, place)
+    @way_in = Farthest(place, place)
     return
   }
 
   @way_in.extend(place)
   if is_inner {
-    @farthest = @way_in.farthest
+    @farthest = @way_in.place
     @way_out = none
   } else if @way_out is none {
     @way_out = place
@@ -62,8 +62,8 @@ fn Passage.add(edit self, place: Place, is_inner: Bool) {
 pub type Stay {
   pub readonly point: Point,
   pub readonly trip: Trip?,
-  from_stop: Reach?,          // From the start of that trip.
-  from_road: List<Reach>,     // From each of the track's last points before this stop, in order.
+  from_stop: Farthest?,       // From the start of that trip.
+  from_road: List<Farthest>,  // From each of the track's last points before this stop, in order.
   ruled_out: Size = 0,        // How many of those, from the first, the stop needn't wait for.
   round_trip: Place? = none,  // The far end of a trip that got back to the stop before.
   passage: Passage,
@@ -72,30 +72,32 @@ pub type Stay {
   claim @point.kind is :stop and @point.place == @point.center
   claim @from_stop?.origin == @trip?.start and @from_road.size > 0
 
-  // Each reach ends at the stop's farthest fix from its origin.
-  claim if @from_stop is some(reach) { is_farthest(reach.farthest, reach.origin, @point.fixes) }
-  claim every reach in @from_road { is_farthest(reach.farthest, reach.origin, @point.fixes) }
+  // Each `Farthest` is up to date.
+  claim if @from_stop is some(farthest) {
+    is_farthest(farthest.place, farthest.origin, @point.fixes)
+  }
+  claim every farthest in @from_road { is_farthest(farthest.place, farthest.origin, @point.fixes) }
 
   // The other places where it may be drawn are among its fixes too.
   claim if @round_trip is some(place) { is_reported(place, @point.fixes) }
   claim if @passage.farthest is some(place) { is_reported(place, @point.fixes) }
-  claim is_reported(@passage.way_in.farthest, @point.fixes)
+  claim is_reported(@passage.way_in.place, @point.fixes)
 
-  claim if @trip is some(trip) { trip.reach >= @radius and trip.segment == @point.segment }
+  claim if @trip is some(trip) { trip.extent >= @radius and trip.segment == @point.segment }
   claim if @round_trip is not none {
     @trip is some(trip) and has_round_trip(@point.fixes, trip.start, @radius)
   }
   claim @ruled_out <= @from_road.size
 
 // The track's last points before this stop.
-pub spec fn Stay.way_in(self) -> [Place] { @from_road.map(reach => reach.origin) }
+pub spec fn Stay.way_in(self) -> [Place] { @from_road.map(farthest => farthest.origin) }
 
 // Whether `round_trip` is as far as any trip that has got back to a different stop.
 pub spec fn Stay.knows_round_trips(self) -> Bool {
   trip = @trip else return true
   is_within_half(trip.start, @point.center, @radius) or every far, fix in @point.fixes {
     length = distance(trip.start, fix.place)
-    if length > trip.reach and gets_back_during(@point, far, trip.start, @radius) {
+    if length > trip.extent and gets_back_during(@point, far, trip.start, @radius) {
       @round_trip is some(place) and distance(trip.start, place) >= length
     }
   }
@@ -105,7 +107,7 @@ pub spec fn Stay.knows_round_trips(self) -> Bool {
 pub spec fn Stay.hides_no_trip(self) -> Bool {
   trip = @trip else return true
   not is_within_half(trip.start, @point.center, @radius) or every far, fix in @point.fixes {
-    distance(trip.start, fix.place) <= trip.reach
+    distance(trip.start, fix.place) <= trip.extent
       or has_parked_again(@point, far, trip.start, @radius)
   }
 }
@@ -117,18 +119,21 @@ pub spec fn Stay.has_seen(self, later: [Fix]) -> Bool {
 
 pub fn Stay.new(trip: Trip?, way_in: [Place], center: Place, first: Fix, radius: Radius) -> Stay {
   proved require way_in.size > 0
-  proved require if trip is some(drive) { drive.reach >= radius and drive.segment == first.segment }
+  proved require if trip is some(drive) {
+    drive.extent >= radius and drive.segment == first.segment
+  }
+
   claim result.entry() == way_in.last() and result.way_in() == way_in and result.has_seen([])
   claim result.knows_round_trips()
 
   entry = way_in[way_in.size - 1]
-  var passage = Passage { way_in: Reach(entry, first.place) }
+  var passage = Passage { way_in: Farthest(entry, first.place) }
   passage.add(first.place, is_inner(center, first.place, radius))
   Stay {
     point: Point.stop(center, first),
     trip,
-    from_stop: trip.map(drive => Reach(drive.start, first.place)),
-    from_road: way_in.map(origin => Reach(origin, first.place)),
+    from_stop: trip.map(drive => Farthest(drive.start, first.place)),
+    from_road: way_in.map(origin => Farthest(origin, first.place)),
     passage,
     radius,
   }
@@ -150,26 +155,28 @@ pub fn Stay.add(edit self, fix: Fix) {
 
   @point.add(fix)
   @ruled_out = 0
-  if edit @from_stop is some(reach) { reach.extend(fix.place) }
-  for edit reach in @from_road { reach.extend(fix.place) }
+  if edit @from_stop is some(farthest) { farthest.extend(fix.place) }
+  for edit farthest in @from_road { farthest.extend(fix.place) }
   @passage.add(fix.place, is_inner(@point.center, fix.place, @radius))
-  if @farthest_yet() is some(reach) and @is_back(reach, fix.place) { @round_trip = reach.farthest }
+  if @farthest_yet() is some(farthest) and @is_back(farthest, fix.place) {
+    @round_trip = farthest.place
+  }
 }
 
-// The reach from the stop before, if the trip from there has been no farther.
-fn Stay.farthest_yet(self) -> Reach? {
-  reach = try @from_stop
-  if reach.length > (try @trip).reach { reach } else { none }
+// The farthest fix from the stop before, if the trip from there has been no farther.
+fn Stay.farthest_yet(self) -> Farthest? {
+  farthest = try @from_stop
+  if farthest.length > (try @trip).extent { farthest } else { none }
 }
 
 // Whether a fix of this stop is back at the stop before. Where their circles overlap, jitter around
 // this one's center or on the way to it mustn't count, and nothing does if they're at one spot.
-fn Stay.is_back(self, reach: Reach, place: Place) -> Bool {
+fn Stay.is_back(self, farthest: Farthest, place: Place) -> Bool {
   center = @point.center
-  if distance(reach.origin, place) > @radius { return false }
-  if is_inner(reach.origin, center, @radius) { return false }
-  is_inner(reach.origin, place, @radius)
-    or not (is_inner(center, place, @radius) or reach.is_passed_by(center))
+  if distance(farthest.origin, place) > @radius { return false }
+  if is_inner(farthest.origin, center, @radius) { return false }
+  is_inner(farthest.origin, place, @radius)
+    or not (is_inner(center, place, @radius) or farthest.is_passed_by(center))
 }
 
 // A stop is drawn at its center, unless that would cut the end off an out-and-back trip. `later`
@@ -201,7 +208,7 @@ pub fn Stay.finish(edit self, later: [Fix], has_ended: Bool, lookahead: Lookahea
   }
 
   claim if result is some(point)
-      and not is_trip_from_stop(point, @trip, later, @radius, lookahead) {
+      and not stop_before_comes_first(point, @trip, later, @radius, lookahead) {
     keeps_far_end_from_road(point, @way_in(), later, has_ended, @radius, lookahead)
   }
 
@@ -230,7 +237,7 @@ fn Stay.trip_ending(self, way_out: [Fix], is_over: Bool, lookahead: Lookahead) -
   }
 
   claim if result is :here(_) {
-    is_trip_from_stop(@point, @trip, way_out, @radius, lookahead)
+    stop_before_comes_first(@point, @trip, way_out, @radius, lookahead)
   }
 
   claim if result is :unknown { not is_over and way_out.size < 10 * lookahead }
@@ -238,19 +245,19 @@ fn Stay.trip_ending(self, way_out: [Fix], is_over: Bool, lookahead: Lookahead) -
     not may_end_trip(@point, trip, @entry(), way_out, is_over, @radius)
   }
 
-  reach = @far_end_so_far(way_out) else return :elsewhere
-  match reach.outcome(way_out, @radius) {
-    :came_back => :here(reach.farthest)
+  farthest = @far_end_so_far(way_out) else return :elsewhere
+  match farthest.outcome(way_out, @radius) {
+    :came_back => :here(farthest.place)
     :went_farther => :elsewhere
     :unsettled if is_over => {
       last = way_out.last() else return :elsewhere
-      is_nearer = distance(reach.origin, last.place) < distance(reach.origin, @point.center)
-      if is_nearer { :cut_short(reach.farthest) } else { :elsewhere }
+      is_nearer = distance(farthest.origin, last.place) < distance(farthest.origin, @point.center)
+      if is_nearer { :cut_short(farthest.place) } else { :elsewhere }
     }
     :unsettled if way_out.size < patience(lookahead) => :unknown
     :unsettled => {
-      prove distance(reach.origin, way_out[way_out.size - 1].place) <= reach.length
-      :here(reach.farthest)
+      prove distance(farthest.origin, way_out[way_out.size - 1].place) <= farthest.length
+      :here(farthest.place)
     }
   }
 }
@@ -302,23 +309,25 @@ fn Stay.drawn_at(self, place: Place) -> Point {
   point
 }
 
-// The reach from the stop before, if the trip from there may have its far end here. A stray fix on
-// the way in may have been farther, so it also counts if the vehicle turns for that stop here.
-fn Stay.far_end_so_far(self, way_out: [Fix]) -> Reach? {
-  if @farthest_yet() is some(reach) { return reach }
-  reach = try @from_stop
+// The farthest fix from the stop before, if that may be the far end of the trip from there. A stray
+// fix on the way in may have been farther, so it also counts if the vehicle turns for that stop
+// here.
+fn Stay.far_end_so_far(self, way_out: [Fix]) -> Farthest? {
+  if @farthest_yet() is some(farthest) { return farthest }
+  farthest = try @from_stop
   exit = (try way_out.first()).place
-  turns = heads_for(reach.origin, @point.center, exit, @radius)
-    and not heads_for(reach.origin, @entry(), @point.center, @radius)
-  if turns and reach.length > @radius { reach } else { none }
+  turns = heads_for(farthest.origin, @point.center, exit, @radius)
+    and not heads_for(farthest.origin, @entry(), @point.center, @radius)
+  if turns and farthest.length > @radius { farthest } else { none }
 }
 
 // Whether this stop is beyond the radius of a point on the way in, and no point since was farther.
 fn Stay.is_far_from(self, index: Size) -> Bool {
   claim result == @is_open(index, [])
 
-  reach = @from_road[index]
-  reach.length > @radius and not @from_road[index..].any(later => reach.is_passed_by(later.origin))
+  farthest = @from_road[index]
+  farthest.length > @radius
+    and not @from_road[index..].any(later => farthest.is_passed_by(later.origin))
 }
 
 // Whether the vehicle has yet to go farther from some point on the way in. This is asked again
@@ -329,8 +338,8 @@ fn Stay.may_turn_back(edit self, way_out: [Fix]) -> Bool {
   claim result == any i in 0..@from_road.size { @is_open(i, way_out) }
 
   while @ruled_out < @from_road.size {
-    reach = @from_road[@ruled_out]
-    is_passed = way_out.any(fix => reach.is_passed_by(fix.place))
+    farthest = @from_road[@ruled_out]
+    is_passed = way_out.any(fix => farthest.is_passed_by(fix.place))
     if not is_passed and @is_far_from(@ruled_out) { return true }
     @ruled_out += 1
   }
@@ -345,22 +354,22 @@ fn Stay.far_end_from_road(self, way_out: [Fix]) -> Place? {
   claim @is_closest(result, way_out)
 
   var far_end: Place? = none, least_gap: Meters? = none
-  for i, reach in @from_road {
+  for i, farthest in @from_road {
     for j, fix in way_out {
       invariant @is_best_before(i, way_out, far_end, least_gap)
       invariant @is_no_closer(i, way_out, j, least_gap)
 
-      gap = distance(reach.origin, fix.place)
+      gap = distance(farthest.origin, fix.place)
       is_at_stop = i == @from_road.size - 1 and j == 0
       if (gap <= @radius or is_at_stop)
           and (least_gap is not some(least) or gap <= least)
-          and turns_back(reach.origin, @point.center, fix.place) {
+          and turns_back(farthest.origin, @point.center, fix.place) {
         if not @is_far_from(i) { break }  // Asking again for each fix would cost a whole way in.
-        far_end = reach.farthest
+        far_end = farthest.place
         least_gap = gap
       }
 
-      if gap > reach.length { break }
+      if gap > farthest.length { break }
     }
   }
 

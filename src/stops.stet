@@ -7,8 +7,8 @@ import ./rest { Radius, StopRule }
 import ./stays { Stay, is_inner }
 import ./steps { is_in_order }
 import ./trips {
-  Trip, is_continued, trip_after, is_trip_from_stop, keeps_far_end, keeps_far_end_from_road,
-  keeps_round_trip,
+  Trip, is_continued, keeps_far_end, keeps_far_end_from_road, keeps_round_trip,
+  stop_before_comes_first, trip_after,
 }
 
 pub type Finder {
@@ -43,7 +43,7 @@ pub type Finder {
     stay.has_seen(@ahead) and stay.knows_round_trips() and stay.hides_no_trip()
   }
   claim if @trip is some(trip) {
-    trip.reach >= @rule.radius and trip.segment == @previous?.segment
+    trip.extent >= @rule.radius and trip.segment == @previous?.segment
   }
   claim @trail.size <= @lookahead
 
@@ -186,7 +186,7 @@ pub fn Finder.next(edit self, has_ended: Bool) -> Point? {
   claim if result is some(point)
       and point.kind is :stop
       and old @previous?.segment == point.segment {
-    is_trip_from_stop(point, old @trip, @ahead, @rule.radius, @lookahead)
+    stop_before_comes_first(point, old @trip, @ahead, @rule.radius, @lookahead)
       or keeps_far_end_from_road(point, old @trail, @ahead, has_ended, @rule.radius, @lookahead)
   }
 
@@ -242,7 +242,7 @@ fn Finder.give_out(edit self, point: Point) -> Point {
 // short trip. That has to go out as travel first.
 fn Finder.may_collapse(self, fix: Fix, center: Place) -> Bool {
   if @trip is some(trip) and is_inner(trip.start, center, @rule.radius) {
-    if distance(trip.start, fix.place) > trip.reach { return false }
+    if distance(trip.start, fix.place) > trip.extent { return false }
   }
 
   @rule.covers(center, fix.place)
@@ -256,7 +256,7 @@ fn Finder.way_in(self) -> List<Place> {
 fn gather(trip: Trip?, way_in: [Place], center: Place, fixes: [Fix], radius: Radius) -> Stay {
   proved require way_in.size > 0 and fixes.size > 0 and is_in_order(fixes) and is_one_segment(fixes)
   proved require if trip is some(drive) {
-    drive.reach >= radius and drive.segment == fixes[0].segment
+    drive.extent >= radius and drive.segment == fixes[0].segment
   }
 
   claim result.trip == trip and result.entry() == way_in.last()

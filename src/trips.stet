@@ -8,18 +8,18 @@ import ./jumps { Lookahead }
 import ./points { Point, fixes_of, is_reported }
 import ./rest { Radius }
 
-// The drive since a segment's last stop. `reach` is how far from that stop's center the track has
+// The drive since a segment's last stop. `extent` is how far from that stop's center the track has
 // been drawn, counting the stop itself as its whole radius.
-pub data Trip { start: Place, reach: Meters, segment: Int }
+pub data Trip { start: Place, extent: Meters, segment: Int }
 
 pub fn trip_after(trip: Trip?, point: Point, radius: Radius) -> Trip? {
   claim is_continued(trip, point, result, radius)
 
   segment = point.segment
-  if point.kind is :stop { return Trip { start: point.center, reach: radius, segment } }
+  if point.kind is :stop { return Trip { start: point.center, extent: radius, segment } }
   drive = try trip
   if drive.segment != segment { return none }
-  Trip { ..drive, reach: max(drive.reach, distance(drive.start, point.place)) }
+  Trip { ..drive, extent: max(drive.extent, distance(drive.start, point.place)) }
 }
 
 // How many later fixes or points a place may wait for, to see whether it's the trip's far end. The

@@ -13,7 +13,7 @@ type Start {
   onward: Step,  // From it to the point after, or to itself until there is one.
   far_index: Int,
   farthest: Place,
-  reach: Meters = 0,
+  extent: Meters = 0,
   gap: Meters = 0,        // How far the latest point is from it.
   is_back: Bool = false,  // Whether the vehicle has come back from there.
 }
@@ -150,16 +150,16 @@ fn follow(edit starts: Deque<Start>, step: Step, index: Int, radius: Radius) -> 
     edit start = starts[at]
     gap = distance(start.onward.from, step.to)
     is_near = start.gap <= radius or gap - max(step.length, start.onward.length) <= radius
-    if is_near and not start.is_back and start.reach > radius and start.is_regained(step, radius) {
+    if is_near and not start.is_back and start.extent > radius and start.is_regained(step, radius) {
       start.is_back = true
       far_ends.push(start.far_index)
     }
 
     start.gap = gap
-    if gap > start.reach {
+    if gap > start.extent {
       start.far_index = index
       start.farthest = step.to
-      start.reach = gap
+      start.extent = gap
       start.is_back = false
     }
   }
@@ -171,7 +171,7 @@ fn follow(edit starts: Deque<Start>, step: Step, index: Int, radius: Radius) -> 
 pub fn Turns.is_open(self, index: Int) -> Bool {
   claim result == @may_turn_at(index)
 
-  @starts.any(start => start.far_index == index and start.reach > @radius)
+  @starts.any(start => start.far_index == index and start.extent > @radius)
 }
 
 // Whether a step comes back to this start. Being within its radius isn't enough, or backing up a

@@ -9,14 +9,14 @@ spec fn is_settled(points: [Point], far: Int, has_ended: Bool, radius: Radius) -
   }
 }
 
-spec fn are_settled(rows: [Row], points: [Point], has_ended: Bool, radius: Radius) -> Bool {
+spec fn are_settled(rows: [TrackRow], points: [Point], has_ended: Bool, radius: Radius) -> Bool {
   every far, row in rows {
     row.is_landmark or is_settled(points, far, has_ended, radius)
   }
 }
 
 // Whether none of these rows is farther from `home` than `point`, or in another segment.
-spec fn stays_nearer(rows: [Row], size: Int, point: Point, home: Place) -> Bool {
+spec fn stays_nearer(rows: [TrackRow], size: Int, point: Point, home: Place) -> Bool {
   0 <= size <= rows.size and every i in 0..size {
     rows[i].point.segment == point.segment
       and geo.distance(home, rows[i].point.place) <= geo.distance(home, point.place)
@@ -24,16 +24,16 @@ spec fn stays_nearer(rows: [Row], size: Int, point: Point, home: Place) -> Bool 
 }
 
 spec fn is_outcome(
-  ending: Outcome,
+  outcome: Outcome,
   trip: Trip?,
   point: Point,
-  later: [Row],
+  later: [TrackRow],
   radius: Radius,
 ) -> Bool {
   drive = trip else return true
-  ending is :came_back
-    or geo.distance(drive.start, point.place) <= drive.reach
-    or ((ending is :unsettled or not stays_nearer(later, later.size, point, drive.start))
+  outcome is :came_back
+    or geo.distance(drive.start, point.place) <= drive.extent
+    or ((outcome is :unsettled or not stays_nearer(later, later.size, point, drive.start))
       and every i in 0..later.size {
         not (stays_nearer(later, i + 1, point, drive.start)
           and is_inside(later[i].point, drive.start, radius))
@@ -47,19 +47,19 @@ proof fn continues_trip(before: Trip?, after: Trip?, points: [Point], at: Int, r
 }
 
 proof fn settles(
-  ending: Outcome,
+  outcome: Outcome,
   trip: Trip?,
   points: [Point],
   far: Int,
-  later: [Row],
+  later: [TrackRow],
   has_ended: Bool,
   radius: Radius,
 ) {
   require 0 <= far and far + 1 + later.size == points.size
   require every i in 0..later.size { later[i].point == points[far + 1 + i] }
   require is_trip_since_stop(trip, points[..far], radius)
-  require is_outcome(ending, trip, points[far], later, radius)
-  claim if ending is :went_farther or (ending is :unsettled and has_ended) {
+  require is_outcome(outcome, trip, points[far], later, radius)
+  claim if outcome is :went_farther or (outcome is :unsettled and has_ended) {
     is_settled(points, far, has_ended, radius)
   }
 
@@ -68,7 +68,7 @@ proof fn settles(
       if is_far_until(points, start, far, end, radius) {
         trip is some(drive)
           and drive.start == points[start].center
-          and geo.distance(drive.start, points[far].place) > drive.reach
+          and geo.distance(drive.start, points[far].place) > drive.extent
           and stays_nearer(later, end - far, points[far], drive.start)
       }
     }
@@ -76,7 +76,7 @@ proof fn settles(
 }
 
 // A new point can only end a trip that was still open.
-proof fn stays_settled(rows: [Row], points: [Point], point: Point, radius: Radius) {
+proof fn stays_settled(rows: [TrackRow], points: [Point], point: Point, radius: Radius) {
   require rows.size <= points.size and are_settled(rows, points, false, radius)
   claim are_settled(rows, points + [point], false, radius)
 }

@@ -3,12 +3,12 @@ part of stays
 
 // Whether this stop is the far end from a point on the way in, as far as the way out has gone.
 spec fn Stay.is_open(self, index: Int, way_out: [Fix]) -> Bool {
-  reach = @from_road.get(index) else return false
-  reach.length > @radius
+  farthest = @from_road.get(index) else return false
+  farthest.length > @radius
     and (every later in @from_road[index..] {
-      distance(reach.origin, later.origin) <= reach.length
+      distance(farthest.origin, later.origin) <= farthest.length
     })
-    and every fix in way_out { distance(reach.origin, fix.place) <= reach.length }
+    and every fix in way_out { distance(farthest.origin, fix.place) <= farthest.length }
 }
 
 // How far `way_out[back]` is from a point on the way in, if it ends a trip from there.
@@ -21,8 +21,8 @@ spec fn Stay.gap(self, index: Int, way_out: [Fix], back: Int) -> Meters? {
 
 // Whether `place` is the far end from a point that the way out comes within `gap` of.
 spec fn Stay.is_far_end_within(self, place: Place, way_out: [Fix], gap: Meters) -> Bool {
-  any reach in @from_road {
-    reach.farthest == place and any fix in way_out { distance(reach.origin, fix.place) <= gap }
+  any farthest in @from_road {
+    farthest.place == place and any fix in way_out { distance(farthest.origin, fix.place) <= gap }
   }
 }
 
@@ -79,7 +79,7 @@ proof fn Stay.keeps_road_trip(
 
   way_out = later[..min(end, lookahead)]
   prove every from in 0..@from_road.size {
-    if is_far_end(point, @way_in()[from..], later, @radius) {
+    if holds_far_end(point, @way_in()[from..], later, @radius) {
       @is_open(from, later) and end == later.size
     }
   }
@@ -90,7 +90,7 @@ proof fn Stay.keeps_road_trip(
       gap = distance(origin, later[back].place)
       if distance(point.center, origin) > @radius
           and gap <= @radius
-          and is_far_end(point, @way_in()[from..], later[..back + 1], @radius) {
+          and holds_far_end(point, @way_in()[from..], later[..back + 1], @radius) {
         back < end and @gap(from, way_out, back) == gap
       }
     }

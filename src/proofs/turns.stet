@@ -17,14 +17,14 @@ spec fn is_start(start: Start, points: [Point], index: Int) -> Bool {
     and start.onward.to == points[min(index + 1, points.size - 1)].place
     and (index == points.size - 1 or start.gap == distance(home, points[points.size - 1].place))
     and start.farthest == points[start.far_index].place
-    and start.reach == (if start.far_index == index { 0 } else { distance(home, start.farthest) })
-    and (every i in index + 1..start.far_index { distance(home, points[i].place) < start.reach })
-    and every i in index + 1..points.size { distance(home, points[i].place) <= start.reach }
+    and start.extent == (if start.far_index == index { 0 } else { distance(home, start.farthest) })
+    and (every i in index + 1..start.far_index { distance(home, points[i].place) < start.extent })
+    and every i in index + 1..points.size { distance(home, points[i].place) <= start.extent }
 }
 
 // Whether a step gets back inside a start's radius, in the way that `is_road_trip` asks.
 spec fn is_return(start: Start, step: Step, radius: Radius) -> Bool {
-  start.reach > radius
+  start.extent > radius
     and (start.gap <= radius or distance(start.onward.from, step.to) <= radius)
     and not may_be_jitter(start.onward.from, start.farthest, step.to, radius)
 }
@@ -47,10 +47,10 @@ spec fn is_extended(was: Start, now: Start, place: Place, index: Int) -> Bool {
   gap = distance(was.onward.from, place)
   now.gap == gap
     and now.onward.from == was.onward.from
-    and if gap > was.reach {
-      now.far_index == index and now.farthest == place and now.reach == gap
+    and if gap > was.extent {
+      now.far_index == index and now.farthest == place and now.extent == gap
     } else {
-      now.far_index == was.far_index and now.farthest == was.farthest and now.reach == was.reach
+      now.far_index == was.far_index and now.farthest == was.farthest and now.extent == was.extent
     }
 }
 
@@ -129,5 +129,5 @@ proof fn keeps_trips(points: [Point], point: Point, radius: Radius, window: Int)
 pub spec fn Turns.may_turn_at(self, index: Int) -> Bool { is_waiting(@starts, index, @radius) }
 
 spec fn is_waiting(starts: Deque<Start>, far: Int, radius: Radius) -> Bool {
-  any at in 0..starts.size { starts[at].far_index == far and starts[at].reach > radius }
+  any at in 0..starts.size { starts[at].far_index == far and starts[at].extent > radius }
 }

@@ -5,9 +5,9 @@ part of trips
 // Each stop begins a trip. Travel can only lengthen one, or end it by starting a segment.
 pub spec fn is_continued(before: Trip?, point: Point, after: Trip?, radius: Radius) -> Bool {
   match point.kind {
-    :stop => after == Trip { start: point.center, reach: radius, segment: point.segment }
+    :stop => after == Trip { start: point.center, extent: radius, segment: point.segment }
     :travel => if before is some(trip) and trip.segment == point.segment {
-      after == Trip { ..trip, reach: max(trip.reach, distance(trip.start, point.place)) }
+      after == Trip { ..trip, extent: max(trip.extent, distance(trip.start, point.place)) }
     } else {
       after is none
     }
@@ -23,8 +23,8 @@ pub spec fn is_trip_since_stop(trip: Trip?, points: [Point], radius: Radius) -> 
       trip is some(drive)
         and drive.start == points[start].center
         and drive.segment == points[start].segment
-        and (drive.reach <= radius or any i in start + 1..points.size {
-          distance(drive.start, points[i].place) >= drive.reach
+        and (drive.extent <= radius or any i in start + 1..points.size {
+          distance(drive.start, points[i].place) >= drive.extent
         })
     }
   }
@@ -123,7 +123,7 @@ pub spec fn may_end_trip(
     length = distance(trip.start, fix.place)
     comes_back = gets_back_after(point, length, later, trip.start, radius)
     may_come_back = not has_ended and stays_within(later, point.segment, trip.start, length)
-    (length > trip.reach or (turns and length > radius)) and (comes_back or may_come_back)
+    (length > trip.extent or (turns and length > radius)) and (comes_back or may_come_back)
   }
 }
 
@@ -140,10 +140,12 @@ pub spec fn keeps_far_end_from_road(
   every from in 0..way_in.size {
     origin = way_in[from]
     if distance(point.center, origin) > radius {
-      (has_ended or later.size >= lookahead or not is_far_end(point, way_in[from..], later, radius))
+      (has_ended
+          or later.size >= lookahead
+          or not holds_far_end(point, way_in[from..], later, radius))
         and every back in 0..min(later.size, lookahead) {
           gap = distance(origin, later[back].place)
-          if gap <= radius and is_far_end(point, way_in[from..], later[..back + 1], radius) {
+          if gap <= radius and holds_far_end(point, way_in[from..], later[..back + 1], radius) {
             any start in way_in {
               is_farthest(point.place, start, point.fixes)
                 and any fix in later { distance(start, fix.place) <= gap }
@@ -155,7 +157,7 @@ pub spec fn keeps_far_end_from_road(
 }
 
 // Whether the stop reaches beyond the radius of where `way_in` starts, and neither way is farther.
-pub spec fn is_far_end(point: Point, way_in: [Place], way_out: [Fix], radius: Radius) -> Bool {
+pub spec fn holds_far_end(point: Point, way_in: [Place], way_out: [Fix], radius: Radius) -> Bool {
   origin = way_in.first() else return false
   any fix in point.fixes {
     length = distance(origin, fix.place)
@@ -167,7 +169,7 @@ pub spec fn is_far_end(point: Point, way_in: [Place], way_out: [Fix], radius: Ra
 
 // Whether the stop before comes first: it's in this segment, and the vehicle goes back to it,
 // during this stop or after it, or gets no farther from it in ten lookaheads.
-pub spec fn is_trip_from_stop(
+pub spec fn stop_before_comes_first(
   point: Point,
   trip: Trip?,
   later: [Fix],
@@ -217,7 +219,7 @@ pub spec fn keeps_round_trip(point: Point, trip: Trip, radius: Radius) -> Bool {
     length = distance(trip.start, fix.place)
     if gets_back_during(point, far, trip.start, radius)
         and not has_parked_again(point, far, trip.start, radius) {
-      length <= max(trip.reach, distance(trip.start, point.place))
+      length <= max(trip.extent, distance(trip.start, point.place))
     }
   }
 }
