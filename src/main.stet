@@ -8,6 +8,7 @@ import io
 import ./boxes
 import ./fixes { Parser }
 import ./jumps
+import ./outputs { Output, is_closed, is_following, print_round, row_count }
 import ./report
 import ./rest
 import ./rounds { Round }
@@ -40,9 +41,6 @@ Options is cli.Cli {
   reach as "--reach METERS"
 }
 
-// Where the track's points go.
-type Output = full | thinned(Thinner) | report(Round)
-
 fn print_rejection(line: Int, reason: Str) { io.print_error("line {line} rejected: {reason}") }
 
 fn print_warning(line: Int) {
@@ -51,47 +49,10 @@ fn print_warning(line: Int) {
 
 fn print_summary(summary: report.Summary) { io.print_error(summary.text()) }
 
-fn print_round(round: Round) {
-  // After the header, each box has one row, and then each unlisted stop has.
-  claim Console.print.calls.size == 1 + round.entries.size + round.unlisted.size
-  claim before Console.print(text) {
-    at = Console.print.calls.size - 1
-    text
-      == if at < 0 {
-        report.boxes_header
-      } else if at < round.entries.size {
-        report.box_row(round.entries[at])
-      } else {
-        report.unlisted_row(round.unlisted[at - round.entries.size])
-      }
-  }
-
-  Console.print(report.boxes_header)
-  for entry in round.entries { Console.print(report.box_row(entry)) }
-  for stop in round.unlisted { Console.print(report.unlisted_row(stop)) }
-}
-
-fn print_thinned(edit thinner: Thinner, has_ended: Bool) {
-  // Each row that's kept is printed once, as it comes out.
-  claim Console.print.calls.size == thinner.printed.size - old thinner.printed.size
-  claim before Console.print(text) {
-    last Thinner.next returned some(row)
-      and text == report.row(row.point, row.distance)
-      and Console.print.calls.size == Thinner.next.calls.size - 1
-  }
-
-  claim thinner.landmarks.has_ended == (old thinner.landmarks.has_ended or has_ended)
-  claim if has_ended { thinner.is_finished() }
-
-  while thinner.next(has_ended) is some(row) { Console.print(report.row(row.point, row.distance)) }
-}
-
 fn print_settled(edit cleaned: Track, edit output: Output, has_ended: Bool) {
   proved require is_following(output, output, cleaned) and not cleaned.has_ended
   proved require not is_closed(output)
-  claim is_closed(output) == (has_ended and output is :thinned(_))
-  claim if has_ended and output is :thinned(thinner) { thinner.is_finished() }
-  claim is_following(output, old output, cleaned)
+  claim is_following(output, old output, cleaned) and not is_closed(output)
 
   // In the full track, each point is printed once, as it comes out.
   claim Console.print.calls.size == row_count(output, cleaned) - row_count(old output, old cleaned)
@@ -126,46 +87,9 @@ fn print_settled(edit cleaned: Track, edit output: Output, has_ended: Bool) {
       == row_count(output, cleaned) - row_count(old output, old cleaned)
 
     match event {
-      :point(point, distance) => match edit output {
-        :full => Console.print(report.row(point, distance))
-        :thinned(thinner) => {
-          thinner.push(point, distance)
-          print_thinned(edit thinner, has_ended: false)
-        }
-        :report(round) => round.add(point, distance)
-      }
+      :point(point, distance) => output.add(point, distance)
       :rejected(fix, reason) => print_rejection(fix.line, reason.message)
     }
-  }
-
-  if has_ended and edit output is :thinned(thinner) { print_thinned(edit thinner, has_ended) }
-}
-
-// Whether `output` still has the options that it had at the start, and just the track's points.
-spec fn is_following(output: Output, start: Output, cleaned: Track) -> Bool {
-  match start {
-    :full => output is :full
-    :thinned(first) => output is :thinned(now)
-      and now.spacing == first.spacing
-      and now.landmarks.radius == first.landmarks.radius
-      and now.landmarks.points == cleaned.points
-    :report(first) => output is :report(now)
-      and now.boxes == first.boxes
-      and now.reach == first.reach
-      and now.points == cleaned.points
-  }
-}
-
-spec fn is_closed(output: Output) -> Bool {
-  output is :thinned(thinner) and thinner.landmarks.has_ended
-}
-
-// How many of the track's rows have been printed.
-spec fn row_count(output: Output, cleaned: Track) -> Int {
-  match output {
-    :full => cleaned.points.size
-    :thinned(thinner) => thinner.printed.size
-    :report(_) => 0
   }
 }
 
@@ -238,7 +162,7 @@ fn tidy(options: Options, edit output: Output) -> Losses {
   rule = rest.StopRule { radius: options.radius, min_stop: options.min_stop }
   var cleaned = Track.new(rule, options.max_speed, options.lookahead)
   var parser = Parser.new(), unreadable = 0
-  if output is not :report(_) { Console.print(report.header) }
+  output.begin()
   while input.read_line() is some(line) {
     invariant not cleaned.has_ended and not is_closed(output)
     invariant Parser.parse.calls.size == io.Reader.read_line.calls.size
@@ -262,38 +186,41 @@ fn tidy(options: Options, edit output: Output) -> Losses {
   }
 
   print_settled(edit cleaned, edit output, has_ended: true)
-  if output is :report(finished) { print_round(finished) }
+  output.finish()
   went_back_at = cleaned.watch.went_back_at
   if went_back_at is some(line) { print_warning(line) }
   print_summary(report.summarize(cleaned, unreadable))
-  if output is :report(finished) { io.print_error(report.boxes_summary(finished)) }
+  output.summarize()
   Losses { unreadable, has_clock_gone_back: went_back_at is not none }
 }
+
+data BadBoxes { file_name: Text, problem: boxes.BadList }
 
 fn read_boxes(file: cli.File) -> List<boxes.Mailbox> {
   var input = io.reader(file.path()), lines = List<List<u8>>()
   while input.read_line() is some(line) { lines.push(line) }
-  boxes.parse(lines)
+  boxes.parse(lines) catch problem { fail BadBoxes { file_name: file.text(), problem } }
+}
+
+fn choose_output(options: Options) -> Output {
+  if options.boxes is some(file) {
+    :report(Round.new(read_boxes(file), options.reach else default_reach))
+  } else if options.spacing is some(meters) {
+    :thinned(Thinner.new(meters, options.radius, options.lookahead))
+  } else {
+    :full
+  }
 }
 
 fn main() -> u8 {
   options = cli.read<Options>("tidy-track") catch e { return cli.report(e) }
-  var output = Output.full
-  if options.spacing is some(meters) {
-    output = :thinned(Thinner.new(meters, options.radius, options.lookahead))
-  }
+  var output = choose_output(options) catch e {
+    io.print_error(match e {
+      BadBoxes(bad) => "tidy-track: \"{bad.file_name}\": {bad.problem.message()}"
+      io.Error(reason) => "tidy-track: {reason}"
+    })
 
-  if options.boxes is some(file) {
-    list = read_boxes(file) catch e {
-      io.print_error(match e {
-        boxes.BadList(bad) => "tidy-track: \"{file.text()}\": {bad.message()}"
-        io.Error(reason) => "tidy-track: {reason}"
-      })
-
-      return 2
-    }
-
-    output = :report(Round.new(list, options.reach else default_reach))
+    return 2
   }
 
   losses = tidy(options, edit output) catch e {
