@@ -25,11 +25,12 @@ data Options {
   lookahead: jumps.Lookahead = 30,  // how many later fixes help to judge each one
   spacing: Spacing?,  // leave out travel that's less than this many meters from the last row
   boxes: cli.File?,  // report on these mailboxes instead: CSV with the columns box, lat and lon
-  reach: rounds.Reach?,  // how many meters from a box the van may be, 20 if left out
+  reach: rounds.Reach?,  // how many meters from a box the van may be, DEFAULT_REACH if left out
 }
   where reach is none or boxes is not none, "--reach needs --boxes",
     spacing is none or boxes is none, "--spacing can't be used with --boxes"
 
+// The field has no default of its own, since even `--reach 20` is refused without --boxes.
 const default_reach: rounds.Reach = 20
 
 Options is cli.Cli {
@@ -39,6 +40,12 @@ Options is cli.Cli {
   spacing as "--spacing METERS",
   boxes as "--boxes FILE",
   reach as "--reach METERS"
+}
+
+// The help is made from the comments on Options, which can't name a constant.
+fn print_help(lines: [LogLine]) {
+  meters = default_reach.text().without_trailing_zeros()
+  for line in lines { Console.print("{line}".replace("DEFAULT_REACH", meters)) }
 }
 
 fn print_rejection(line: Int, reason: Str) { io.print_error("line {line} rejected: {reason}") }
@@ -213,7 +220,12 @@ fn choose_output(options: Options) -> Output {
 }
 
 fn main() -> u8 {
-  options = cli.read<Options>("tidy-track") catch e { return cli.report(e) }
+  options = cli.read<Options>("tidy-track", prints_help: false) catch e {
+    if e.reason is not :help { return cli.report(e) }
+    print_help(e.help)
+    return 0
+  }
+
   var output = choose_output(options) catch e {
     io.print_error(match e {
       BadBoxes(bad) => "tidy-track: \"{bad.file_name}\": {bad.problem.message()}"

@@ -1007,9 +1007,12 @@ test "--spacing can't be used with --boxes" with scenarios {
   })
 }
 
-test "the help describes --spacing" with scenarios {
+test "the help describes --spacing, and gives the default reach" with scenarios {
   with_tool(() => {
-    expect run_command("--help").stdout.contains("--spacing METERS")
+    help = run_command("--help")
+    expect help.exit_code == 0 and help.stderr == ""
+    expect help.stdout.contains("--spacing METERS")
+    expect help.stdout.contains("the van may be, 20 if left out")
   })
 }
 
