@@ -1,7 +1,6 @@
 // These tests run the real main on a simulated machine.
-import time
 import server/scenarios { CommandResult, run_command, start_command, write_file }
-import ./drives
+import ./logs { drive, moment, rows_at, with_header }
 
 const two_fixes = "time,lat,lon\n2027-01-07T09:00:00Z,45,-93\n2027-01-07T09:00:10Z,45.001,-93\n"
 const mailbox: [u8] = embed "../examples/mailbox.csv"
@@ -114,29 +113,11 @@ test "an empty input is an empty track" with scenarios {
 }
 
 test "the leap to a new segment adds no distance" with scenarios {
-  var input = "time,lat,lon\n"
-  for second in 10..18 {
-    input.add("2027-01-07T09:00:{second}Z,{if second < 14 { 0 } else { 45 }},0\n")
-  }
-
+  input = with_header(rows_at("0,0 ".repeat(4) + "45,0 ".repeat(4)))
   with_tool(() => {
     run = run_command("--lookahead 3", input: input)
     expect run.stdout.ends_with(",45.0000000,0.0000000,1,0.0,2\n")
     expect run.stderr == "8 fixes: 8 travel, 0 in 0 stops, 0 rejected; 0.0 m\n"
-  })
-}
-
-// Cleans a fix every five seconds, at these places.
-fn expect_track(places: Str, points: Str) {
-  var input = "time,lat,lon\n"
-  for i, place in places.words().list() {
-    input.add("2027-01-07T09:{(i / 12).zero_pad(2)}:{(i % 12 * 5).zero_pad(2)}Z,{place}\n")
-  }
-
-  with_tool(() => {
-    run = run_command("", input: input)
-    expect run.exit_code == 0
-    expect run.stdout == "kind,arrival,departure,lat,lon,fixes,distance_m,segment\n{points}\n"
   })
 }
 
@@ -158,7 +139,8 @@ test "a wait on a turning loop is drawn at the porch" with scenarios {
     travel,2027-01-07T09:01:10Z,2027-01-07T09:01:10Z,45.0002500,-93.0000000,1,150.9,1
     travel,2027-01-07T09:01:15Z,2027-01-07T09:01:15Z,45.0000000,-93.0000000,1,178.7,1
     """
-  expect_track(places, points)
+  summary = "16 fixes: 7 travel, 9 in 2 stops, 0 rejected; 178.7 m"
+  expect_cleaned(rows_at(places, 5s), points, summary)
 }
 
 test "so is one on a loop that's driven the other way" with scenarios {
@@ -180,7 +162,8 @@ test "so is one on a loop that's driven the other way" with scenarios {
     travel,2027-01-07T09:01:20Z,2027-01-07T09:01:20Z,45.0002500,-93.0000000,1,152.7,1
     stop,2027-01-07T09:01:25Z,2027-01-07T09:01:35Z,45.0000000,-93.0000000,3,180.5,1
     """
-  expect_track(places, points)
+  summary = "20 fixes: 6 travel, 14 in 3 stops, 0 rejected; 180.5 m"
+  expect_cleaned(rows_at(places, 5s), points, summary)
 }
 
 test "a wait to one side of a loop is drawn at the loop's far end" with scenarios {
@@ -202,7 +185,8 @@ test "a wait to one side of a loop is drawn at the loop's far end" with scenario
     travel,2027-01-07T09:01:10Z,2027-01-07T09:01:10Z,45.0002500,-93.0000000,1,152.8,1
     travel,2027-01-07T09:01:15Z,2027-01-07T09:01:15Z,45.0000000,-93.0000000,1,180.6,1
     """
-  expect_track(places, points)
+  summary = "16 fixes: 8 travel, 8 in 2 stops, 0 rejected; 180.6 m"
+  expect_cleaned(rows_at(places, 5s), points, summary)
 }
 
 test "a wait on a straight driveway is drawn at its farthest fix" with scenarios {
@@ -221,7 +205,8 @@ test "a wait on a straight driveway is drawn at its farthest fix" with scenarios
     travel,2027-01-07T09:00:55Z,2027-01-07T09:00:55Z,45.0002500,-93.0000000,1,143.4,1
     travel,2027-01-07T09:01:00Z,2027-01-07T09:01:00Z,45.0000000,-93.0000000,1,171.2,1
     """
-  expect_track(places, points)
+  summary = "13 fixes: 5 travel, 8 in 2 stops, 0 rejected; 171.2 m"
+  expect_cleaned(rows_at(places, 5s), points, summary)
 }
 
 test "a mailbox on a straight road is drawn at its center" with scenarios {
@@ -237,7 +222,8 @@ test "a mailbox on a straight road is drawn at its center" with scenarios {
     travel,2027-01-07T09:00:35Z,2027-01-07T09:00:35Z,45.0000000,-92.9994000,1,141.9,1
     travel,2027-01-07T09:00:40Z,2027-01-07T09:00:40Z,45.0000000,-92.9988000,1,189.2,1
     """
-  expect_track(places, points)
+  summary = "9 fixes: 4 travel, 5 in 1 stop, 0 rejected; 189.2 m"
+  expect_cleaned(rows_at(places, 5s), points, summary)
 }
 
 test "a loop that's entered from the open road keeps its far end" with scenarios {
@@ -263,7 +249,8 @@ test "a loop that's entered from the open road keeps its far end" with scenarios
     travel,2027-01-07T09:01:25Z,2027-01-07T09:01:25Z,45.0000000,-93.0000000,1,266.5,1
     travel,2027-01-07T09:01:30Z,2027-01-07T09:01:30Z,45.0000000,-92.9994000,1,313.8,1
     """
-  expect_track(places, points)
+  summary = "19 fixes: 12 travel, 7 in 1 stop, 0 rejected; 313.8 m"
+  expect_cleaned(rows_at(places, 5s), points, summary)
 }
 
 type Count = Int where 1 <= it <= 15
@@ -338,7 +325,7 @@ test "a byte-order mark before the header is skipped" with scenarios {
 // Cleans these rows, and expects these points and these lines on standard error.
 fn expect_cleaned(rows: Str, points: Str, messages: Str, options: Str = "", exit_code: Int = 0) {
   with_tool(() => {
-    expect run_command(options, input: "time,lat,lon\n{rows}\n") == CommandResult {
+    expect run_command(options, input: with_header(rows)) == CommandResult {
       exit_code,
       stdout: "kind,arrival,departure,lat,lon,fixes,distance_m,segment\n{points}\n",
       stderr: "{messages}\n",
@@ -379,27 +366,14 @@ test "a stop spans a gap of 24 hours, but not a second more" with scenarios {
   expect_cleaned(rows, points, "6 fixes: 1 travel, 5 in 2 stops, 0 rejected; 78.8 m")
 }
 
-// A row every second from 09:00:00. Each place comes with how many rows are there.
-fn rows_at(places: [(Str, Int)]) -> Text {
-  var rows = List<Text>()
-  for (place, count) in places {
-    for _ in 0..count {
-      rows.push(
-        "2027-01-07T09:{(rows.size / 60).zero_pad(2)}:{(rows.size % 60).zero_pad(2)}Z,{place}"
-      )
-    }
-  }
-
-  rows.join("\n")
-}
-
 fn rejected(first_line: Int, count: Size, reason: Str) -> Text {
   List.filled_by(count, i => "line {first_line + i} rejected: {reason}\n").join("")
 }
 
 test "a tracker that sticks in a field for 19 fixes leaves the van parked" with scenarios {
+  parked = "45,-93 ".repeat(30)
   expect_cleaned(
-    rows_at([("45.00000,-93.00000", 30), ("45.00090,-93.00000", 19), ("45.00000,-93.00000", 30)]),
+    rows_at(parked + "45.0009,-93 ".repeat(19) + parked),
     "stop,2027-01-07T09:00:00Z,2027-01-07T09:01:18Z,45.0000000,-93.0000000,60,0.0,1",
     rejected(32, 19, "an impossible jump") + "79 fixes: 0 travel, 60 in 1 stop, 19 rejected; 0.0 m",
   )
@@ -407,17 +381,10 @@ test "a tracker that sticks in a field for 19 fixes leaves the van parked" with 
 
 test "so does one that sticks for a whole lookahead, but a leap and a drive back is a trip"
     with scenarios {
-  rows = rows_at([
-    ("45.00000,-93.00000", 12),
-    ("45.00045,-93.00000", 6),
-    ("45.00000,-93.00000", 6),
-    ("45.00000,-92.99950", 1),
-    ("45.00000,-92.99940", 1),
-    ("45.00000,-92.99930", 1),
-    ("45.00000,-92.99950", 1),
-    ("45.00000,-92.99970", 1),
-    ("45.00000,-93.00000", 12),
-  ])
+  parked = "45,-93 ".repeat(6)
+  stuck = "45.00045,-93 ".repeat(6)
+  trip = "45,-92.9995 45,-92.9994 45,-92.9993 45,-92.9995 45,-92.9997 "
+  rows = rows_at(parked + parked + stuck + parked + trip + parked + parked)
   points = """
     stop,2027-01-07T09:00:00Z,2027-01-07T09:00:23Z,45.0000000,-93.0000000,18,0.0,1
     travel,2027-01-07T09:00:25Z,2027-01-07T09:00:25Z,45.0000000,-92.9994000,1,47.3,1
@@ -582,7 +549,7 @@ fn expect_report(
   options: Str = "",
   exit_code: Int = 0,
 ) {
-  input = "time,lat,lon\n{rows}\n"
+  input = with_header(rows)
   with_tool(() => {
     write_file("boxes.csv", "{list}\n")
     expect run_command("--boxes boxes.csv {options}", input: input) == CommandResult {
@@ -823,8 +790,6 @@ fn cells_of(output: Str) -> List<List<Text>> {
   output.lines()[1..].map(row => row.split(',').map(cell => copy cell))
 }
 
-fn moment(cell: Str) -> Moment { time.parse(cell) else panic("it's a time") }
-
 // The boxes are on the road of `log_of`, or just beyond its end, and one is where it leaps to.
 test "the report has each box once, and its seconds add up to the printed track's stops" (
   entries: Entries,
@@ -1049,29 +1014,12 @@ test "--spacing prints some of the full track's rows, with every stop, and chang
 }
 
 test "--radius says how far a trip has to go for that" with scenarios {
-  rows = rows_at([("45,-93", 1), ("45.0002,-93", 1), ("45,-93", 1), ("45,-93.0003", 1)])
+  rows = rows_at("45,-93 45.0002,-93 45,-93 45,-93.0003")
   (radius, is_kept) = each((22, true), (23, false))
   with_tool(() => {
-    run = run_command("--spacing 100 --radius {radius}", input: "time,lat,lon\n{rows}")
+    run = run_command("--spacing 100 --radius {radius}", input: with_header(rows))
     expect run.stdout.contains("45.0002000") == is_kept
   })
-}
-
-// The rows of a drive that starts `east` meters from 45°N 93°W. Each leg has a number of fixes, and
-// then the seconds, the meters east and the meters north that lead to each.
-fn drive(legs: [(Int, Int, Int, Int)], east: Int = 0, start: Str = "2027-01-07T09:00:00Z") -> Text {
-  var rows = List<Text>(), now = moment(start), x = east, y = 0
-  for (count, seconds, step_east, step_north) in [(1, 0, 0, 0)] + legs {
-    for _ in 0..count {
-      now += Duration.from_seconds(seconds)
-      x += step_east
-      y += step_north
-      at = drives.place(F64(x), F64(y))
-      rows.push("{now},{at.latitude},{at.longitude}")
-    }
-  }
-
-  rows.join("\n")
 }
 
 test "a bad fix that comes soon after a good one doesn't cost the stops before it" with scenarios {
@@ -1096,7 +1044,7 @@ test "a bad fix that comes soon after a good one doesn't cost the stops before i
   rows = drive(legs, -100 * lead, "2027-01-07T{start}Z")
   with_tool(() => {
     write_file("boxes.csv", list)
-    run = run_command("--boxes boxes.csv --lookahead {lookahead}", input: "time,lat,lon\n{rows}")
+    run = run_command("--boxes boxes.csv --lookahead {lookahead}", input: with_header(rows))
     expect run.exit_code == 0 and run.stdout == "{boxes_header}{expected}\n"
     expect run.stderr.count("an impossible jump") == 1
     expect run.stderr.ends_with("2 boxes: 2 served, 0 passed, 0 missed; 0 unlisted stops\n")
@@ -1175,8 +1123,8 @@ test "a jump that's sent twice is rejected twice, and costs no good fix" with sc
   ])
   good = drive([(9, 1, 20, 0), (1, behind + 1, 20 * (behind + 1), 0), (20 - behind, 1, 20, 0)])
   with_tool(() => {
-    expect run_command("", input: "time,lat,lon\n{input}") == CommandResult {
-      stdout: run_command("", input: "time,lat,lon\n{good}").stdout,
+    expect run_command("", input: with_header(input)) == CommandResult {
+      stdout: run_command("", input: with_header(good)).stdout,
       stderr: rejected(12, behind + 1, "an impossible jump")
         + "32 fixes: {31 - behind} travel, 0 in 0 stops, {behind + 1} rejected; 600.0 m\n",
     }
@@ -1200,7 +1148,7 @@ test "a stop from three days earlier doesn't move today's porch" with scenarios 
   )
   porch = "stop,2027-01-07T09:00:15Z,2027-01-07T09:00:38Z,45.0002879,-92.9967912,24,272.3,2"
   with_tool(() => {
-    run = run_command("", input: "time,lat,lon\n{earlier}\n{today}")
+    run = run_command("", input: with_header("{earlier}\n{today}"))
     expect run.stdout.lines().has(porch)
     expect run.stderr == "56 fixes: 29 travel, 27 in 2 stops, 0 rejected; 578.7 m\n"
   })
