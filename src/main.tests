@@ -1,6 +1,6 @@
 // These tests run the real main on a simulated machine.
 import server/scenarios { CommandResult, run_command, start_command, write_file }
-import ./logs { drive, moment, rows_at, with_header }
+import ./logs { Entries, drive, log_of, moment, rows_at, with_header }
 
 const two_fixes = "time,lat,lon\n2027-01-07T09:00:00Z,45,-93\n2027-01-07T09:00:10Z,45.001,-93\n"
 const mailbox: [u8] = embed "../examples/mailbox.csv"
@@ -253,40 +253,15 @@ test "a loop that's entered from the open road keeps its far end" with scenarios
   expect_cleaned(rows_at(places, 5s), points, summary)
 }
 
-type Count = Int where 1 <= it <= 15
-type Entry = drive(Count) | park(Count) | leap | repeat | damaged | blank
-
-// The lines of a CSV file, with a fix every second.
-fn log_of(entries: [Entry]) -> List<Text> {
-  var lines: List<Text> = ["time,lat,lon"], second = 0, north = 0
-  for entry in entries {
-    count = if entry is :drive(n) | :park(n) { n } else { 1 }
-    for _ in 0..count {
-      if entry is not :repeat { second += 1 }
-      if entry is :drive(_) { north += 1 }
-      time = Moment.from_seconds(second)
-      lines.push(match entry {
-        :drive(_) | :park(_) | :repeat => "{time},45.{north.zero_pad(4)},-93"
-        :leap => "{time},46,-93"
-        :damaged => "{time},north,-93"
-        :blank => " "
-      })
-    }
-  }
-
-  lines
-}
-
-type Entries = List<Entry> where it.size <= 12
-
 test "the summary adds up the printed points and rejections, and each row is in one" (
   entries: Entries,
 ) with scenarios {
-  lines = log_of(entries)
+  input = log_of(entries)
+  lines = input.lines()
   with_tool(() => {
-    run = run_command("", input: lines.join("\n"))
+    run = run_command("", input: input)
     points = run.stdout.lines()[1..].map(row => row.split(',').list())
-    messages = run.stderr.lines()
+    messages = run.stderr.lines().filter(message => not message.starts_with("warning"))
     rejected = messages[..messages.size - 1].map(message => {
       message.words().get(1)?.to_int() else panic("a rejection names its line")
     })
@@ -312,7 +287,10 @@ test "the summary adds up the printed points and rejections, and each row is in 
       }
     }
 
-    expect run.exit_code == if entries.has(:damaged) { 1 } else { 0 }
+    // The warning has its own test, which says exactly when it comes.
+    has_warned = run.stderr.contains("warning")
+    if has_warned { expect run.stderr.count("out of order") > 30 }
+    expect run.exit_code == if entries.has(:damaged) or has_warned { 1 } else { 0 }
   })
 }
 
@@ -430,37 +408,14 @@ test "a clock that's ahead for a whole lookahead gets a warning, and exits with 
   expect_cleaned(rows, points, messages, options: "--lookahead 3", exit_code: 1)
 }
 
-type Few = Int where 1 <= it <= 6
-type Sending = onward | twice(Few) | backdated(Few) | leap | damaged | blank
-type Sendings = List<Sending> where it.size <= 12
-
-// The lines of a CSV file from a parked van.
-fn lines_of(sendings: [Sending]) -> List<Text> {
-  var lines: List<Text> = ["time,lat,lon"], second = 1000
-  for sending in sendings {
-    if sending is :onward | :leap { second += 1 }
-    count = if sending is :twice(n) | :backdated(n) { n } else { 1 }
-    for i in 0..count {
-      time = Moment.from_seconds(if sending is :backdated(_) { i } else { second })
-      lines.push(match sending {
-        :onward | :twice(_) | :backdated(_) => "{time},45,-93"
-        :leap => "{time},46,-93"
-        :damaged => "{time},north,-93"
-        :blank => ""
-      })
-    }
-  }
-
-  lines
-}
-
 test "it warns and exits with 1 just when over a lookahead of fixes in a row are out of order" (
-  sendings: Sendings,
+  entries: Entries,
 ) with scenarios {
   lookahead = each(2, 5)
-  lines = lines_of(sendings)
+  input = log_of(entries)
+  lines = input.lines()
   with_tool(() => {
-    run = run_command("--lookahead {lookahead}", input: lines.join("\n"))
+    run = run_command("--lookahead {lookahead}", input: input)
     messages = run.stderr.lines()
     fix_lines =
       List.filled_by(lines.size, i => i + 1).filter(line => lines[line - 1].contains("Z,4"))
@@ -478,7 +433,7 @@ test "it warns and exits with 1 just when over a lookahead of fixes in a row are
       expect run.exit_code == 1
     } else {
       expect warnings == []
-      expect run.exit_code == if sendings.has(:damaged) { 1 } else { 0 }
+      expect run.exit_code == if entries.has(:damaged) { 1 } else { 0 }
     }
   })
 }
@@ -797,7 +752,7 @@ test "the report has each box once, and its seconds add up to the printed track'
 ) with scenarios {
   var list = "box,lat,lon\nfield,46,-93\n"
   for at, north in norths { list.add("{at},45.{Int(north).zero_pad(4)},-93\n") }
-  input = log_of(entries).join("\n")
+  input = log_of(entries)
   with_tool(() => {
     write_file("boxes.csv", list)
     plain = run_command("", input: input)
@@ -1001,7 +956,7 @@ test "a driveway keeps its turnaround, however close that is to the last row" wi
 test "--spacing prints some of the full track's rows, with every stop, and changes nothing else" (
   entries: Entries,
 ) with scenarios {
-  input = log_of(entries).join("\n")
+  input = log_of(entries)
   with_tool(() => {
     full = run_command("", input: input)
     run = run_command("--spacing 40", input: input)
