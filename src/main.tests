@@ -81,6 +81,28 @@ test "a byte-order mark before the header is skipped" with scenarios {
   })
 }
 
+test "columns come in any order, times have any offset, and a track can cross 180°" with scenarios {
+  lines = """
+    LNG,note,Timestamp,Latitude
+    179.999,"gate, open",2027-01-06T23:00:00-10:00,51.8
+
+    -179.9995,,2027-01-07T09:00:10Z,51.8
+    -179.998,,2027-01-07T10:00:20+01:00,51.800123456
+    """
+  points = """
+    travel,2027-01-07T09:00:00Z,2027-01-07T09:00:00Z,51.8000000,179.9990000,1,0.0,1
+    travel,2027-01-07T09:00:10Z,2027-01-07T09:00:10Z,51.8000000,-179.9995000,1,103.5,1
+    travel,2027-01-07T09:00:20Z,2027-01-07T09:00:20Z,51.8001235,-179.9980000,1,207.9,1
+    """
+  with_tool(() => {
+    write_file("day.csv", "{lines}\n".replace("\n", "\r\n"))
+    expect run_command("day.csv") == CommandResult {
+      stdout: "kind,arrival,departure,lat,lon,fixes,distance_m,segment\n{points}\n",
+      stderr: "3 fixes: 3 travel, 0 in 0 stops, 0 rejected; 207.9 m\n",
+    }
+  })
+}
+
 test "an empty input is an empty track" with scenarios {
   with_tool(() => {
     expect run_command("", input: each("", "time,lat,lon\n")) == CommandResult {

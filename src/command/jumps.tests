@@ -12,6 +12,42 @@ test "--max-speed says what's a jump" with scenarios {
   })
 }
 
+test "a fix that lags at speed is the only one that's rejected" with scenarios {
+  rows = drive([(4, 1, 30, 0), (1, 1, 0, 0), (1, 1, 60, 0), (7, 1, 30, 0)])
+  points = """
+    travel,2027-01-07T09:00:00Z,2027-01-07T09:00:00Z,45.0000000,-93.0000000,1,0.0,1
+    travel,2027-01-07T09:00:01Z,2027-01-07T09:00:01Z,45.0000000,-92.9996195,1,30.0,1
+    travel,2027-01-07T09:00:02Z,2027-01-07T09:00:02Z,45.0000000,-92.9992390,1,60.0,1
+    travel,2027-01-07T09:00:03Z,2027-01-07T09:00:03Z,45.0000000,-92.9988585,1,90.0,1
+    travel,2027-01-07T09:00:04Z,2027-01-07T09:00:04Z,45.0000000,-92.9984781,1,120.0,1
+    travel,2027-01-07T09:00:06Z,2027-01-07T09:00:06Z,45.0000000,-92.9977171,1,180.0,1
+    travel,2027-01-07T09:00:07Z,2027-01-07T09:00:07Z,45.0000000,-92.9973366,1,210.0,1
+    travel,2027-01-07T09:00:08Z,2027-01-07T09:00:08Z,45.0000000,-92.9969561,1,240.0,1
+    travel,2027-01-07T09:00:09Z,2027-01-07T09:00:09Z,45.0000000,-92.9965756,1,270.0,1
+    travel,2027-01-07T09:00:10Z,2027-01-07T09:00:10Z,45.0000000,-92.9961952,1,300.0,1
+    travel,2027-01-07T09:00:11Z,2027-01-07T09:00:11Z,45.0000000,-92.9958147,1,330.0,1
+    travel,2027-01-07T09:00:12Z,2027-01-07T09:00:12Z,45.0000000,-92.9954342,1,360.0,1
+    travel,2027-01-07T09:00:13Z,2027-01-07T09:00:13Z,45.0000000,-92.9950537,1,390.0,1
+    """
+  messages =
+    rejected(7, 1, "an impossible jump") + "14 fixes: 13 travel, 0 in 0 stops, 1 rejected; 390.0 m"
+  expect_cleaned(rows, points, messages)
+}
+
+test "two far-off fixes at a cold start are outvoted by the five after them" with scenarios {
+  rows = drive([(1, 1, 1, 0), (1, 1, -5001, 0), (4, 1, 20, 0)], east: 5000)
+  points = """
+    travel,2027-01-07T09:00:02Z,2027-01-07T09:00:02Z,45.0000000,-93.0000000,1,0.0,1
+    travel,2027-01-07T09:00:03Z,2027-01-07T09:00:03Z,45.0000000,-92.9997463,1,20.0,1
+    travel,2027-01-07T09:00:04Z,2027-01-07T09:00:04Z,45.0000000,-92.9994927,1,40.0,1
+    travel,2027-01-07T09:00:05Z,2027-01-07T09:00:05Z,45.0000000,-92.9992390,1,60.0,1
+    travel,2027-01-07T09:00:06Z,2027-01-07T09:00:06Z,45.0000000,-92.9989854,1,80.0,1
+    """
+  messages =
+    rejected(2, 2, "an impossible jump") + "7 fixes: 5 travel, 0 in 0 stops, 2 rejected; 80.0 m"
+  expect_cleaned(rows, points, messages)
+}
+
 test "a tracker that sticks in a field for 19 fixes leaves the van parked" with scenarios {
   parked = "45,-93 ".repeat(30)
   expect_cleaned(
@@ -127,4 +163,32 @@ test "a jump that's sent twice is rejected twice, and costs no good fix" with sc
         + "32 fixes: {31 - behind} travel, 0 in 0 stops, {behind + 1} rejected; 600.0 m\n",
     }
   })
+}
+
+test "and so is one whose copy comes after a blank and an unreadable row" with scenarios {
+  rows = """
+    2027-01-07T09:00:00Z,45.0000000,-93.0000000
+    2027-01-07T09:00:01Z,45.0000000,-92.9997463
+    2027-01-07T09:00:02Z,45.0000000,-92.9994927
+    2027-01-07T09:00:03Z,45.0080985,-92.9992390
+
+    noon,45,-93
+    2027-01-07T09:00:03Z,45.0080985,-92.9992390
+    2027-01-07T09:00:04Z,45.0000000,-92.9989854
+    2027-01-07T09:00:05Z,45.0000000,-92.9987317
+    """
+  points = """
+    travel,2027-01-07T09:00:00Z,2027-01-07T09:00:00Z,45.0000000,-93.0000000,1,0.0,1
+    travel,2027-01-07T09:00:01Z,2027-01-07T09:00:01Z,45.0000000,-92.9997463,1,20.0,1
+    travel,2027-01-07T09:00:02Z,2027-01-07T09:00:02Z,45.0000000,-92.9994927,1,40.0,1
+    travel,2027-01-07T09:00:04Z,2027-01-07T09:00:04Z,45.0000000,-92.9989854,1,80.0,1
+    travel,2027-01-07T09:00:05Z,2027-01-07T09:00:05Z,45.0000000,-92.9987317,1,100.0,1
+    """
+  messages = """
+    line 7 rejected: the time isn't like 2027-01-07T09:30:00Z
+    line 5 rejected: an impossible jump
+    line 8 rejected: an impossible jump
+    8 fixes: 5 travel, 0 in 0 stops, 3 rejected; 100.0 m
+    """
+  expect_cleaned(rows, points, messages, exit_code: 1)
 }

@@ -194,6 +194,22 @@ test "and of one with a fix every three seconds" with scenarios {
   expect_cleaned(drive(legs, east: -280), points, summary, "--spacing 100")
 }
 
+test "pulling 9 m off the road is a trip, and 6 m isn't" with scenarios {
+  places = """
+    45.0000000,-93.0000000 45.0000000,-92.9996829 45.0000000,-92.9994166 45.0000000,-92.9992390
+    45.0000810,-92.9992390 45.0000000,-92.9992390 45.0000000,-92.9990615 45.0000000,-92.9987317
+    45.0000000,-92.9984146 45.0000000,-92.9981483 45.0000000,-92.9979707 45.0000540,-92.9979707
+    45.0000000,-92.9979707 45.0000000,-92.9977932 45.0000000,-92.9974634 45.0000000,-92.9971464
+    """
+  points = """
+    travel,2027-01-07T09:00:00Z,2027-01-07T09:00:00Z,45.0000000,-93.0000000,1,0.0,1
+    travel,2027-01-07T09:00:04Z,2027-01-07T09:00:04Z,45.0000810,-92.9992390,1,69.0,1
+    travel,2027-01-07T09:00:15Z,2027-01-07T09:00:15Z,45.0000000,-92.9971464,1,255.0,1
+    """
+  summary = "16 fixes: 16 travel, 0 in 0 stops, 0 rejected; 255.0 m"
+  expect_cleaned(rows_at(places), points, summary, "--spacing 500")
+}
+
 test "--spacing keeps the far end of a loop, and the tip of a side drive on it" with scenarios {
   legs = [
     (15, 1, 11, 0),

@@ -1,6 +1,6 @@
 // Runs the whole command, to see what's a stop and where it's drawn.
 import server/scenarios { run_command, write_file }
-import ../logs { rows_at }
+import ../logs { drive, rows_at }
 import ../main { expect_cleaned, mailbox, with_tool }
 
 test "--radius and --min-stop say what's a stop" with scenarios {
@@ -12,6 +12,25 @@ test "--radius and --min-stop say what's a stop" with scenarios {
       expect run_command("mailbox.csv {wrong}").exit_code == 2
     }
   })
+}
+
+test "with --min-stop 30s, a wait of 20 seconds is travel and one of 40 is a stop" with scenarios {
+  rows = drive([(1, 10, 100, 0), (2, 10, 0, 0), (2, 10, 100, 0), (4, 10, 0, 0), (1, 10, 100, 0)])
+  points = """
+    travel,2027-01-07T09:00:00Z,2027-01-07T09:00:00Z,45.0000000,-93.0000000,1,0.0,1
+    travel,2027-01-07T09:00:10Z,2027-01-07T09:00:10Z,45.0000000,-92.9987317,1,100.0,1
+    travel,2027-01-07T09:00:20Z,2027-01-07T09:00:20Z,45.0000000,-92.9987317,1,100.0,1
+    travel,2027-01-07T09:00:30Z,2027-01-07T09:00:30Z,45.0000000,-92.9987317,1,100.0,1
+    travel,2027-01-07T09:00:40Z,2027-01-07T09:00:40Z,45.0000000,-92.9974634,1,200.0,1
+    stop,2027-01-07T09:00:50Z,2027-01-07T09:01:30Z,45.0000000,-92.9961952,5,300.0,1
+    travel,2027-01-07T09:01:40Z,2027-01-07T09:01:40Z,45.0000000,-92.9949269,1,400.0,1
+    """
+  expect_cleaned(
+    rows,
+    points,
+    "11 fixes: 6 travel, 5 in 1 stop, 0 rejected; 400.0 m",
+    "--min-stop 30s",
+  )
 }
 
 test "a mailbox on a straight road is drawn at its center" with scenarios {
@@ -144,4 +163,38 @@ test "a loop that's entered from the open road keeps its far end" with scenarios
     """
   summary = "19 fixes: 12 travel, 7 in 1 stop, 0 rejected; 313.8 m"
   expect_cleaned(rows_at(places, 5s), points, summary)
+}
+
+// From a mailbox to a wait 60 m east, which has one fix at 63 m, and out of it to the north.
+const to_porch = [
+  (2, 5, 0, 0),
+  (2, 5, 30, 0),
+  (2, 5, 0, 0),
+  (1, 5, 3, 0),
+  (1, 5, -3, 0),
+  (1, 5, -5, 20),
+]
+
+test "a porch is drawn at its farthest fix if the fixes end on the way back" with scenarios {
+  points = """
+    stop,2027-01-07T09:00:00Z,2027-01-07T09:00:10Z,45.0000000,-93.0000000,3,0.0,1
+    travel,2027-01-07T09:00:15Z,2027-01-07T09:00:15Z,45.0000000,-92.9996195,1,30.0,1
+    stop,2027-01-07T09:00:20Z,2027-01-07T09:00:40Z,45.0000000,-92.9992010,5,63.0,1
+    travel,2027-01-07T09:00:45Z,2027-01-07T09:00:45Z,45.0001800,-92.9993024,1,84.5,1
+    """
+  expect_cleaned(drive(to_porch), points, "10 fixes: 2 travel, 8 in 2 stops, 0 rejected; 84.5 m")
+}
+
+test "but at its center if the van goes farther before it comes back" with scenarios {
+  rows = drive(to_porch + [(1, 5, 35, -20), (1, 5, -50, 0), (1, 5, -40, 0)])
+  points = """
+    stop,2027-01-07T09:00:00Z,2027-01-07T09:00:10Z,45.0000000,-93.0000000,3,0.0,1
+    travel,2027-01-07T09:00:15Z,2027-01-07T09:00:15Z,45.0000000,-92.9996195,1,30.0,1
+    stop,2027-01-07T09:00:20Z,2027-01-07T09:00:40Z,45.0000000,-92.9992390,5,60.0,1
+    travel,2027-01-07T09:00:45Z,2027-01-07T09:00:45Z,45.0001800,-92.9993024,1,80.6,1
+    travel,2027-01-07T09:00:50Z,2027-01-07T09:00:50Z,45.0000000,-92.9988585,1,120.9,1
+    travel,2027-01-07T09:00:55Z,2027-01-07T09:00:55Z,45.0000000,-92.9994927,1,170.9,1
+    travel,2027-01-07T09:01:00Z,2027-01-07T09:01:00Z,45.0000000,-93.0000000,1,210.9,1
+    """
+  expect_cleaned(rows, points, "13 fixes: 5 travel, 8 in 2 stops, 0 rejected; 210.9 m")
 }
