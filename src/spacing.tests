@@ -19,8 +19,8 @@ fn points_of(moves: [Move]) -> List<Point> {
   List.filled_by(places.size, at => route(places, stops, segments[at])[at])
 }
 
-// The ticket's rule for one point, given the last one that was printed.
-fn ticket_prints(points: [Point], at: Size, last: Point?, spacing: Spacing) -> Bool {
+// Whether a point has to be printed even if it's no far end, given the last one that was.
+fn must_print(points: [Point], at: Size, last: Point?, spacing: Spacing) -> Bool {
   point = points[at]
   point.kind is :stop
     or points.get(at - 1)?.segment != point.segment
@@ -55,13 +55,15 @@ fn meets_way_in(points: [Point], far: Size) -> Bool {
   false
 }
 
-test "it prints what the ticket says, and nothing else but far ends" (moves: Moves) {
+test "it prints stops, the ends of segments and what's far enough, and nothing else but far ends" (
+  moves: Moves,
+) {
   spacing: Spacing = each(0.001, 30, 100, 5000)
   points = points_of(moves)
   var printed = thinned(points, spacing), last: Point? = none
   for at, point in points {
     is_printed = printed.first()?.arrival == point.arrival
-    if ticket_prints(points, at, last, spacing) {
+    if must_print(points, at, last, spacing) {
       expect is_printed
     } else {
       expect not is_printed or meets_way_in(points, at)
