@@ -1,31 +1,31 @@
 #!/usr/bin/env python3
 # Runs the built program on a million fixes and 1,000 boxes, half of them missed.
-import datetime
+import cmath
 import math
 import os
 import resource
 import subprocess
 
+import tracker
+
 PROGRAM = os.environ["PROGRAM"]
-START = datetime.datetime(2027, 1, 7)
 LAPS = 100
 SPOTS = 250  # They're 400 m apart, on a ring road.
 RING = SPOTS * 400 / math.tau
 
 
 def place(along, aside=0):
-    angle = along / RING
-    east, north = (RING + aside) * math.cos(angle), (RING + aside) * math.sin(angle)
-    return f"{north / 110_574.3:.7f},{east / 111_319.5:.7f}"
+    return cmath.rect(RING + aside, along / RING)
 
 
 # Each spot takes 40 fixes: 21 parked, which is 20 seconds, and 19 on the road.
-with open("fixes.csv", "w") as fixes:
-    fixes.write("time,lat,lon\n")
-    for second in range(LAPS * SPOTS * 40):
-        spot, tick = divmod(second, 40)
-        time = (START + datetime.timedelta(seconds=second)).isoformat()
-        fixes.write(f"{time}Z,{place(spot * 400 + max(tick - 20, 0) * 20)}\n")
+def route():
+    for spot in range(LAPS * SPOTS):
+        for tick in range(40):
+            yield place(spot * 400 + max(tick - 20, 0) * 20)
+
+
+tracker.write_log("fixes.csv", route())
 
 # A box at each spot, one by the road after it, and two that are just out of reach.
 LAYOUT = [(0, 5, "served"), (210, 19, "passed"), (0, 21, "missed"), (210, -21, "missed")]
@@ -35,7 +35,7 @@ with open("boxes.csv", "w") as boxes:
     for spot in range(SPOTS):
         for along, aside, status in LAYOUT:
             name = f"Ring {len(expected)}"
-            boxes.write(f"{name},{place(spot * 400 + along, aside)}\n")
+            boxes.write(f"{name},{tracker.degrees(place(spot * 400 + along, aside))}\n")
             visits = LAPS if status == "served" else 0
             expected.append([name, status, str(visits), str(visits * 20)])
 

@@ -1,34 +1,30 @@
 #!/usr/bin/env python3
 # Runs the built program on a million fixes, which is eleven days at one a second, and on a pipe
 # that stays open.
-import datetime
 import os
 import random
 import select
 import subprocess
 
+import tracker
+
 PROGRAM = os.environ["PROGRAM"]
-START = datetime.datetime(2027, 1, 7)
 MAILBOXES = 20_000
 rng = random.Random(1)
 
 
-def row(second, east, north):
-    time = (START + datetime.timedelta(seconds=second)).isoformat()
-    return f"{time}Z,{north / 110_574.3:.7f},{east / 111_319.5:.7f}\n"
-
-
 # Each mailbox takes 50 fixes: 19 on the road, 30 parked and one leap.
-with open("fixes.csv", "w") as fixes:
-    fixes.write("time,lat,lon\n")
+def route():
     for box in range(MAILBOXES):
         for tick in range(50):
             east, north = box * 400 + min(tick + 1, 20) * 20, 0
             if tick >= 19:
                 east += rng.uniform(-3, 3)
                 north = 900 if tick == 35 else rng.uniform(-3, 3)
-            fixes.write(row(box * 50 + tick, east, north))
+            yield complex(east, north)
 
+
+tracker.write_log("fixes.csv", route())
 run = subprocess.run([PROGRAM, "fixes.csv"], capture_output=True, text=True, check=True)
 points = [line.split(",") for line in run.stdout.splitlines()[1:]]
 summary = run.stderr.splitlines()[-1]
@@ -57,8 +53,8 @@ def check_live(options, fixes, travel):
         stderr=subprocess.DEVNULL,
         bufsize=0,
     ) as live:
-        feed = "".join(row(second, second * 20, 0) for second in range(fixes))
-        live.stdin.write(f"time,lat,lon\n{feed}".encode())
+        feed = tracker.log_lines(complex(second * 20) for second in range(fixes))
+        live.stdin.write("".join(feed).encode())
         printed = b""
         while printed.count(b"\ntravel,") < travel:
             assert select.select([live.stdout], [], [], 60)[0], "no point came before the end"

@@ -2,15 +2,15 @@
 # README.md advises a larger --lookahead for long loops, so this checks what one costs on a day's
 # route. It compares processor time with the default's, so that a slow or busy machine doesn't
 # matter.
-import datetime
 import math
 import os
 import random
 import resource
 import subprocess
 
+import tracker
+
 PROGRAM = os.environ["PROGRAM"]
-START = datetime.datetime(2027, 1, 7)
 FIXES = 20_000
 
 
@@ -56,14 +56,6 @@ ROUTES = [
 ]
 
 
-def write_route(places):
-    with open("route.csv", "w") as route:
-        route.write("time,lat,lon\n")
-        for second, place in enumerate(places[:FIXES]):
-            time = (START + datetime.timedelta(seconds=second)).isoformat()
-            route.write(f"{time}Z,{place.imag / 110_574.3:.7f},{place.real / 111_319.5:.7f}\n")
-
-
 def processor_seconds():
     usage = resource.getrusage(resource.RUSAGE_CHILDREN)
     return usage.ru_utime + usage.ru_stime
@@ -80,7 +72,7 @@ def clean(lookahead, runs):
 
 
 for name, places, max_slowdown in ROUTES:
-    write_route(places)
+    tracker.write_log("route.csv", places[:FIXES])
     usual, usual_points = clean(30, runs=10)
     larger, larger_points = clean(1000, runs=1)
     print(f"{name}: {usual:.3f} s by default, {larger:.3f} s with --lookahead 1000")
