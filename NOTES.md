@@ -9,8 +9,8 @@ None.
 3. A drive out and back at a believable speed, beyond the stop radius, keeps its farthest point,
    whatever the driveway's shape, and whatever the `--spacing`. Where the fixes don't settle that
    point, README.md has the limits.
-4. An impossible jump is never part of the track, and nor is any fix of a leap out and back, as
-   README.md defines it. Only the tail of another kind of leap can be, as below.
+4. An impossible jump is never part of the track, and nor is any fix of a leap out and back. Only
+   the tail of another kind of leap can be. Both are described below.
 5. One bad fix among good ones costs at most two fixes, however unevenly they come. Where the good
    ones are also a leap out and back, rule 4 comes first.
 6. A stop is one point, and the scribble inside it adds nothing to the distance.
@@ -35,16 +35,18 @@ Input
 - A row that can't be read counts as a rejected fix. It's reported at once, and so ahead of
   rejections that are still waiting for their lookahead.
 - Degrees are rounded to seven places, and times are printed in UTC.
-- `--radius`, `--reach` and `--spacing` are given to the millimeter, and distances are rounded to it.
+- `--radius`, `--reach` and `--spacing` are given to the millimeter, and distances are rounded to
+  it.
 
 Bad readings
 - Fixes aren't sorted. One that's no later than the last accepted fix is rejected, and so is one
   whose time is so far ahead that believing it would cost more fixes than it saves. If those that it
   would cost haven't caught up by the end of the lookahead, they're taken to go on at their pace.
-- Rows that were sent twice count toward the warning that the clock went back. A fix that's accepted
-  or rejected as a jump ends a run of fixes that are out of order.
+- The warning that the clock went back is one line, just before the summary. It names the line that
+  began the first run of more than `--lookahead` fixes that are out of order. Rows that were sent
+  twice count toward such a run, and a fix that's accepted or rejected as a jump ends it.
 - Blank and unreadable rows neither count toward such a run nor end it. Nor do they part a rejected
-  row from its copy.
+  row from its copy, which is a row with the same time and place.
 - A fix that can be reached is still rejected if it starts the track, follows a gap or continues a
   leap, and a longer run of fixes in the lookahead contradicts it. That run doesn't count if as many
   of the lookahead's fixes fit the track without it, as they do when it's a leap that comes back.
@@ -59,12 +61,18 @@ Bad readings
 - A fix that can be reached is also rejected if it would cost the next two, and leaving it out makes
   every step of its lookahead believable. It stays if a leap out and back or a new segment follows
   it, so it waits for the next fix's lookahead too.
+- In a *leap out and back*, the tracker leaves an accepted fix by an impossible step, stays away for
+  at most `--lookahead` fixes with only believable steps among them, and comes back within the
+  radius of that fix by another impossible step. The fix that comes back isn't blamed for those in
+  between, but is still a jump if it can't be reached from the one that the leap left.
+- A short trip looks like one if it's between two glitches, and each is a believable step from the
+  trip but an impossible one from the fixes outside it. In meters east and north, a van that's
+  parked at (0, 0) loses all of (15, 37), (0, 8), (0, 16), (0, 24), (0, 16), (0, 8), (-2, 40), a
+  second apart. With just one of those glitches, it keeps the trip.
 - A row that's sent twice in a row doesn't end a leap out and back. It counts toward its length, and
   is rejected with it. Any other step back in time makes it another kind of leap, unless it's to a
   fix that's inside the radius and later than the one that the leap left. So does driving back
   inside the radius.
-- The fix that comes back from such a leap is still a jump if it can't be reached from the one that
-  the leap left.
 - A gap of over 24 hours is measured between accepted fixes. The fix after it is judged like any
   other, so it's still a jump if it's too far off to reach in that time.
 
@@ -78,6 +86,11 @@ Stops
   move afterward.
 - The radius is measured from a stop's center. One stray fix beyond it, at a believable speed, is a
   trip, and splits its stop in two. A larger `--radius` absorbs it.
+- A trip from a stop is measured from that stop's center. Any other trip is measured from where its
+  way out comes closest to its way in.
+- A neighbor's scribble is no return. Where two stops' circles overlap, a fix of the later one isn't
+  back at the earlier one if it's within half the radius of the later one's center, or comes before
+  the van gets that far. It does count if it's within half the radius of the earlier one.
 - A porch is also drawn at its farthest fix if the van turns there for the stop before, although a
   stray fix on the way in was farther, or if the fixes end on the way back.
 - A gap in the fixes, of up to 24 hours, is a stop if the vehicle is at the same place after it.
@@ -88,13 +101,26 @@ Distance
 - A leg is the straight line between two points on the WGS 84 ellipsoid. Heights are ignored.
 
 Boxes
-- A name loses any Unicode white space at its ends, such as a no-break space. Its column has no
-  other name than `box`. A list with no lines, or only blank ones, has no header.
+- The list is read as a track is, and its column of names can only be called `box`. A name loses any
+  Unicode white space at its ends, such as a no-break space, and is then compared exactly.
+- A missing list, a bad header, an unreadable row, or a name that's empty, repeated or not UTF-8
+  exits with 2, and prints no report. The message names the list and its first bad line. A list with
+  no lines, or only blank ones, has no header.
+- Exactly `--reach` away is within reach.
+- A stop's length is rounded down to whole seconds before it's shared. The boxes that are earliest
+  in the list get the seconds left over, so 20 among three is 7, 7 and 6.
+- An unlisted stop's row has no name.
 - A box is measured from a leg over the ground. The straight line of a 40 km leg runs 31 m below
   the road, and still passes the boxes on it.
 - The list is read before the fixes. If those can't be read, none of the report is printed.
 
 Spacing
+- The spacing is measured from where the last printed row is drawn, which may not be a stop's
+  center.
+- To see whether a trip from the open road stands out, take the straight line from its start to a
+  point that's back inside the radius, or to the point after that. If each such line comes within
+  half the radius of the far end, that can be left out.
+- On a straight road, a row only waits for the next point.
 - A trip from the open road is measured from each point whose radius it gets back inside. So a
   hooked driveway keeps its corner and its tip, and a loop may keep a few points.
 - A hairpin is a trip, and so is pulling off the road or backing up by over half the radius, since

@@ -236,7 +236,7 @@ test "a long trip between two glitches is no leap, if the van drove back in betw
   expect rejections(along(home + trip + home)) == [(40, :jump), (63, :jump)]
 }
 
-test "a short one looks like a leap and is lost, as README.md says, but not with one glitch" {
+test "a short one looks like a leap and is lost, as NOTES.md says, but not with one glitch" {
   home = List.filled(40, 0)
   var track = along(home + [0, 8, 16, 24, 16, 8, 0] + home)
   track[40].place = place(37.0, 15.0)

@@ -88,7 +88,7 @@ fn Corner.is_near(self, from: Corner, to: Corner) -> Bool {
 
 fn Step.serves(self, corner: Corner) -> Bool { (@wait else 0) > 0 and corner.is_near(@to, @to) }
 
-// README.md's rules, box by box, with each stop's seconds dealt out like cards.
+// The report's rules, box by box, with each stop's seconds dealt out like cards.
 fn plain_entry(corners: [Corner], at: Size, steps: [Step]) -> Entry {
   var entry = Entry { box: Mailbox { name: "{at}", place: corners[at].place() } }
   for index, step in reverse steps {
